@@ -8,14 +8,21 @@ import server/auth
 import server/config
 import server/http
 import server/members
+import server/private_rows
 import server/saved_state
+import ./access
 import ./accounts
 import ./fleet
+import ./owners
 import ./state { admin_role, database }
+
+// These are the only ways to look inside a saved row.
+claim never uses private_rows.read_as except [access.read_as_owner, access.read_as_admin]
 
 fn add_routes(edit router: http.Router<Text>) {
   accounts.add_routes(edit router)
   fleet.add_routes(edit router)
+  owners.add_routes(edit router)
   router.health("/healthz", () => true)
 }
 

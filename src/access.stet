@@ -1,0 +1,23 @@
+// Who may see what. Handlers look inside rows only through these functions.
+import error
+import server/http { SignedIn, Staff }
+import server/private_rows { Private }
+import ./state { Laptop, State }
+
+// Returns none unless the row is the caller's own.
+pub fn read_as_owner<T: Copy + Owned>(caller: SignedIn<Text>, stored: Private<T>) -> T? {
+  claim (result is not none) == (stored.owner == caller.id)
+
+  stored.read(private_rows.read_as(caller.id))
+}
+
+// Someone else's laptop gets 404, as if it didn't exist. That goes for administrators too, who
+// have routes of their own.
+pub fn own_laptop(state: State, caller: SignedIn<Text>, id: Str) -> Laptop {
+  error.found(read_as_owner(caller, error.found(state.laptops.get(id))))
+}
+
+// An administrator may see every laptop.
+pub fn read_as_admin(_: Staff<Text>, stored: Private<Laptop>) -> Laptop {
+  stored.read(private_rows.read_as(stored.owner)) else panic("a row's owner can read it")
+}

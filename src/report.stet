@@ -1,0 +1,49 @@
+// What a laptop says about itself. Each limit here is checked as the JSON is read.
+import json { Json }
+import time
+import ./policy { Severity }
+
+pub type Label = Text where 1 <= it.size <= 200
+pub type Sequence = Int where it >= 1
+
+// `boot` is any text that's different each time that the laptop starts. `updates` is the whole list
+// of pending updates, and not just the new ones.
+pub data Report {
+  sequence: Sequence,
+  boot: Label,
+  local_time: LocalTime,
+  battery: Battery,
+  presenting: Bool,
+  updates: Updates,
+}
+
+pub Report is Json
+
+// `installed_in_boot` is none until the update has been installed. Saying which boot that was in
+// lets a list that's out of date, or arrives late, still show which updates a restart has cleared.
+pub data Update { id: Label, severity: Severity, installed_in_boot: Label? }
+pub type Updates = List<Update> where it.size <= 500, "can have at most 500 updates"
+
+pub type Percent = Int where 0 <= it <= 100
+pub data Battery { percent: Percent, plugged_in: Bool }
+
+// Only the offset is used. Deadlines go by the server's clock, which an employee can't set.
+pub data LocalTime { at: Moment, offset: time.Offset }
+
+pub LocalTime is Shown {
+  fn text(self) -> Text { time.Timestamp.of(@at).format_with_offset(@offset) }
+}
+
+pub LocalTime is FromText {
+  misfit = "must be a time with its offset, such as 2027-03-01T10:00:00+01:00"
+
+  fn read(text: Str) -> LocalTime? {
+    (stamp, offset) = time.Timestamp.parse_zoned(text) catch _ { return none }
+    LocalTime { at: stamp.moment(), offset }
+  }
+}
+
+// The updates that are installed, and take effect at the next restart.
+pub fn Report.awaiting_restart(self) -> List<Update> {
+  @updates.filter(update => update.installed_in_boot == @boot)
+}

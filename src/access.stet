@@ -1,7 +1,9 @@
 // Who may see what. Handlers look inside rows only through these functions.
 import error
+import server/api_keys
 import server/http { SignedIn, Staff }
 import server/private_rows { Private }
+import server/saved_state { Tx }
 import ./state { Laptop, State }
 
 // Returns none unless the row is the caller's own.
@@ -20,4 +22,14 @@ pub fn own_laptop(state: State, caller: SignedIn<Text>, id: Str) -> Laptop {
 // An administrator may see every laptop.
 pub fn read_as_admin(_: Staff<Text>, stored: Private<Laptop>) -> Laptop {
   stored.read(private_rows.read_as(stored.owner)) else panic("a row's owner can read it")
+}
+
+// A laptop that has signed in with its key, and all that it may see.
+pub data Reporter { id: Text, owner: Text, laptop: Laptop }
+
+pub fn reporter(state: State, tx: Tx, caller: SignedIn<Text>) -> Reporter {
+  id = api_keys.team_of(tx.members, caller) else fail error.new(401, code: "key_revoked")
+  stored = state.laptops.get(id) else panic("a laptop's key is revoked when it's removed")
+  laptop = stored.read(private_rows.read_as(stored.owner)) else panic("a row's owner can read it")
+  Reporter { id, owner: stored.owner, laptop }
 }

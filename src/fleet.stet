@@ -1,6 +1,8 @@
 // The routes by which administrators look after the company's laptops.
 import error
 import json { Json }
+import server/api_keys
+import server/auth
 import server/http { Created, Reply, Request, Response, Staff }
 import server/private_rows { Private }
 import server/verbs { Verbs }
@@ -13,18 +15,36 @@ pub fn add_routes(edit router: http.Router<Text>) {
   router.write("POST /admin/laptops", add_laptop)
   router.read("GET /admin/laptops", list_laptops)
   router.write("DELETE /admin/laptops/:id", remove_laptop)
+  router.write("POST /admin/laptops/:id/key", replace_key)
 }
 
 // `owner` is an employee's id.
 data NewLaptop is Json { name: LaptopName, owner: Text }
 data Enrolled is Json { id: Text }
 
+// The reply has the laptop's key, which is never shown again.
 fn add_laptop(admin: Staff<Text>, request: Request, new: NewLaptop) -> Response {
+  (caller, token) = (http.caller_of_staff(admin), auth.new_token())
   database.write(request, admin, (state, tx) => {
     owner = error.check_field("owner", tx.members.get(new.owner), "must be an employee's id")
     id = tx.new_id()
-    state.laptops.insert(id, Private(owner.id, Laptop { name: new.name }))
-    Created(Enrolled { id }).respond()
+    key = api_keys.add(edit tx, caller, "laptop", token, rights: :team(id))
+    state.laptops.insert(id, Private(owner.id, Laptop { name: new.name, key_id: key.id }))
+    Created(Enrolled { id }).respond().with_token("key", token)
+  })
+}
+
+// This is for a key that has leaked, or a laptop that has lost its key or its sequence. The pending
+// restart is kept, and the sequence starts again.
+fn replace_key(admin: Staff<Text>, request: Request, id: Str) -> Response {
+  (caller, token) = (http.caller_of_staff(admin), auth.new_token())
+  database.write(request, admin, (state, tx) => {
+    stored = error.found(state.laptops.get(id))
+    api_keys.revoke_team_keys(edit tx, id)
+    key = api_keys.add(edit tx, caller, "laptop", token, rights: :team(id))
+    laptop = Laptop { ..access.read_as_admin(admin, stored), key_id: key.id, last_sequence: 0 }
+    state.laptops.put(id, Private(stored.owner, laptop))
+    Created(Enrolled { id }).respond().with_token("key", token)
   })
 }
 
@@ -39,9 +59,10 @@ fn list_laptops(admin: Staff<Text>, request: Request, wanted: Wanted) -> Page<Fl
 }
 
 fn remove_laptop(admin: Staff<Text>, request: Request, id: Str) -> Response {
-  database.write(request, admin, (state, _) => {
+  database.write(request, admin, (state, tx) => {
     if not state.laptops.has(id) { fail error.not_found() }
     state.laptops.remove(id)
+    api_keys.revoke_team_keys(edit tx, id)
     http.empty(204)
   })
 }

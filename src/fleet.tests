@@ -1,5 +1,5 @@
-import server/scenarios
-import ./scenes { enroll, hire, signed_in, with_server }
+import server/scenarios { anonymous }
+import ./scenes { enroll, hire, set_up_office, signed_in, with_server }
 
 with scenarios
 
@@ -28,5 +28,21 @@ test "an administrator sees every laptop, and an employee only their own" {
     expect admin.delete("/admin/laptops/{anns}").status() == 204
     expect admin.delete("/admin/laptops/{anns}").status() == 404
     expect ann.get("/laptops").int_at("items.size") == 0
+  })
+}
+
+test "a new key ends the old one and starts the sequence again, but keeps the deadline" {
+  with_server(() => {
+    var office = set_up_office("ann")
+    due = office.report().text_at("restart.due_at")
+    replaced = office.admin.post("/admin{office.path()}/key", "")
+    expect office.report().status() == 401
+
+    office.laptop = anonymous().with_login(replaced, token_at: "key")
+    office.next.sequence = 1
+    expect office.report().text_at("restart.due_at") == due
+
+    expect office.admin.delete("/admin{office.path()}").status() == 204
+    expect office.report().status() == 401
   })
 }

@@ -14,15 +14,22 @@ import ./access
 import ./accounts
 import ./fleet
 import ./owners
+import ./reports
 import ./state { admin_role, database }
 
 // These are the only ways to look inside a saved row.
-claim never uses private_rows.read_as except [access.read_as_owner, access.read_as_admin]
+claim never uses private_rows.read_as except [
+  access.read_as_owner,
+  access.read_as_admin,
+  access.reporter,
+  state.State.rules,
+]
 
 fn add_routes(edit router: http.Router<Text>) {
   accounts.add_routes(edit router)
   fleet.add_routes(edit router)
   owners.add_routes(edit router)
+  reports.add_routes(edit router)
   router.health("/healthz", () => true)
 }
 

@@ -3,21 +3,23 @@ import json
 import server/access_test { Customer }
 import server/request_search
 import server/scenarios
-import ./scenes { enroll, hire, signed_in, with_server }
+import ./scenes { set_up_office, signed_in, with_server }
 
 with scenarios
 
 // Here a customer is one employee.
 fn set_up_employee(name: Str) -> Customer {
-  admin = signed_in("root")
-  _ = enroll(admin, "{name}'s laptop", hire(admin, name))
-  passwords =
-    json.object().put("old_password", "{name} password").put("password", "{name} password")
-  _ = signed_in(name).put("/password", passwords.finish())
+  var office = set_up_office(name)
+  _ = office.report()
+
+  password = "{name} password"
+  change = json.object().put("old_password", password).put("password", password).finish()
+  _ = office.owner.put("/password", change)
+
   (owner, spare) = (signed_in(name), signed_in(name))
   Customer {
-    people: [owner],
-    staff: [admin],
+    people: [owner, office.laptop],
+    staff: [office.admin],
     staff_only: ["/admin/*"],
     leavers: [(spare, spare.new_request("POST", "/logout", ""))],
   }

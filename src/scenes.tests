@@ -1,7 +1,9 @@
 // Helpers for the tests that run the real server on a simulated network, disk and clock.
 import json
 import server/scenarios { Reply, TestClient, anonymous, as_user }
+import ./bench { Bench }
 import ./main
+import ./report { Report }
 
 pub fn with_server(scenario: fn()) {
   scenarios.run(main.main, settings: ["ADMIN_NAME=root", "ADMIN_PASSWORD=root password"], scenario)
@@ -22,4 +24,30 @@ pub fn hire(admin: TestClient, name: Str) -> Text {
 
 pub fn enroll(admin: TestClient, name: Str, owner_id: Str) -> Reply {
   admin.post("/admin/laptops", json.object().put("name", name).put("owner", owner_id).finish())
+}
+
+// One employee and their laptop. `next` is what the laptop will say next.
+pub data Office { admin: TestClient, owner: TestClient, laptop: TestClient, id: Text, next: Report }
+
+// The laptop has a critical update installed, but hasn't reported yet.
+pub fn set_up_office(name: Str) -> Office {
+  admin = signed_in("root")
+  enrolled = enroll(admin, "{name}'s laptop", hire(admin, name))
+  var bench = Bench()
+  bench.install("kernel", :critical)
+  Office {
+    admin,
+    owner: signed_in(name),
+    laptop: as_user("{name}'s laptop").with_login(enrolled, token_at: "key"),
+    id: enrolled.text_at("id"),
+    next: bench.report,
+  }
+}
+
+pub fn Office.path(self) -> Text { "/laptops/{@id}" }
+
+pub fn Office.report(edit self) -> Reply {
+  reply = @laptop.post("/reports", json.encode(@next))
+  @next.sequence += 1
+  reply
 }

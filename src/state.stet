@@ -3,13 +3,19 @@
 import server/private_rows { Private }
 import server/saved_state { Tx }
 import server/store
+import ./tracker { Tracker }
 
 // An employee's role is 0.
 pub const admin_role = 1
 
 pub type LaptopName = Text where 1 <= it.size <= 200
 
-pub data Laptop { name: LaptopName }
+// `key_id` names the laptop's API key, and isn't a secret. `tracker` is none until the laptop's
+// first report.
+pub data Laptop { name: LaptopName, key_id: Text, last_sequence: Int = 0, tracker: Tracker? = none }
+
+// Says whether this is the id of a caller who signed in with the laptop's key.
+pub fn Laptop.has_key(self, caller_id: Str) -> Bool { caller_id == "key:{@key_id}" }
 
 pub data LaptopIndexes { owner: store.Index<Text> }
 
@@ -39,5 +45,16 @@ pub State is saved_state.Stored {
     )
 
     tx.guard_rule("only an administrator adds, removes or reassigns a laptop", owners_are_kept)
+
+    changed_by_its_own = laptops.all_old_rows(before.laptops, stored => {
+      tx.role >= admin_role
+        or stored.owner == tx.user_id
+        or stored.read(private_rows.read_as(stored.owner)) is some(it) and it.has_key(tx.user_id)
+    })
+
+    tx.guard_rule(
+      "only its owner, its key or an administrator changes a laptop",
+      changed_by_its_own,
+    )
   }
 }

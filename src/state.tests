@@ -13,7 +13,7 @@ fn is_allowed(user_id: Str, make_edit: fn(edit State)) -> Bool {
 }
 
 fn put_laptop(edit state: State, id: Str, owner: Str, name: LaptopName = "old name") {
-  state.laptops.put(id, Private(owner, Laptop { name }))
+  state.laptops.put(id, Private(owner, Laptop { name, key_id: id }))
 }
 
 test "only an administrator adds, removes or reassigns a laptop" {
@@ -21,4 +21,10 @@ test "only an administrator adds, removes or reassigns a laptop" {
   expect not is_allowed("ann", state => put_laptop(edit state, "b", "ann"))
   expect not is_allowed("ann", state => state.laptops.remove("a"))
   expect not is_allowed("ann", state => put_laptop(edit state, "a", "bo"))
+}
+
+test "only its owner, its key or an administrator changes a laptop" {
+  for (user_id, allowed) in [("ann", true), ("key:a", true), ("bo", false), ("key:b", false)] {
+    expect is_allowed(user_id, state => put_laptop(edit state, "a", "ann", "new name")) == allowed
+  }
 }

@@ -1,0 +1,42 @@
+import server/scenarios { kill, start }
+import ./scenes { set_up_office, with_server }
+
+with scenarios
+
+test "a report is saved, and the owner sees its updates until the laptop restarts" {
+  with_server(() => {
+    var office = set_up_office("ann")
+    expect office.report().text_at("restart.updates.0.id") == "kernel"
+
+    kill()
+    start([])
+    expect office.owner.get(office.path()).text_at("restart.due_at").starts_with("2027-03-03T09:")
+
+    office.next.boot = "second"
+    expect office.report().json_at("restart") == "null"
+    expect office.owner.get(office.path()).json_at("restart") == "null"
+  })
+}
+
+test "a report that arrives late or twice changes nothing" {
+  with_server(() => {
+    var office = set_up_office("ann")
+    office.laptop = office.laptop.with_header("idempotency-key", "same")
+    early = copy office.next
+    office.next.boot = "second"
+    expect office.report().status() == 200
+
+    office.next = early
+    expect office.report().text_at("error") == "stale"
+    expect office.owner.get(office.path()).json_at("restart") == "null"
+  })
+}
+
+test "a laptop's key can only report, and a person can't" {
+  with_server(() => {
+    var office = set_up_office("ann")
+    expect office.laptop.get("/laptops").status() == 401
+    office.laptop = office.owner
+    expect office.report().status() == 401
+  })
+}

@@ -1,6 +1,7 @@
 // A laptop on a test bench, which reports to a Tracker with no server in between.
 import ./policy { Severity }
-import ./report { Battery, Label, LocalTime, Report, Update }
+import ./prompt { Level }
+import ./report { Answer, Battery, Label, LocalTime, Outcome, Report, Update }
 import ./restart { Restart }
 import ./tracker { Tracker }
 
@@ -26,6 +27,7 @@ pub fn Bench.new() -> Bench {
 pub fn Bench.report_after(edit self, silence: Duration) {
   @now += silence
   @tracker.take_report(@report, @now)
+  @report.answers = []
 }
 
 pub fn Bench.install(edit self, id: Label, severity: Severity) {
@@ -33,3 +35,32 @@ pub fn Bench.install(edit self, id: Label, severity: Severity) {
 }
 
 pub fn Bench.pending(self) -> Restart { @tracker.pending else panic("no restart is pending") }
+
+// Returns the level of the prompt that the laptop has been told to show.
+pub fn Bench.showing(self) -> Level? {
+  if @tracker.instruction() is :show(prompt) { prompt.level } else { none }
+}
+
+// Has the next report answer the prompt that the laptop has been told to show, if there is one.
+pub fn Bench.answer(edit self, outcome: Outcome) {
+  if @tracker.instruction() is :show(prompt) {
+    @report.answers = [Answer { prompt: prompt.number, outcome }]
+  }
+}
+
+// Reports twice a minute for this long, and gives every prompt the same answer.
+pub fn Bench.run_for(edit self, time: Duration, outcome: Outcome) {
+  for _ in 0..time / 30s {
+    @answer(outcome)
+    @report_after(30s)
+  }
+}
+
+// A laptop that has just become overdue, without ever displaying a reminder.
+pub fn overdue() -> Bench {
+  var laptop = Bench()
+  laptop.install("kernel", :critical)
+  laptop.report_after(0s)
+  for _ in 0..4 { laptop.report_after(12h) }
+  laptop
+}

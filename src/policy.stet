@@ -6,3 +6,20 @@ pub table Severity | grace: Duration {
   important        | 7 * 24h
   routine          | 14 * 24h
 }
+
+// Until a laptop is overdue, it shows a reminder this often.
+pub const reminder_interval = 24h
+
+// A request that's displayed for this long with no answer uses up a deferral.
+pub const time_to_answer = 1h
+
+// Each restart can be put off this many times, by this much.
+pub const max_deferrals = 3
+pub const deferral_length = 4h
+
+// A laptop isn't asked to restart with less charge than this, unless it's plugged in.
+pub const min_battery_percent = 20
+
+// A laptop should report this often. After a longer gap, it's taken to have been asleep or offline.
+pub const report_interval = 5m
+pub const longest_gap = 10m

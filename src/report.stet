@@ -15,6 +15,7 @@ pub data Report {
   battery: Battery,
   presenting: Bool,
   updates: Updates,
+  answers: Answers = [],
 }
 
 pub Report is Json
@@ -23,6 +24,17 @@ pub Report is Json
 // lets a list that's out of date, or arrives late, still show which updates a restart has cleared.
 pub data Update { id: Label, severity: Severity, installed_in_boot: Label? }
 pub type Updates = List<Update> where it.size <= 500, "can have at most 500 updates"
+
+// What became of the prompt with this number. A prompt that has no answer counts as not displayed.
+pub data Answer { prompt: Int, outcome: Outcome }
+pub type Outcome = not_displayed | displayed | deferred
+
+pub type Answers = List<Answer>
+  where it.size <= 50 and is_one_each(it), "can have one answer for each prompt, and at most 50"
+
+fn is_one_each(answers: [Answer]) -> Bool {
+  answers.all(answer => answers.count(other => other.prompt == answer.prompt) == 1)
+}
 
 pub type Percent = Int where 0 <= it <= 100
 pub data Battery { percent: Percent, plugged_in: Bool }
@@ -46,4 +58,8 @@ pub LocalTime is FromText {
 // The updates that are installed, and take effect at the next restart.
 pub fn Report.awaiting_restart(self) -> List<Update> {
   @updates.filter(update => update.installed_in_boot == @boot)
+}
+
+pub fn Report.outcome_of(self, prompt: Int) -> Outcome {
+  @answers.first_where(answer => answer.prompt == prompt)?.outcome else :not_displayed
 }

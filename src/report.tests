@@ -17,3 +17,10 @@ test "a report has to say whether it's presenting, and what its offset is" {
   expect not reads_with(`"presenting":false,`, "")
   expect not reads_with(`"percent":80`, `"percent":101`)
 }
+
+test "a report can't answer one prompt twice" {
+  answers =
+    `"answers":[{"prompt":1,"outcome":"displayed"},{"prompt":2,"outcome":"deferred"}],"boot"`
+  expect reads_with(`"boot"`, answers)
+  expect not reads_with(`"boot"`, answers.replace("2", "1"))
+}

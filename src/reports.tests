@@ -1,4 +1,4 @@
-import server/scenarios { kill, start }
+import server/scenarios { day, kill, start, wait }
 import ./scenes { set_up_office, with_server }
 
 with scenarios
@@ -38,5 +38,22 @@ test "a laptop's key can only report, and a person can't" {
     expect office.laptop.get("/laptops").status() == 401
     office.laptop = office.owner
     expect office.report().status() == 401
+  })
+}
+
+test "a laptop is told to remind, to ask once it's overdue, and to postpone" {
+  with_server(() => {
+    var office = set_up_office("ann")
+    reminder = office.report()
+    expect reminder.text_at("action") == "show" and reminder.text_at("prompt.level") == "reminder"
+
+    wait(2 * day)
+    request = office.report()
+    expect request.text_at("prompt.level") == "request"
+    expect request.int_at("prompt.seconds_left") == 3_600
+
+    deferred = office.answer(request, :deferred)
+    expect deferred.text_at("action") == "postpone" and deferred.text_at("reason") == "deferred"
+    expect deferred.int_at("restart.deferrals_left") == 2
   })
 }

@@ -1,8 +1,20 @@
 // The one restart that a laptop needs, however many updates are waiting for it.
-import ./report { Update }
+import ./policy
+import ./prompt { Level, Prompt }
+import ./report { Outcome, Update }
 
-// The laptop is overdue from `due` on.
-pub data Restart { updates: List<Update>, due: Moment }
+pub type Deferrals = Int where 0 <= it <= policy.max_deferrals
+
+// The laptop is overdue from `due` on. `prompt` is the one that's open. It's sent with every reply
+// until it closes, so nothing is lost with a reply.
+pub data Restart {
+  updates: List<Update>,
+  due: Moment,
+  reminded_at: Moment? = none,
+  deferrals_used: Deferrals = 0,
+  deferred_until: Moment? = none,
+  prompt: Prompt? = none,
+}
 
 // Returns the earliest deadline that any of these updates would get if it were new.
 pub fn deadline_for(updates: [Update], now: Moment) -> Moment? {
@@ -15,4 +27,54 @@ pub fn deadline_for(updates: [Update], now: Moment) -> Moment? {
 pub fn Restart.fold_in(edit self, take updates: List<Update>, deadline: Moment) {
   @updates = updates
   @due = min(@due, deadline)
+}
+
+pub fn Restart.deferrals_left(self) -> Int { policy.max_deferrals - @deferrals_used }
+
+pub fn Restart.is_deferred(self, now: Moment) -> Bool {
+  @deferred_until is some(until) and now < until
+}
+
+// This closes the open prompt, so that it can't use up another one.
+pub fn Restart.spend_deferral(edit self, now: Moment) {
+  require @deferrals_used < policy.max_deferrals
+
+  @deferrals_used += 1
+  @deferred_until = now + policy.deferral_length
+  @prompt = none
+}
+
+// Acts on what became of the open prompt in the `gap` since the last report. `is_free` is false if
+// the person couldn't have restarted just now.
+pub fn Restart.follow_prompt(
+  edit self,
+  outcome: Outcome,
+  is_free: Bool,
+  gap: Duration,
+  now: Moment,
+) {
+  edit prompt = @prompt else return
+  is_displayed = outcome is not :not_displayed
+  prompt.run_clock(is_displayed and is_free, gap)
+
+  match prompt.level {
+    :reminder => if is_displayed {
+      @reminded_at = now
+      @prompt = none
+    }
+    :request => if outcome is :deferred or prompt.has_run_out() { @spend_deferral(now) }
+  }
+}
+
+// Returns the kind of prompt that should be open now.
+pub fn Restart.level_needed(self, is_installing: Bool, now: Moment) -> Level? {
+  if @is_deferred(now) { return none }
+
+  if now < @due {
+    // While there's time, wait for the rest of the updates, so that one restart will do for all.
+    was_reminded = @reminded_at is some(at) and now - at < policy.reminder_interval
+    return if was_reminded or is_installing { none } else { :reminder }
+  }
+
+  if @deferrals_left() > 0 { :request } else { none }
 }

@@ -3,7 +3,7 @@ import json
 import server/scenarios { Reply, TestClient, anonymous, as_user }
 import ./bench { Bench }
 import ./main
-import ./report { Report }
+import ./report { Answer, Outcome, Report }
 
 pub fn with_server(scenario: fn()) {
   scenarios.run(main.main, settings: ["ADMIN_NAME=root", "ADMIN_PASSWORD=root password"], scenario)
@@ -49,5 +49,12 @@ pub fn Office.path(self) -> Text { "/laptops/{@id}" }
 pub fn Office.report(edit self) -> Reply {
   reply = @laptop.post("/reports", json.encode(@next))
   @next.sequence += 1
+  @next.answers = []
   reply
+}
+
+// Reports what became of the prompt in an earlier reply.
+pub fn Office.answer(edit self, earlier: Reply, outcome: Outcome) -> Reply {
+  @next.answers = [Answer { prompt: earlier.int_at("prompt.number"), outcome }]
+  @report()
 }

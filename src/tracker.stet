@@ -2,6 +2,8 @@
 // always passed in.
 import time
 import server/store
+import ./policy
+import ./prompt { Prompt }
 import ./report { Battery, Label, Report }
 import ./restart { Restart, deadline_for }
 
@@ -12,6 +14,7 @@ pub data Contact {
   offset: time.Offset,
   battery: Battery,
   is_presenting: Bool,
+  is_installing: Bool,
 }
 
 fn Contact.of(report: Report, now: Moment) -> Contact {
@@ -21,11 +24,33 @@ fn Contact.of(report: Report, now: Moment) -> Contact {
     offset: report.local_time.offset,
     battery: report.battery,
     is_presenting: report.presenting,
+    is_installing: report.updates.any(update => update.installed_in_boot is none),
   }
 }
 
-// `pending` is none if no installed update is waiting for a restart.
-pub type Tracker { pub readonly last: Contact, pub readonly pending: Restart? = none }
+// Why a laptop that needs a restart should show nothing for now.
+pub type Reason = presenting | low_battery | deferred | installing | reminded
+
+// Returns what keeps the person from agreeing to a restart, if anything does.
+fn Contact.obstacle(self) -> Reason? {
+  if @is_presenting { return :presenting }
+  if @battery.percent < policy.min_battery_percent and not @battery.plugged_in {
+    return :low_battery
+  }
+
+  none
+}
+
+pub type Instruction = nothing | postpone(Reason) | show(Prompt)
+
+// `pending` is none if no installed update is waiting for a restart. Prompts are numbered across
+// restarts, so that a late answer can't be taken for a newer prompt's.
+pub type Tracker {
+  pub readonly last: Contact,
+  pub readonly pending: Restart? = none,
+  latest_prompt: Int = 0,
+}
+
 pub Tracker is store.Row
 
 // Makes a tracker that's ready to take a laptop's first report.
@@ -34,6 +59,7 @@ pub fn Tracker.new(first: Report, now: Moment) -> Tracker {
 }
 
 pub fn Tracker.take_report(edit self, report: Report, now: Moment) {
+  gap = now - @last.at
   if report.boot != @last.boot { @pending = none }
   @last = Contact.of(report, now)
 
@@ -45,5 +71,26 @@ pub fn Tracker.take_report(edit self, report: Report, now: Moment) {
 
   var restart = @pending else Restart { updates: [], due: deadline }
   restart.fold_in(updates, deadline)
+
+  is_free = @last.obstacle() is none
+  if restart.prompt?.number is some(number) {
+    restart.follow_prompt(report.outcome_of(number), is_free, gap, now)
+  }
+
+  needed = restart.level_needed(@last.is_installing, now)
+  if is_free and needed != restart.prompt?.level {
+    if needed is not none { @latest_prompt += 1 }
+    restart.prompt = needed.map(level => Prompt { number: @latest_prompt, level })
+  }
+
   @pending = restart
+}
+
+// Returns what the laptop should do, given its last report.
+pub fn Tracker.instruction(self) -> Instruction {
+  restart = @pending else return :nothing
+  if @last.obstacle() is some(reason) { return :postpone(reason) }
+  if restart.prompt is some(prompt) { return :show(prompt) }
+  if restart.is_deferred(@last.at) { return :postpone(:deferred) }
+  :postpone(if @last.is_installing { :installing } else { :reminded })
 }

@@ -1,4 +1,4 @@
-import ./bench { Bench, start }
+import ./bench { Bench, overdue, start }
 import ./report { Update }
 
 const day = 24h
@@ -55,4 +55,82 @@ test "an update that's installed just after a restart gets a deadline of its own
   laptop.report_after(day)
   expect laptop.pending().updates.map(update => update.id) == ["browser"]
   expect laptop.pending().due == start + 15 * day
+}
+
+test "a reminder is offered until it's displayed, then once a day, and is free to put off" {
+  var laptop = Bench()
+  laptop.install("browser", :routine)
+  laptop.run_for(1h, :not_displayed)
+  expect laptop.showing() == :reminder
+
+  laptop.run_for(day, :deferred)
+  expect laptop.tracker.instruction() == :postpone(:reminded)
+  laptop.report_after(30s)
+  expect laptop.showing() == :reminder
+  expect laptop.pending().deferrals_used == 0
+}
+
+test "an update that's still installing holds back reminders, but not requests" {
+  var laptop = Bench()
+  laptop.report.updates = [Update { id: "driver", severity: :routine, installed_in_boot: none }]
+  laptop.install("kernel", :critical)
+  laptop.report_after(0s)
+  expect laptop.tracker.instruction() == :postpone(:installing)
+  laptop.report_after(2 * day)
+  expect laptop.showing() == :request
+}
+
+test "a request that's never displayed never uses up a deferral" {
+  var laptop = overdue()
+  laptop.run_for(3 * day, :not_displayed)
+  expect laptop.showing() == :request and laptop.pending().deferrals_used == 0
+}
+
+test "deferring buys four hours, and is charged once even if the answer is sent again" {
+  var laptop = overdue()
+  laptop.answer(:deferred)
+  answers = copy laptop.report.answers
+  for silence in [0s, 4h - 1s] {
+    laptop.report.answers = answers
+    laptop.report_after(silence)
+    expect laptop.tracker.instruction() == :postpone(:deferred)
+  }
+
+  for silence in [1s, 5m] {
+    laptop.report.answers = answers
+    laptop.report_after(silence)
+    expect laptop.showing() == :request and laptop.pending().deferrals_used == 1
+  }
+}
+
+test "an ignored request uses up a deferral after an hour that the person was there for" {
+  var laptop = overdue()
+  laptop.run_for(30m + 30s, :displayed)  // Its clock starts at the first of these reports.
+
+  laptop.answer(:displayed)
+  laptop.report_after(3h)             // The lid was shut.
+  laptop.run_for(3h, :not_displayed)  // The screen was locked.
+
+  laptop.run_for(30m, :displayed)
+  expect laptop.pending().deferrals_used == 0
+  laptop.run_for(30s, :displayed)
+  expect laptop.pending().deferrals_used == 1
+}
+
+test "a presentation or a low battery holds a request back, and stops its clock" {
+  var laptop = overdue()
+  laptop.run_for(59m, :displayed)
+  laptop.report.presenting = true
+  laptop.answer(:displayed)
+  laptop.report_after(5m)
+  expect laptop.tracker.instruction() == :postpone(:presenting)
+
+  laptop.report.presenting = false
+  laptop.report.battery.percent = 19
+  laptop.run_for(2h, :displayed)
+  expect laptop.tracker.instruction() == :postpone(:low_battery)
+
+  laptop.report.battery.plugged_in = true
+  laptop.report_after(5m)
+  expect laptop.showing() == :request and laptop.pending().deferrals_used == 0
 }

@@ -2,12 +2,13 @@
 // to a row isn't sent by accident.
 import json { Json }
 import ./policy { Severity }
+import ./prompt { Level }
 import ./state { Laptop }
-import ./tracker { Tracker }
+import ./tracker { Reason, Tracker }
 
 pub data UpdateView { id: Text, severity: Severity }
 
-pub data RestartView { updates: List<UpdateView>, due_at: Moment }
+pub data RestartView { updates: List<UpdateView>, due_at: Moment, deferrals_left: Int }
 pub RestartView is Json { writes_null = true }
 
 fn restart_view(tracker: Tracker) -> RestartView? {
@@ -15,14 +16,43 @@ fn restart_view(tracker: Tracker) -> RestartView? {
   RestartView {
     updates: restart.updates.map(update => UpdateView { id: update.id, severity: update.severity }),
     due_at: restart.due,
+    deferrals_left: restart.deferrals_left(),
   }
 }
 
+pub type Action = nothing | postpone | show
+
+// `seconds_left` is how much longer the prompt has to be displayed before the next step.
+pub data PromptView { number: Int, level: Level, seconds_left: Int }
+
 // The reply to a report.
-pub data Directions { restart: RestartView? }
+pub data Directions {
+  action: Action,
+  reason: Reason? = none,
+  prompt: PromptView? = none,
+  restart: RestartView?,
+  report_again_in_seconds: Int,
+}
+
 pub Directions is Json { writes_null = true }
 
-pub fn for_laptop(tracker: Tracker) -> Directions { Directions { restart: restart_view(tracker) } }
+pub fn for_laptop(tracker: Tracker) -> Directions {
+  plain = Directions {
+    action: :nothing,
+    restart: restart_view(tracker),
+    report_again_in_seconds: policy.report_interval.seconds(),
+  }
+
+  match tracker.instruction() {
+    :nothing => plain
+    :postpone(reason) => Directions { ..plain, action: :postpone, reason }
+    :show(prompt) => {
+      seconds_left = (prompt.level.lasts - prompt.elapsed).round_up(1s).seconds()
+      shown = PromptView { number: prompt.number, level: prompt.level, seconds_left }
+      Directions { ..plain, action: :show, prompt: shown }
+    }
+  }
+}
 
 pub data OwnLaptop { id: Text, name: Text, last_seen_at: Moment?, restart: RestartView? }
 pub OwnLaptop is Json { writes_null = true }

@@ -1,0 +1,22 @@
+// Something that a laptop is asked to show, and how long the person has really had it in front of
+// them.
+import ./policy
+
+// From the quietest to the most insistent. `lasts` is how long the person gets with it.
+pub table Level | lasts: Duration {
+  reminder      | 0s
+  request       | policy.time_to_answer
+}
+
+// `is_running` says whether the person could see the prompt at the laptop's last report. `elapsed`
+// adds up the time between such reports.
+pub data Prompt { number: Int, level: Level, is_running: Bool = false, elapsed: Duration = 0s }
+
+// `gap` is the time since the last report. It counts only if the prompt was seen at both ends, and
+// it's too short for the laptop to have slept for long.
+pub fn Prompt.run_clock(edit self, is_seen: Bool, gap: Duration) {
+  if @is_running and is_seen and gap <= policy.longest_gap { @elapsed += gap }
+  @is_running = is_seen
+}
+
+pub fn Prompt.has_run_out(self) -> Bool { @elapsed >= @level.lasts }

@@ -64,3 +64,30 @@ pub fn overdue() -> Bench {
   for _ in 0..4 { laptop.report_after(12h) }
   laptop
 }
+
+// A laptop that has just been told to show its final warning.
+pub fn out_of_deferrals() -> Bench {
+  var laptop = overdue()
+  laptop.run_for(3 * (4h + 30s), :deferred)
+  expect laptop.showing() == :final_warning
+  laptop
+}
+
+// A laptop that will be told to restart if it displays its countdown for 30 seconds more.
+pub fn about_to_restart() -> Bench {
+  var laptop = out_of_deferrals()
+  laptop.run_for(2h + 30s + 10m, :displayed)
+  expect laptop.showing() == :countdown
+  laptop
+}
+
+// Reports that every prompt is displayed, and returns how long it takes to be told to restart.
+pub fn Bench.time_to_restart(edit self) -> Duration {
+  began = @now
+  while @tracker.instruction() is not :restart {
+    expect @now - began < 30 * 24h
+    @run_for(30s, :displayed)
+  }
+
+  @now - began
+}

@@ -17,9 +17,20 @@ pub const time_to_answer = 1h
 pub const max_deferrals = 3
 pub const deferral_length = 4h
 
+// With no deferrals left, a final warning is displayed for this long, and then a countdown.
+pub const warning_period = 2h
+pub const countdown_length = 10m
+
+// A laptop that hasn't reported for this long starts its warning period again.
+pub const long_absence = 24h
+
 // A laptop isn't asked to restart with less charge than this, unless it's plugged in.
 pub const min_battery_percent = 20
 
 // A laptop should report this often. After a longer gap, it's taken to have been asleep or offline.
 pub const report_interval = 5m
 pub const longest_gap = 10m
+
+// The same for a countdown, which is too short to lose ten minutes of.
+pub const countdown_report_interval = 30s
+pub const longest_countdown_gap = 90s

@@ -6,17 +6,31 @@ import ./policy
 pub table Level | lasts: Duration {
   reminder      | 0s
   request       | policy.time_to_answer
+  final_warning | policy.warning_period
+  countdown     | policy.countdown_length
 }
+
+pub fn Level.is_countdown(self) -> Bool { self is :countdown }
 
 // `is_running` says whether the person could see the prompt at the laptop's last report. `elapsed`
 // adds up the time between such reports.
 pub data Prompt { number: Int, level: Level, is_running: Bool = false, elapsed: Duration = 0s }
 
 // `gap` is the time since the last report. It counts only if the prompt was seen at both ends, and
-// it's too short for the laptop to have slept for long.
+// it's too short for the laptop to have slept for long. Any other gap pauses a prompt, but puts a
+// countdown back to its start, since the person needs those minutes in one piece to save their
+// work.
 pub fn Prompt.run_clock(edit self, is_seen: Bool, gap: Duration) {
-  if @is_running and is_seen and gap <= policy.longest_gap { @elapsed += gap }
+  longest = if @level.is_countdown() { policy.longest_countdown_gap } else { policy.longest_gap }
+  if @is_running and is_seen and gap <= longest {
+    @elapsed += gap
+  } else if @level.is_countdown() {
+    @elapsed = 0s
+  }
+
   @is_running = is_seen
 }
 
 pub fn Prompt.has_run_out(self) -> Bool { @elapsed >= @level.lasts }
+
+pub fn Prompt.is_finished_countdown(self) -> Bool { @level.is_countdown() and @has_run_out() }

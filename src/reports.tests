@@ -57,3 +57,24 @@ test "a laptop is told to remind, to ask once it's overdue, and to postpone" {
     expect deferred.int_at("restart.deferrals_left") == 2
   })
 }
+
+test "a laptop that does as it's told is walked all the way to a restart" {
+  with_server(() => {
+    var office = set_up_office("ann")
+    _ = office.report()
+    wait(2 * day)
+    for _ in 0..3 {
+      _ = office.answer(office.report(), :deferred)
+      wait(4h)
+    }
+
+    var reply = office.report(), levels = List<Text>()
+    while reply.text_at("action") == "show" {
+      levels.push_unique(reply.text_at("prompt.level"))
+      wait(reply.int_at("report_again_in_seconds") * 1s)
+      reply = office.answer(reply, :displayed)
+    }
+
+    expect levels == ["final_warning", "countdown"] and reply.text_at("action") == "restart"
+  })
+}

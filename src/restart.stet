@@ -63,7 +63,21 @@ pub fn Restart.follow_prompt(
       @prompt = none
     }
     :request => if outcome is :deferred or prompt.has_run_out() { @spend_deferral(now) }
+    :final_warning | :countdown => {}
   }
+}
+
+// Forgets every prompt from before a long absence, so that the warning period starts again. The
+// deadline stays, and so does the count of deferrals.
+pub fn Restart.start_over(edit self) {
+  @prompt = none
+  @reminded_at = none
+  @deferred_until = none
+}
+
+fn Restart.is_warned(self) -> Bool {
+  prompt = @prompt else return false
+  prompt.level is :countdown or (prompt.level is :final_warning and prompt.has_run_out())
 }
 
 // Returns the kind of prompt that should be open now.
@@ -76,5 +90,6 @@ pub fn Restart.level_needed(self, is_installing: Bool, now: Moment) -> Level? {
     return if was_reminded or is_installing { none } else { :reminder }
   }
 
-  if @deferrals_left() > 0 { :request } else { none }
+  if @deferrals_left() > 0 { return :request }
+  if @is_warned() { :countdown } else { :final_warning }
 }

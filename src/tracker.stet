@@ -41,7 +41,7 @@ fn Contact.obstacle(self) -> Reason? {
   none
 }
 
-pub type Instruction = nothing | postpone(Reason) | show(Prompt)
+pub type Instruction = nothing | postpone(Reason) | show(Prompt) | restart
 
 // `pending` is none if no installed update is waiting for a restart. Prompts are numbered across
 // restarts, so that a late answer can't be taken for a newer prompt's.
@@ -58,6 +58,9 @@ pub fn Tracker.new(first: Report, now: Moment) -> Tracker {
   Tracker { last: Contact.of(first, now) }
 }
 
+// If the server's clock was set back, there's no telling how long the laptop was away.
+fn is_long_absence(gap: Duration) -> Bool { gap >= policy.long_absence or gap < 0s }
+
 pub fn Tracker.take_report(edit self, report: Report, now: Moment) {
   gap = now - @last.at
   if report.boot != @last.boot { @pending = none }
@@ -70,6 +73,7 @@ pub fn Tracker.take_report(edit self, report: Report, now: Moment) {
   }
 
   var restart = @pending else Restart { updates: [], due: deadline }
+  if is_long_absence(gap) { restart.start_over() }
   restart.fold_in(updates, deadline)
 
   is_free = @last.obstacle() is none
@@ -90,7 +94,10 @@ pub fn Tracker.take_report(edit self, report: Report, now: Moment) {
 pub fn Tracker.instruction(self) -> Instruction {
   restart = @pending else return :nothing
   if @last.obstacle() is some(reason) { return :postpone(reason) }
-  if restart.prompt is some(prompt) { return :show(prompt) }
+  if restart.prompt is some(prompt) {
+    return if prompt.is_finished_countdown() { :restart } else { :show(prompt) }
+  }
+
   if restart.is_deferred(@last.at) { return :postpone(:deferred) }
   :postpone(if @last.is_installing { :installing } else { :reminded })
 }

@@ -1,4 +1,4 @@
-import ./bench { Bench, overdue, start }
+import ./bench { Bench, about_to_restart, out_of_deferrals, overdue, start }
 import ./report { Update }
 
 const day = 24h
@@ -133,4 +133,84 @@ test "a presentation or a low battery holds a request back, and stops its clock"
   laptop.report.battery.plugged_in = true
   laptop.report_after(5m)
   expect laptop.showing() == :request and laptop.pending().deferrals_used == 0
+}
+
+// Each prompt's clock starts at the report after the one that opened it.
+const whole_countdown = 30s + 10m
+const whole_warning = 30s + 2h
+
+test "someone who ignores everything gets three deferrals, a warning and a countdown" {
+  var laptop = overdue()
+  expect laptop.time_to_restart() == 3 * (30s + 1h + 4h) + whole_warning + whole_countdown
+}
+
+test "a final warning and a countdown can't be deferred" {
+  var laptop = out_of_deferrals()
+  laptop.run_for(whole_warning + whole_countdown, :deferred)
+  expect laptop.tracker.instruction() is :restart
+}
+
+test "a final warning that isn't displayed never leads to a countdown" {
+  var laptop = out_of_deferrals()
+  laptop.run_for(3 * day, :not_displayed)
+  expect laptop.time_to_restart() == whole_warning + whole_countdown
+}
+
+test "after a long absence the warning starts again, whatever the laptop says it displayed" {
+  var laptop = about_to_restart()
+  laptop.answer(:displayed)
+  laptop.report_after(each(day, 400 * day, -1h))
+  expect laptop.showing() == :final_warning
+  expect laptop.time_to_restart() == whole_warning + whole_countdown
+}
+
+test "a laptop that became overdue while it was away still has its deferrals" {
+  var laptop = Bench()
+  laptop.install("kernel", :critical)
+  laptop.report_after(0s)
+  laptop.report_after(90 * day)
+  expect laptop.showing() == :request and laptop.pending().deferrals_left() == 3
+}
+
+test "a night's sleep only pauses the warning" {
+  var laptop = out_of_deferrals()
+  laptop.run_for(30s + 1h, :displayed)
+  laptop.report_after(day - 1s)
+  expect laptop.time_to_restart() == 30s + 1h + whole_countdown
+}
+
+test "no countdown begins during a presentation" {
+  var laptop = out_of_deferrals()
+  laptop.run_for(2h, :displayed)
+  laptop.report.presenting = true
+  laptop.run_for(5h, :displayed)
+  expect laptop.tracker.instruction() == :postpone(:presenting)
+
+  laptop.report.presenting = false
+  laptop.report_after(30s)
+  expect laptop.showing() == :final_warning
+}
+
+test "a countdown that's interrupted starts again from the top" {
+  var laptop = about_to_restart()
+  interruption = each("presentation", "battery", "sleep", "lock")
+  laptop.answer(if interruption == "lock" { :not_displayed } else { :displayed })
+  laptop.report.presenting = interruption == "presentation"
+  laptop.report.battery.percent = if interruption == "battery" { 19 } else { 20 }
+  laptop.report_after(if interruption == "sleep" { 91s } else { 30s })
+
+  laptop.report.presenting = false
+  laptop.report.battery.percent = 20
+  laptop.run_for(10m - 30s, :displayed)
+  expect laptop.showing() == :countdown
+  expect laptop.time_to_restart() <= 90s
+}
+
+test "a restart gives the next one all of its deferrals" {
+  var laptop = about_to_restart()
+  laptop.answer(:deferred)
+  laptop.report.boot = "second"
+  laptop.install("browser", :routine)
+  laptop.report_after(30s)
+  expect laptop.showing() == :reminder and laptop.pending().deferrals_left() == 3
 }

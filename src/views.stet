@@ -20,7 +20,7 @@ fn restart_view(tracker: Tracker) -> RestartView? {
   }
 }
 
-pub type Action = nothing | postpone | show
+pub type Action = nothing | postpone | show | restart
 
 // `seconds_left` is how much longer the prompt has to be displayed before the next step.
 pub data PromptView { number: Int, level: Level, seconds_left: Int }
@@ -37,13 +37,16 @@ pub data Directions {
 pub Directions is Json { writes_null = true }
 
 pub fn for_laptop(tracker: Tracker) -> Directions {
+  instruction = tracker.instruction()
+  is_counting = instruction is :show(open) and open.level.is_countdown()
+  interval = if is_counting { policy.countdown_report_interval } else { policy.report_interval }
   plain = Directions {
     action: :nothing,
     restart: restart_view(tracker),
-    report_again_in_seconds: policy.report_interval.seconds(),
+    report_again_in_seconds: interval.seconds(),
   }
 
-  match tracker.instruction() {
+  match instruction {
     :nothing => plain
     :postpone(reason) => Directions { ..plain, action: :postpone, reason }
     :show(prompt) => {
@@ -51,6 +54,7 @@ pub fn for_laptop(tracker: Tracker) -> Directions {
       shown = PromptView { number: prompt.number, level: prompt.level, seconds_left }
       Directions { ..plain, action: :show, prompt: shown }
     }
+    :restart => Directions { ..plain, action: :restart }
   }
 }
 

@@ -49,9 +49,10 @@ fn replace_key(admin: Staff<Text>, request: Request, id: Str) -> Response {
 }
 
 fn list_laptops(admin: Staff<Text>, request: Request, wanted: Wanted) -> Page<FleetLaptop> {
+  now = Clock.now()
   database.read(request, state => {
     page = state.laptops.all().page(wanted.from, wanted.limit, (id, stored) => {
-      views.for_admin(id, stored.owner, access.read_as_admin(admin, stored))
+      views.for_admin(id, stored.owner, access.read_as_admin(admin, stored), now)
     })
 
     Page { items: page.items, next: page.next }

@@ -2,7 +2,9 @@
 import json
 import server/access_test { Customer }
 import server/request_search
-import server/scenarios
+import server/scenarios { day, wait }
+import ./policy { Severity }
+import ./report { Answer, Update }
 import ./scenes { set_up_office, signed_in, with_server }
 
 with scenarios
@@ -10,7 +12,17 @@ with scenarios
 // Here a customer is one employee.
 fn set_up_employee(name: Str) -> Customer {
   var office = set_up_office(name)
+  office.next.updates =
+    Severity.all.map(severity => Update { id: severity.name, severity, installed_in_boot: "first" })
   _ = office.report()
+
+  wait(2 * day)
+  office.next.answers = [
+    Answer { prompt: 1, outcome: :deferred },
+    Answer { prompt: 2, outcome: :displayed },
+  ]
+  _ = office.report()
+  _ = office.owner.post("{office.path()}/deferrals", "")
 
   password = "{name} password"
   change = json.object().put("old_password", password).put("password", password).finish()

@@ -1,21 +1,27 @@
-// The routes by which employees see their own laptops.
-import server/http { Request, SignedIn }
+// The routes by which employees see their own laptops, and say when they may restart.
+import error
+import server/http { Request, Response, SignedIn }
+import server/private_rows { Private }
 import server/verbs { Verbs }
 import ./access
 import ./paging { Page, Wanted }
+import ./restart { Refusal }
 import ./state { database }
+import ./tracker { Tracker }
 import ./views { OwnLaptop }
 
 pub fn add_routes(edit router: http.Router<Text>) {
   router.read("GET /laptops", list_laptops)
   router.read("GET /laptops/:id", show_laptop)
+  router.write("POST /laptops/:id/deferrals", defer)
 }
 
 fn list_laptops(caller: SignedIn<Text>, request: Request, wanted: Wanted) -> Page<OwnLaptop> {
+  now = Clock.now()
   database.read(request, state => {
     rows = state.laptops.all_with_key(it => it.owner, caller.id)
     page = rows.page(wanted.from, wanted.limit, (id, stored) => {
-      views.for_owner(id, try access.read_as_owner(caller, stored))
+      views.for_owner(id, try access.read_as_owner(caller, stored), now)
     })
 
     Page { items: page.items, next: page.next }
@@ -23,5 +29,29 @@ fn list_laptops(caller: SignedIn<Text>, request: Request, wanted: Wanted) -> Pag
 }
 
 fn show_laptop(caller: SignedIn<Text>, id: Str) -> OwnLaptop {
-  views.for_owner(id, access.own_laptop(database.state(), caller, id))
+  views.for_owner(id, access.own_laptop(database.state(), caller, id), Clock.now())
+}
+
+fn defer(caller: SignedIn<Text>, request: Request, id: Str) -> Response {
+  change_restart(caller, request, id, (tracker, now) => tracker.defer(now))
+}
+
+// Makes one change to the restart of the caller's laptop, and replies with the laptop.
+inline fn change_restart(
+  caller: SignedIn<Text>,
+  request: Request,
+  id: Str,
+  change: pure fn(edit Tracker, Moment) fails Refusal,
+) -> Response {
+  database.write(request, caller, (state, tx) => {
+    var laptop = access.own_laptop(state, caller, id)
+    edit tracker = laptop.tracker else fail conflict(:no_restart_needed)
+    change(edit tracker, tx.now) catch refusal { fail conflict(refusal) }
+    state.laptops.put(id, Private(caller.id, laptop))
+    http.json_of(200, views.for_owner(id, laptop, tx.now))
+  })
+}
+
+fn conflict(refusal: Refusal) -> error.Error {
+  error.conflict("{refusal.message}", code: "{refusal}")
 }

@@ -5,6 +5,14 @@ import ./report { Outcome, Update }
 
 pub type Deferrals = Int where 0 <= it <= policy.max_deferrals
 
+// Why an employee can't have what they asked for.
+pub table Refusal   | message: Literal {
+  no_restart_needed | "This laptop doesn't need a restart."
+  not_overdue       | "The restart isn't due yet, so there's nothing to defer."
+  already_deferred  | "The last deferral hasn't ended yet."
+  no_deferrals_left | "There are no deferrals left."
+}
+
 // The laptop is overdue from `due` on. `prompt` is the one that's open. It's sent with every reply
 // until it closes, so nothing is lost with a reply.
 pub data Restart {
@@ -33,6 +41,14 @@ pub fn Restart.deferrals_left(self) -> Int { policy.max_deferrals - @deferrals_u
 
 pub fn Restart.is_deferred(self, now: Moment) -> Bool {
   @deferred_until is some(until) and now < until
+}
+
+// A deferral is refused if it would buy nothing, so a second click doesn't waste one.
+pub fn Restart.deferral_refusal(self, now: Moment) -> Refusal? {
+  if now < @due { return :not_overdue }
+  if @is_deferred(now) { return :already_deferred }
+  if @deferrals_left() == 0 { return :no_deferrals_left }
+  none
 }
 
 // This closes the open prompt, so that it can't use up another one.
@@ -68,11 +84,13 @@ pub fn Restart.follow_prompt(
 }
 
 // Forgets every prompt from before a long absence, so that the warning period starts again. The
-// deadline stays, and so does the count of deferrals.
-pub fn Restart.start_over(edit self) {
+// deadline stays, and so do the deferrals, since the owner may have spent one in the meantime.
+pub fn Restart.start_over(edit self, now: Moment) {
   @prompt = none
   @reminded_at = none
-  @deferred_until = none
+
+  // This only shortens a deferral if the server's clock was set back.
+  @deferred_until = @deferred_until.map(until => min(until, now + policy.deferral_length))
 }
 
 fn Restart.is_warned(self) -> Bool {

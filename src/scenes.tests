@@ -46,8 +46,10 @@ pub fn set_up_office(name: Str) -> Office {
 
 pub fn Office.path(self) -> Text { "/laptops/{@id}" }
 
+pub fn Office.send_next(self) -> Reply { @laptop.post("/reports", json.encode(@next)) }
+
 pub fn Office.report(edit self) -> Reply {
-  reply = @laptop.post("/reports", json.encode(@next))
+  reply = @send_next()
   @next.sequence += 1
   @next.answers = []
   reply

@@ -5,7 +5,7 @@ import server/store
 import ./policy
 import ./prompt { Prompt }
 import ./report { Battery, Label, Report }
-import ./restart { Restart, deadline_for }
+import ./restart { Refusal, Restart, deadline_for }
 
 // How the laptop was when it last reported. `at` is by the server's clock.
 pub data Contact {
@@ -73,7 +73,7 @@ pub fn Tracker.take_report(edit self, report: Report, now: Moment) {
   }
 
   var restart = @pending else Restart { updates: [], due: deadline }
-  if is_long_absence(gap) { restart.start_over() }
+  if is_long_absence(gap) { restart.start_over(now) }
   restart.fold_in(updates, deadline)
 
   is_free = @last.obstacle() is none
@@ -100,4 +100,11 @@ pub fn Tracker.instruction(self) -> Instruction {
 
   if restart.is_deferred(@last.at) { return :postpone(:deferred) }
   :postpone(if @last.is_installing { :installing } else { :reminded })
+}
+
+// Spends a deferral because the owner asked to, and not in answer to a prompt.
+pub fn Tracker.defer(edit self, now: Moment) {
+  edit restart = @pending else fail Refusal.no_restart_needed
+  if restart.deferral_refusal(now) is some(refusal) { fail refusal }
+  restart.spend_deferral(now)
 }

@@ -214,3 +214,28 @@ test "a restart gives the next one all of its deferrals" {
   laptop.report_after(30s)
   expect laptop.showing() == :reminder and laptop.pending().deferrals_left() == 3
 }
+
+test "the owner can defer only when that would buy them something" {
+  var laptop = Bench()
+  expect laptop.tracker.defer(laptop.now) fails :no_restart_needed
+  laptop.install("kernel", :critical)
+  laptop.report_after(0s)
+  expect laptop.tracker.defer(laptop.now + 2 * day - 1s) fails :not_overdue
+
+  laptop = overdue()
+  for _ in 0..3 {
+    laptop.tracker.defer(laptop.now)
+    expect laptop.tracker.defer(laptop.now + 4h - 1s) fails :already_deferred
+    laptop.report_after(4h)
+  }
+
+  expect laptop.tracker.defer(laptop.now) fails :no_deferrals_left
+}
+
+test "a deferral that was spent while the laptop was away still holds when it's back" {
+  var laptop = overdue()
+  laptop.tracker.defer(laptop.now + 9 * day)
+  laptop.report_after(9 * day + 1h)
+  expect laptop.tracker.instruction() == :postpone(:deferred)
+  expect laptop.pending().deferred_until == laptop.now + 3h
+}

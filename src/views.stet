@@ -8,15 +8,22 @@ import ./tracker { Reason, Tracker }
 
 pub data UpdateView { id: Text, severity: Severity }
 
-pub data RestartView { updates: List<UpdateView>, due_at: Moment, deferrals_left: Int }
+pub data RestartView {
+  updates: List<UpdateView>,
+  due_at: Moment,
+  deferrals_left: Int,
+  deferred_until: Moment?,
+}
+
 pub RestartView is Json { writes_null = true }
 
-fn restart_view(tracker: Tracker) -> RestartView? {
+fn restart_view(tracker: Tracker, now: Moment) -> RestartView? {
   restart = try tracker.pending
   RestartView {
     updates: restart.updates.map(update => UpdateView { id: update.id, severity: update.severity }),
     due_at: restart.due,
     deferrals_left: restart.deferrals_left(),
+    deferred_until: if restart.is_deferred(now) { restart.deferred_until } else { none },
   }
 }
 
@@ -42,7 +49,7 @@ pub fn for_laptop(tracker: Tracker) -> Directions {
   interval = if is_counting { policy.countdown_report_interval } else { policy.report_interval }
   plain = Directions {
     action: :nothing,
-    restart: restart_view(tracker),
+    restart: restart_view(tracker, tracker.last.at),
     report_again_in_seconds: interval.seconds(),
   }
 
@@ -61,12 +68,12 @@ pub fn for_laptop(tracker: Tracker) -> Directions {
 pub data OwnLaptop { id: Text, name: Text, last_seen_at: Moment?, restart: RestartView? }
 pub OwnLaptop is Json { writes_null = true }
 
-pub fn for_owner(id: Str, laptop: Laptop) -> OwnLaptop {
+pub fn for_owner(id: Str, laptop: Laptop, now: Moment) -> OwnLaptop {
   OwnLaptop {
     id,
     name: laptop.name,
     last_seen_at: laptop.tracker?.last.at,
-    restart: if laptop.tracker is some(tracker) { restart_view(tracker) } else { none },
+    restart: if laptop.tracker is some(tracker) { restart_view(tracker, now) } else { none },
   }
 }
 
@@ -81,12 +88,12 @@ pub data FleetLaptop {
 
 pub FleetLaptop is Json { writes_null = true }
 
-pub fn for_admin(id: Str, owner: Str, laptop: Laptop) -> FleetLaptop {
+pub fn for_admin(id: Str, owner: Str, laptop: Laptop, now: Moment) -> FleetLaptop {
   FleetLaptop {
     id,
     name: laptop.name,
     owner,
     last_seen_at: laptop.tracker?.last.at,
-    restart: if laptop.tracker is some(tracker) { restart_view(tracker) } else { none },
+    restart: if laptop.tracker is some(tracker) { restart_view(tracker, now) } else { none },
   }
 }

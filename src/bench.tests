@@ -91,3 +91,5 @@ pub fn Bench.time_to_restart(edit self) -> Duration {
 
   @now - began
 }
+
+pub fn Bench.book_in(edit self, time: Duration) { @tracker.book(@now + time, @now) }

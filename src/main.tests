@@ -5,7 +5,7 @@ import server/request_search
 import server/scenarios { day, wait }
 import ./policy { Severity }
 import ./report { Answer, Update }
-import ./scenes { set_up_office, signed_in, with_server }
+import ./scenes { enroll, set_up_office, signed_in, with_server }
 
 with scenarios
 
@@ -23,6 +23,14 @@ fn set_up_employee(name: Str) -> Customer {
   ]
   _ = office.report()
   _ = office.owner.post("{office.path()}/deferrals", "")
+  booking = json.object().put("at", "{Clock.now() + 3h}").finish()
+  _ = office.owner.put("{office.path()}/booking", booking)
+  _ = office.owner.delete("{office.path()}/booking")
+  _ = office.owner.put("{office.path()}/booking", booking)
+
+  // The tests copy this request. Otherwise they'd replace the key that `office.laptop` is using.
+  spare_id = enroll(office.admin, "{name}'s spare", office.owner_id).text_at("id")
+  _ = office.admin.post("/admin/laptops/{spare_id}/key", "")
 
   password = "{name} password"
   change = json.object().put("old_password", password).put("password", password).finish()
@@ -45,5 +53,6 @@ test "each route keeps employees apart" {
 // This sends thousands of generated requests, and fails if one breaks a rule in state.stet, causes
 // a panic or gets a 500.
 test "no sequence of requests breaks a rule" (seed: request_search.Seed) {
+  set_time_limit(5m)
   request_search.run(with_server, seed, set_up_employee)
 }

@@ -1,5 +1,6 @@
 // The routes by which employees see their own laptops, and say when they may restart.
 import error
+import json { Json }
 import server/http { Request, Response, SignedIn }
 import server/private_rows { Private }
 import server/verbs { Verbs }
@@ -14,6 +15,8 @@ pub fn add_routes(edit router: http.Router<Text>) {
   router.read("GET /laptops", list_laptops)
   router.read("GET /laptops/:id", show_laptop)
   router.write("POST /laptops/:id/deferrals", defer)
+  router.write("PUT /laptops/:id/booking", book)
+  router.write("DELETE /laptops/:id/booking", cancel_booking)
 }
 
 fn list_laptops(caller: SignedIn<Text>, request: Request, wanted: Wanted) -> Page<OwnLaptop> {
@@ -34,6 +37,16 @@ fn show_laptop(caller: SignedIn<Text>, id: Str) -> OwnLaptop {
 
 fn defer(caller: SignedIn<Text>, request: Request, id: Str) -> Response {
   change_restart(caller, request, id, (tracker, now) => tracker.defer(now))
+}
+
+data Booking is Json { at: Moment }
+
+fn book(caller: SignedIn<Text>, request: Request, id: Str, booking: Booking) -> Response {
+  change_restart(caller, request, id, (tracker, now) => tracker.book(booking.at, now))
+}
+
+fn cancel_booking(caller: SignedIn<Text>, request: Request, id: Str) -> Response {
+  change_restart(caller, request, id, (tracker, _) => tracker.cancel_booking())
 }
 
 // Makes one change to the restart of the caller's laptop, and replies with the laptop.

@@ -1,5 +1,5 @@
 import tasks
-import server/scenarios { day, wait }
+import server/scenarios { day, power_loss, start, wait }
 import ./report { Answer }
 import ./scenes { set_up_office, with_server }
 
@@ -34,5 +34,24 @@ test "deferring twice on the web and once on the laptop, all at once, costs one 
     }))
 
     expect office.owner.get(office.path()).int_at("restart.deferrals_left") == 2
+  })
+}
+
+test "a booking outlasts a power failure, and can be cancelled" {
+  with_server(() => {
+    var office = set_up_office("ann")
+    _ = office.report()
+    path = "{office.path()}/booking"
+    expect office.owner.put(path, `{"at":"2027-03-09T12:00:00Z"}`).text_at("error") == "too_late"
+    expect office.owner.put(path, `{"at":"2027-03-01T18:00:00+01:00"}`).status() == 200
+
+    power_loss()
+    start([])
+    expect office.report().text_at("restart.booked_for") == "2027-03-01T17:00:00.000Z"
+    wait(8h)
+    expect office.report().text_at("prompt.level") == "booked_countdown"
+
+    expect office.owner.delete(path).json_at("restart.booked_for") == "null"
+    expect office.report().text_at("prompt.level") == "reminder"
   })
 }

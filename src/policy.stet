@@ -21,6 +21,13 @@ pub const deferral_length = 4h
 pub const warning_period = 2h
 pub const countdown_length = 10m
 
+// A restart can be booked for up to this long after its deadline, or after it was first booked if
+// that's later.
+pub const booking_allowance = 24h
+
+// A booking lapses if its countdown can't get under way within this long.
+pub const booking_window = 30m
+
 // A laptop that hasn't reported for this long starts its warning period again.
 pub const long_absence = 24h
 

@@ -2,15 +2,16 @@
 // them.
 import ./policy
 
-// From the quietest to the most insistent. `lasts` is how long the person gets with it.
-pub table Level | lasts: Duration {
-  reminder      | 0s
-  request       | policy.time_to_answer
-  final_warning | policy.warning_period
-  countdown     | policy.countdown_length
+// The first four go from the quietest to the most insistent. `lasts` is how long the person gets.
+pub table Level    | lasts: Duration {
+  reminder         | 0s
+  request          | policy.time_to_answer
+  final_warning    | policy.warning_period
+  countdown        | policy.countdown_length
+  booked_countdown | policy.countdown_length
 }
 
-pub fn Level.is_countdown(self) -> Bool { self is :countdown }
+pub fn Level.is_countdown(self) -> Bool { self is :countdown | :booked_countdown }
 
 // `is_running` says whether the person could see the prompt at the laptop's last report. `elapsed`
 // adds up the time between such reports.

@@ -11,6 +11,11 @@ pub table Refusal   | message: Literal {
   not_overdue       | "The restart isn't due yet, so there's nothing to defer."
   already_deferred  | "The last deferral hasn't ended yet."
   no_deferrals_left | "There are no deferrals left."
+  already_booked    | "The restart is booked. Move or cancel the booking instead."
+  not_booked        | "The restart isn't booked."
+  too_soon          | "That time has passed, or is within the warning period after the laptop's return."
+  too_late          | "That time is too long after the deadline."
+  restarting        | "The laptop has already been told to restart."
 }
 
 // The laptop is overdue from `due` on. `prompt` is the one that's open. It's sent with every reply
@@ -21,6 +26,8 @@ pub data Restart {
   reminded_at: Moment? = none,
   deferrals_used: Deferrals = 0,
   deferred_until: Moment? = none,
+  booked_for: Moment? = none,
+  first_booked_at: Moment? = none,
   prompt: Prompt? = none,
 }
 
@@ -45,6 +52,7 @@ pub fn Restart.is_deferred(self, now: Moment) -> Bool {
 
 // A deferral is refused if it would buy nothing, so a second click doesn't waste one.
 pub fn Restart.deferral_refusal(self, now: Moment) -> Refusal? {
+  if @booked_for is not none { return :already_booked }
   if now < @due { return :not_overdue }
   if @is_deferred(now) { return :already_deferred }
   if @deferrals_left() == 0 { return :no_deferrals_left }
@@ -60,6 +68,34 @@ pub fn Restart.spend_deferral(edit self, now: Moment) {
   @prompt = none
 }
 
+// The first booking fixes this limit, so moving a booking again and again can't put the restart off
+// for ever.
+pub fn Restart.latest_booking(self, now: Moment) -> Moment {
+  max(@due, @first_booked_at else now) + policy.booking_allowance
+}
+
+pub fn Restart.book(edit self, at: Moment, now: Moment) {
+  @booked_for = at
+  @first_booked_at = @first_booked_at else now
+  @prompt = none
+}
+
+// The next report gets a prompt, so the person finds out that there's no booking any more.
+pub fn Restart.drop_booking(edit self) {
+  @booked_for = none
+  @reminded_at = none
+  @prompt = none
+}
+
+// Drops a booking that was missed, or that a more urgent update has put out of bounds. It's never
+// moved, since the person didn't agree to another time.
+pub fn Restart.review_booking(edit self, now: Moment) {
+  at = @booked_for else return
+  is_under_way = @prompt is some(prompt) and prompt.elapsed > 0s
+  is_missed = now - at > policy.booking_window and not is_under_way
+  if is_missed or at > @latest_booking(now) { @drop_booking() }
+}
+
 // Acts on what became of the open prompt in the `gap` since the last report. `is_free` is false if
 // the person couldn't have restarted just now.
 pub fn Restart.follow_prompt(
@@ -71,7 +107,9 @@ pub fn Restart.follow_prompt(
 ) {
   edit prompt = @prompt else return
   is_displayed = outcome is not :not_displayed
-  prompt.run_clock(is_displayed and is_free, gap)
+
+  // Someone who booked a time has agreed already, and may well have left the screen locked.
+  prompt.run_clock(is_free and (is_displayed or prompt.level is :booked_countdown), gap)
 
   match prompt.level {
     :reminder => if is_displayed {
@@ -80,6 +118,7 @@ pub fn Restart.follow_prompt(
     }
     :request => if outcome is :deferred or prompt.has_run_out() { @spend_deferral(now) }
     :final_warning | :countdown => {}
+    :booked_countdown => if outcome is :deferred { @drop_booking() }
   }
 }
 
@@ -88,6 +127,8 @@ pub fn Restart.follow_prompt(
 pub fn Restart.start_over(edit self, now: Moment) {
   @prompt = none
   @reminded_at = none
+  @first_booked_at = none
+  if @booked_for is some(at) and at - now < policy.warning_period { @drop_booking() }
 
   // This only shortens a deferral if the server's clock was set back.
   @deferred_until = @deferred_until.map(until => min(until, now + policy.deferral_length))
@@ -100,6 +141,10 @@ fn Restart.is_warned(self) -> Bool {
 
 // Returns the kind of prompt that should be open now.
 pub fn Restart.level_needed(self, is_installing: Bool, now: Moment) -> Level? {
+  if @booked_for is some(at) {
+    return if now >= at { :booked_countdown } else { none }
+  }
+
   if @is_deferred(now) { return none }
 
   if now < @due {

@@ -27,17 +27,26 @@ pub fn enroll(admin: TestClient, name: Str, owner_id: Str) -> Reply {
 }
 
 // One employee and their laptop. `next` is what the laptop will say next.
-pub data Office { admin: TestClient, owner: TestClient, laptop: TestClient, id: Text, next: Report }
+pub data Office {
+  admin: TestClient,
+  owner: TestClient,
+  owner_id: Text,
+  laptop: TestClient,
+  id: Text,
+  next: Report,
+}
 
 // The laptop has a critical update installed, but hasn't reported yet.
 pub fn set_up_office(name: Str) -> Office {
   admin = signed_in("root")
-  enrolled = enroll(admin, "{name}'s laptop", hire(admin, name))
+  owner_id = hire(admin, name)
+  enrolled = enroll(admin, "{name}'s laptop", owner_id)
   var bench = Bench()
   bench.install("kernel", :critical)
   Office {
     admin,
     owner: signed_in(name),
+    owner_id,
     laptop: as_user("{name}'s laptop").with_login(enrolled, token_at: "key"),
     id: enrolled.text_at("id"),
     next: bench.report,

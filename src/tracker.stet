@@ -29,7 +29,7 @@ fn Contact.of(report: Report, now: Moment) -> Contact {
 }
 
 // Why a laptop that needs a restart should show nothing for now.
-pub type Reason = presenting | low_battery | deferred | installing | reminded
+pub type Reason = presenting | low_battery | booked | deferred | installing | reminded
 
 // Returns what keeps the person from agreeing to a restart, if anything does.
 fn Contact.obstacle(self) -> Reason? {
@@ -44,10 +44,12 @@ fn Contact.obstacle(self) -> Reason? {
 pub type Instruction = nothing | postpone(Reason) | show(Prompt) | restart
 
 // `pending` is none if no installed update is waiting for a restart. Prompts are numbered across
-// restarts, so that a late answer can't be taken for a newer prompt's.
+// restarts, so that a late answer can't be taken for a newer prompt's. `returned_at` is when
+// the laptop's last long absence ended, or else when it first reported.
 pub type Tracker {
   pub readonly last: Contact,
   pub readonly pending: Restart? = none,
+  returned_at: Moment,
   latest_prompt: Int = 0,
 }
 
@@ -55,7 +57,7 @@ pub Tracker is store.Row
 
 // Makes a tracker that's ready to take a laptop's first report.
 pub fn Tracker.new(first: Report, now: Moment) -> Tracker {
-  Tracker { last: Contact.of(first, now) }
+  Tracker { last: Contact.of(first, now), returned_at: now }
 }
 
 // If the server's clock was set back, there's no telling how long the laptop was away.
@@ -63,6 +65,7 @@ fn is_long_absence(gap: Duration) -> Bool { gap >= policy.long_absence or gap < 
 
 pub fn Tracker.take_report(edit self, report: Report, now: Moment) {
   gap = now - @last.at
+  if is_long_absence(gap) { @returned_at = now }
   if report.boot != @last.boot { @pending = none }
   @last = Contact.of(report, now)
 
@@ -81,6 +84,7 @@ pub fn Tracker.take_report(edit self, report: Report, now: Moment) {
     restart.follow_prompt(report.outcome_of(number), is_free, gap, now)
   }
 
+  restart.review_booking(now)
   needed = restart.level_needed(@last.is_installing, now)
   if is_free and needed != restart.prompt?.level {
     if needed is not none { @latest_prompt += 1 }
@@ -98,6 +102,7 @@ pub fn Tracker.instruction(self) -> Instruction {
     return if prompt.is_finished_countdown() { :restart } else { :show(prompt) }
   }
 
+  if restart.booked_for is not none { return :postpone(:booked) }
   if restart.is_deferred(@last.at) { return :postpone(:deferred) }
   :postpone(if @last.is_installing { :installing } else { :reminded })
 }
@@ -107,4 +112,26 @@ pub fn Tracker.defer(edit self, now: Moment) {
   edit restart = @pending else fail Refusal.no_restart_needed
   if restart.deferral_refusal(now) is some(refusal) { fail refusal }
   restart.spend_deferral(now)
+}
+
+// Not even a booking starts a countdown within the warning period after a long absence.
+pub fn Tracker.earliest_booking(self, now: Moment) -> Moment {
+  max(now, @returned_at + policy.warning_period)
+}
+
+// Books the restart, or moves its booking. That's free, and stops any prompt or countdown.
+pub fn Tracker.book(edit self, at: Moment, now: Moment) {
+  if @instruction() is :restart { fail Refusal.restarting }
+  earliest = @earliest_booking(now)
+  edit restart = @pending else fail Refusal.no_restart_needed
+  if at < earliest { fail Refusal.too_soon }
+  if at > restart.latest_booking(now) { fail Refusal.too_late }
+  restart.book(at, now)
+}
+
+pub fn Tracker.cancel_booking(edit self) {
+  if @instruction() is :restart { fail Refusal.restarting }
+  edit restart = @pending else fail Refusal.no_restart_needed
+  if restart.booked_for is none { fail Refusal.not_booked }
+  restart.drop_booking()
 }

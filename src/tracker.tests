@@ -239,3 +239,88 @@ test "a deferral that was spent while the laptop was away still holds when it's 
   expect laptop.tracker.instruction() == :postpone(:deferred)
   expect laptop.pending().deferred_until == laptop.now + 3h
 }
+
+test "a booked restart is quiet until its time, and goes ahead with the screen locked" {
+  var laptop = overdue()
+  laptop.book_in(9h)
+  laptop.run_for(9h - 30s, :displayed)
+  expect laptop.tracker.instruction() == :postpone(:booked)
+  expect laptop.tracker.defer(laptop.now) fails :already_booked
+
+  laptop.run_for(whole_countdown, :not_displayed)
+  expect laptop.showing() == :booked_countdown
+  laptop.report_after(30s)
+  expect laptop.tracker.instruction() is :restart and laptop.pending().deferrals_used == 0
+  expect laptop.book_in(1h) fails :restarting
+  expect laptop.tracker.cancel_booking() fails :restarting
+}
+
+test "moving a booking can't put the restart off for ever" {
+  var laptop = about_to_restart()
+  expect laptop.tracker.cancel_booking() fails :not_booked
+  expect laptop.book_in(-1s) fails :too_soon
+  expect laptop.book_in(day + 1s) fails :too_late
+  laptop.book_in(day)
+
+  laptop.report_after(23h)
+  laptop.tracker.cancel_booking()
+  expect laptop.book_in(1h + 1s) fails :too_late
+  laptop.book_in(1h)
+}
+
+test "a booking waits half an hour for a presentation, and then lapses" {
+  var laptop = overdue()
+  laptop.book_in(1h)
+  laptop.report.presenting = true
+  laptop.report_after(1h)
+  expect laptop.tracker.instruction() == :postpone(:presenting)
+
+  laptop.report.presenting = false
+  delay = each(30m, 30m + 1s)
+  laptop.report_after(delay)
+  expect laptop.showing() == if delay == 30m { :booked_countdown } else { :request }
+}
+
+test "a booked countdown that's under way isn't cut off when the half hour ends" {
+  var laptop = overdue()
+  laptop.book_in(1h)
+  laptop.report_after(1h + 25m)
+  expect laptop.time_to_restart() == whole_countdown
+}
+
+test "deferring a booked countdown cancels the booking, and costs nothing" {
+  var laptop = overdue()
+  laptop.book_in(0s)
+  laptop.report_after(0s)
+  laptop.run_for(30s, :deferred)
+  expect laptop.showing() == :request and laptop.pending().deferrals_used == 0
+}
+
+test "a booking is dropped if a more urgent update can't wait for it" {
+  var laptop = Bench()
+  laptop.install("browser", :routine)
+  laptop.report_after(0s)
+  ahead = each(3 * day, 3 * day + 1s)
+  laptop.book_in(ahead)
+  laptop.install("kernel", :critical)
+  laptop.report_after(0s)
+  expect laptop.showing() == if ahead == 3 * day { none } else { :reminder }
+}
+
+test "no booking cuts into the warning period after a long absence" {
+  var laptop = Bench()
+  laptop.install("browser", :routine)
+  laptop.report_after(0s)
+  laptop.book_in(5 * day)
+  early = each(0s, 2h - 1s, 2h)
+  laptop.report_after(5 * day - early)
+  expect (laptop.pending().booked_for is not none) == (early == 2h)
+  expect laptop.book_in(2h - 1s) fails :too_soon
+}
+
+test "someone who's back from a long absence can book, however overdue they are" {
+  var laptop = overdue()
+  laptop.book_in(1h)
+  laptop.report_after(30 * day)
+  laptop.book_in(day)
+}

@@ -8,22 +8,30 @@ import ./tracker { Reason, Tracker }
 
 pub data UpdateView { id: Text, severity: Severity }
 
+// The times that can be booked, including both ends.
+pub data Bookable { from: Moment, until: Moment }
+
 pub data RestartView {
   updates: List<UpdateView>,
   due_at: Moment,
   deferrals_left: Int,
   deferred_until: Moment?,
+  booked_for: Moment?,
+  bookable: Bookable?,
 }
 
 pub RestartView is Json { writes_null = true }
 
 fn restart_view(tracker: Tracker, now: Moment) -> RestartView? {
   restart = try tracker.pending
+  (from, until) = (tracker.earliest_booking(now), restart.latest_booking(now))
   RestartView {
     updates: restart.updates.map(update => UpdateView { id: update.id, severity: update.severity }),
     due_at: restart.due,
     deferrals_left: restart.deferrals_left(),
     deferred_until: if restart.is_deferred(now) { restart.deferred_until } else { none },
+    booked_for: restart.booked_for,
+    bookable: if from <= until { Bookable { from, until } } else { none },
   }
 }
 

@@ -26,7 +26,7 @@ pub fn Bench.new() -> Bench {
 // Lets some time pass in silence, and then reports.
 pub fn Bench.report_after(edit self, silence: Duration) {
   @now += silence
-  @tracker.take_report(@report, @now)
+  _ = @tracker.take_report(@report, @now)
   @report.answers = []
 }
 
@@ -42,9 +42,9 @@ pub fn Bench.showing(self) -> Level? {
 }
 
 // Has the next report answer the prompt that the laptop has been told to show, if there is one.
-pub fn Bench.answer(edit self, outcome: Outcome) {
+pub fn Bench.answer(edit self, outcome: Outcome, at: Moment? = none) {
   if @tracker.instruction() is :show(prompt) {
-    @report.answers = [Answer { prompt: prompt.number, outcome }]
+    @report.answers = [Answer { prompt: prompt.number, outcome, at }]
   }
 }
 

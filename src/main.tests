@@ -18,11 +18,13 @@ fn set_up_employee(name: Str) -> Customer {
 
   wait(2 * day)
   office.next.answers = [
-    Answer { prompt: 1, outcome: :deferred },
-    Answer { prompt: 2, outcome: :displayed },
+    Answer { prompt: 1, outcome: :displayed },
+    Answer { prompt: 2, outcome: :deferred },
   ]
-  _ = office.report()
+  expect office.report().status() == 200
   _ = office.owner.post("{office.path()}/deferrals", "")
+  office.next.answers = [Answer { prompt: 2, outcome: :booked, at: Clock.now() + 3h }]
+  expect office.report().text_at("reason") == "booked"
   booking = json.object().put("at", "{Clock.now() + 3h}").finish()
   _ = office.owner.put("{office.path()}/booking", booking)
   _ = office.owner.delete("{office.path()}/booking")

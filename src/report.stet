@@ -26,8 +26,11 @@ pub data Update { id: Label, severity: Severity, installed_in_boot: Label? }
 pub type Updates = List<Update> where it.size <= 500, "can have at most 500 updates"
 
 // What became of the prompt with this number. A prompt that has no answer counts as not displayed.
-pub data Answer { prompt: Int, outcome: Outcome }
-pub type Outcome = not_displayed | displayed | deferred
+pub data Answer { prompt: Int, outcome: Outcome, at: Moment? = none }
+  where (outcome is :booked) == (at is not none),
+    "needs `at` if its outcome is booked, and only then"
+
+pub type Outcome = not_displayed | displayed | deferred | booked
 
 pub type Answers = List<Answer>
   where it.size <= 50 and is_one_each(it), "can have one answer for each prompt, and at most 50"
@@ -62,4 +65,13 @@ pub fn Report.awaiting_restart(self) -> List<Update> {
 
 pub fn Report.outcome_of(self, prompt: Int) -> Outcome {
   @answers.first_where(answer => answer.prompt == prompt)?.outcome else :not_displayed
+}
+
+// Returns the time that was booked in answer to the newest of the prompts after `settled`, up to
+// and including `latest`.
+pub fn Report.booking_between(self, settled: Int, latest: Int) -> Moment? {
+  bookings =
+    @answers.filter(answer => answer.outcome is :booked and settled < answer.prompt <= latest)
+  newest = try bookings.max_by(answer => answer.prompt)
+  newest.at
 }

@@ -24,3 +24,10 @@ test "a report can't answer one prompt twice" {
   expect reads_with(`"boot"`, answers)
   expect not reads_with(`"boot"`, answers.replace("2", "1"))
 }
+
+test "an answer has a time only if it's a booking" {
+  booking = `"answers":[{"prompt":1,"outcome":"booked","at":"2027-03-01T12:30:00Z"}],"boot"`
+  expect reads_with(`"boot"`, booking)
+  expect not reads_with(`"boot"`, booking.replace("booked", "deferred"))
+  expect not reads_with(`"boot"`, `"answers":[{"prompt":1,"outcome":"booked"}],"boot"`)
+}

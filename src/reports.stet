@@ -27,8 +27,8 @@ fn receive(caller: SignedIn<Text>, request: Request, report: Report) -> Response
     }
 
     var tracker = laptop.tracker else Tracker(report, tx.now)
-    tracker.take_report(report, tx.now)
-    reply = views.for_laptop(tracker)
+    booking_refused = tracker.take_report(report, tx.now)
+    reply = views.for_laptop(tracker, booking_refused)
 
     laptop.last_sequence = report.sequence
     laptop.tracker = tracker

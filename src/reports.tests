@@ -78,3 +78,15 @@ test "a laptop that does as it's told is walked all the way to a restart" {
     expect levels == ["final_warning", "countdown"] and reply.text_at("action") == "restart"
   })
 }
+
+test "a laptop books a time in answer to a prompt, or is told why it can't" {
+  with_server(() => {
+    var office = set_up_office("ann")
+    reminder = office.report()
+    refused = office.answer(reminder, :booked, at: Clock.now() + 9 * day)
+    expect refused.text_at("booking_refused") == "too_late"
+
+    booked = office.answer(reminder, :booked, at: Clock.now() + day)
+    expect booked.text_at("reason") == "booked" and booked.json_at("booking_refused") == "null"
+  })
+}

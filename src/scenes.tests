@@ -65,7 +65,7 @@ pub fn Office.report(edit self) -> Reply {
 }
 
 // Reports what became of the prompt in an earlier reply.
-pub fn Office.answer(edit self, earlier: Reply, outcome: Outcome) -> Reply {
-  @next.answers = [Answer { prompt: earlier.int_at("prompt.number"), outcome }]
+pub fn Office.answer(edit self, earlier: Reply, outcome: Outcome, at: Moment? = none) -> Reply {
+  @next.answers = [Answer { prompt: earlier.int_at("prompt.number"), outcome, at }]
   @report()
 }

@@ -43,14 +43,16 @@ fn Contact.obstacle(self) -> Reason? {
 
 pub type Instruction = nothing | postpone(Reason) | show(Prompt) | restart
 
-// `pending` is none if no installed update is waiting for a restart. Prompts are numbered across
-// restarts, so that a late answer can't be taken for a newer prompt's. `returned_at` is when
-// the laptop's last long absence ended, or else when it first reported.
+// - `pending` is none if no installed update is waiting for a restart.
+// - `returned_at` is when the laptop's last long absence ended, or else when it first reported.
+// - Prompts are numbered across restarts, so that a late answer can't be taken for a newer one's.
+//   It's too late to book in answer to `settled_prompt`, or to any before it.
 pub type Tracker {
   pub readonly last: Contact,
   pub readonly pending: Restart? = none,
-  returned_at: Moment,
+  pub readonly returned_at: Moment,
   latest_prompt: Int = 0,
+  settled_prompt: Int = 0,
 }
 
 pub Tracker is store.Row
@@ -63,21 +65,34 @@ pub fn Tracker.new(first: Report, now: Moment) -> Tracker {
 // If the server's clock was set back, there's no telling how long the laptop was away.
 fn is_long_absence(gap: Duration) -> Bool { gap >= policy.long_absence or gap < 0s }
 
-pub fn Tracker.take_report(edit self, report: Report, now: Moment) {
+// If the report has a booking that can't be made, this returns why. The rest of it still counts.
+pub fn Tracker.take_report(edit self, report: Report, now: Moment) -> Refusal? {
   gap = now - @last.at
-  if is_long_absence(gap) { @returned_at = now }
+  is_back = is_long_absence(gap)
   if report.boot != @last.boot { @pending = none }
+  if is_back { @returned_at = now }
+  if is_back or @pending is none { @settled_prompt = @latest_prompt }
   @last = Contact.of(report, now)
 
   updates = report.awaiting_restart()
   deadline = deadline_for(updates, now) else {
     @pending = none
-    return
+    return none
   }
 
   var restart = @pending else Restart { updates: [], due: deadline }
-  if is_long_absence(gap) { restart.start_over(now) }
+  if is_back { restart.start_over(now) }
   restart.fold_in(updates, deadline)
+
+  // A booking counts even if its prompt was closed while the person was choosing a time.
+  var refusal: Refusal? = none
+  if report.booking_between(@settled_prompt, @latest_prompt) is some(at) {
+    refusal = restart.booking_refusal(at, @returned_at, now)
+    if refusal is none {
+      restart.book(at, now)
+      @settled_prompt = @latest_prompt
+    }
+  }
 
   is_free = @last.obstacle() is none
   if restart.prompt?.number is some(number) {
@@ -92,6 +107,7 @@ pub fn Tracker.take_report(edit self, report: Report, now: Moment) {
   }
 
   @pending = restart
+  refusal
 }
 
 // Returns what the laptop should do, given its last report.
@@ -114,19 +130,13 @@ pub fn Tracker.defer(edit self, now: Moment) {
   restart.spend_deferral(now)
 }
 
-// Not even a booking starts a countdown within the warning period after a long absence.
-pub fn Tracker.earliest_booking(self, now: Moment) -> Moment {
-  max(now, @returned_at + policy.warning_period)
-}
-
 // Books the restart, or moves its booking. That's free, and stops any prompt or countdown.
 pub fn Tracker.book(edit self, at: Moment, now: Moment) {
   if @instruction() is :restart { fail Refusal.restarting }
-  earliest = @earliest_booking(now)
   edit restart = @pending else fail Refusal.no_restart_needed
-  if at < earliest { fail Refusal.too_soon }
-  if at > restart.latest_booking(now) { fail Refusal.too_late }
+  if restart.booking_refusal(at, @returned_at, now) is some(refusal) { fail refusal }
   restart.book(at, now)
+  @settled_prompt = @latest_prompt
 }
 
 pub fn Tracker.cancel_booking(edit self) {
@@ -134,4 +144,5 @@ pub fn Tracker.cancel_booking(edit self) {
   edit restart = @pending else fail Refusal.no_restart_needed
   if restart.booked_for is none { fail Refusal.not_booked }
   restart.drop_booking()
+  @settled_prompt = @latest_prompt
 }

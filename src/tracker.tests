@@ -324,3 +324,35 @@ test "someone who's back from a long absence can book, however overdue they are"
   laptop.report_after(30 * day)
   laptop.book_in(day)
 }
+
+test "a booking that's made at a prompt counts, even if the prompt has just closed" {
+  var laptop = overdue()
+  laptop.answer(:booked, at: laptop.now + 5h)
+  late = copy laptop.report.answers
+  laptop.run_for(30s + 1h, :displayed)
+  expect laptop.tracker.instruction() == :postpone(:deferred)
+
+  laptop.report.answers = late
+  laptop.report_after(30s)
+  expect laptop.pending().booked_for == late[0].at
+}
+
+test "an old booking answer doesn't undo what has happened since" {
+  var laptop = overdue()
+  laptop.answer(:booked, at: laptop.now + 5h)
+  resent = copy laptop.report.answers
+  since = each("cancelled", "moved", "restarted")
+  if since == "cancelled" {
+    laptop.report_after(0s)
+    laptop.tracker.cancel_booking()
+  } else if since == "moved" {
+    laptop.book_in(9h)
+  } else {
+    laptop.report.boot = "second"
+    laptop.install("browser", :routine)
+  }
+
+  laptop.report.answers = resent
+  laptop.report_after(30s)
+  expect laptop.pending().booked_for != resent[0].at
+}

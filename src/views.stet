@@ -3,6 +3,7 @@
 import json { Json }
 import ./policy { Severity }
 import ./prompt { Level }
+import ./restart { Refusal, earliest_booking }
 import ./state { Laptop }
 import ./tracker { Reason, Tracker }
 
@@ -24,7 +25,7 @@ pub RestartView is Json { writes_null = true }
 
 fn restart_view(tracker: Tracker, now: Moment) -> RestartView? {
   restart = try tracker.pending
-  (from, until) = (tracker.earliest_booking(now), restart.latest_booking(now))
+  (from, until) = (earliest_booking(tracker.returned_at, now), restart.latest_booking(now))
   RestartView {
     updates: restart.updates.map(update => UpdateView { id: update.id, severity: update.severity }),
     due_at: restart.due,
@@ -46,18 +47,20 @@ pub data Directions {
   reason: Reason? = none,
   prompt: PromptView? = none,
   restart: RestartView?,
+  booking_refused: Refusal?,
   report_again_in_seconds: Int,
 }
 
 pub Directions is Json { writes_null = true }
 
-pub fn for_laptop(tracker: Tracker) -> Directions {
+pub fn for_laptop(tracker: Tracker, booking_refused: Refusal?) -> Directions {
   instruction = tracker.instruction()
   is_counting = instruction is :show(open) and open.level.is_countdown()
   interval = if is_counting { policy.countdown_report_interval } else { policy.report_interval }
   plain = Directions {
     action: :nothing,
     restart: restart_view(tracker, tracker.last.at),
+    booking_refused,
     report_again_in_seconds: interval.seconds(),
   }
 

@@ -4,6 +4,7 @@ import server/api_keys
 import server/http { SignedIn, Staff }
 import server/private_rows { Private }
 import server/saved_state { Tx }
+import ./preferences { Preferences }
 import ./state { Laptop, State }
 
 // Returns none unless the row is the caller's own.
@@ -19,17 +20,28 @@ pub fn own_laptop(state: State, caller: SignedIn<Text>, id: Str) -> Laptop {
   error.found(read_as_owner(caller, error.found(state.laptops.get(id))))
 }
 
+pub fn own_preferences(state: State, caller: SignedIn<Text>) -> Preferences {
+  stored = state.preferences.get(caller.id) else return preferences.usual()
+  read_as_owner(caller, stored) else panic("preferences are kept under their owner's id")
+}
+
 // An administrator may see every laptop.
 pub fn read_as_admin(_: Staff<Text>, stored: Private<Laptop>) -> Laptop {
   stored.read(private_rows.read_as(stored.owner)) else panic("a row's owner can read it")
 }
 
 // A laptop that has signed in with its key, and all that it may see.
-pub data Reporter { id: Text, owner: Text, laptop: Laptop }
+pub data Reporter { id: Text, owner: Text, laptop: Laptop, preferences: Preferences }
 
 pub fn reporter(state: State, tx: Tx, caller: SignedIn<Text>) -> Reporter {
   id = api_keys.team_of(tx.members, caller) else fail error.new(401, code: "key_revoked")
   stored = state.laptops.get(id) else panic("a laptop's key is revoked when it's removed")
-  laptop = stored.read(private_rows.read_as(stored.owner)) else panic("a row's owner can read it")
-  Reporter { id, owner: stored.owner, laptop }
+  reader = private_rows.read_as(stored.owner)
+  stated = state.preferences.get(stored.owner) else Private(stored.owner, preferences.usual())
+  Reporter {
+    id,
+    owner: stored.owner,
+    laptop: stored.read(reader) else panic("a row's owner can read it"),
+    preferences: stated.read(reader) else panic("preferences are kept under their owner's id"),
+  }
 }

@@ -78,6 +78,7 @@ fn remove_employee(admin: Staff<Text>, request: Request, id: Str) -> Response {
       fail error.conflict("Remove this employee's laptops first.", code: "has_laptops")
     }
 
+    state.preferences.remove(id)
     members.remove_account(edit tx, id, members.as_staff(admin), database)
     http.empty(204)
   })

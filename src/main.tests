@@ -30,6 +30,8 @@ fn set_up_employee(name: Str) -> Customer {
   _ = office.owner.delete("{office.path()}/booking")
   _ = office.owner.put("{office.path()}/booking", booking)
 
+  _ = office.owner.put("/preferences", `{"days":["friday"],"times":["16:00"]}`)
+
   // The tests copy this request. Otherwise they'd replace the key that `office.laptop` is using.
   spare_id = enroll(office.admin, "{name}'s spare", office.owner_id).text_at("id")
   _ = office.admin.post("/admin/laptops/{spare_id}/key", "")

@@ -55,3 +55,23 @@ test "a booking outlasts a power failure, and can be cancelled" {
     expect office.report().text_at("prompt.level") == "reminder"
   })
 }
+
+test "the suggested time follows the owner's preferences and the laptop's zone, and can be booked" {
+  with_server(() => {
+    var office = set_up_office("ann")
+    office.next.local_time.offset = 60
+    expect office.report().text_at("suggested_time") == "2027-03-01T12:30:00+01:00"
+
+    expect office.owner.put("/preferences", `{"days":[],"times":["16:00"]}`).status() == 400
+    _ = office.owner.put("/preferences", `{"days":["friday"],"times":["16:00"]}`)
+    expect office.report().json_at("suggested_time") == "null"  // Friday is too late.
+
+    _ = office.owner.put("/preferences", `{"days":["tuesday","friday"],"times":["16:00"]}`)
+    expect office.owner.get("/preferences").text_at("days.0") == "tuesday"
+    suggested = office.owner.get(office.path()).text_at("suggested_time")
+    expect suggested == "2027-03-02T16:00:00+01:00"
+
+    booking = json.object().put("at", suggested).finish()
+    expect office.owner.put("{office.path()}/booking", booking).status() == 200
+  })
+}

@@ -28,7 +28,7 @@ fn receive(caller: SignedIn<Text>, request: Request, report: Report) -> Response
 
     var tracker = laptop.tracker else Tracker(report, tx.now)
     booking_refused = tracker.take_report(report, tx.now)
-    reply = views.for_laptop(tracker, booking_refused)
+    reply = views.for_laptop(tracker, reporter.preferences, booking_refused)
 
     laptop.last_sequence = report.sequence
     laptop.tracker = tracker

@@ -3,6 +3,7 @@
 import server/private_rows { Private }
 import server/saved_state { Tx }
 import server/store
+import ./preferences { Preferences }
 import ./tracker { Tracker }
 
 // An employee's role is 0.
@@ -26,6 +27,7 @@ pub LaptopIndexes is store.Indexes<Text, Private<Laptop>> {
 // Each row is private to an employee, and can only be read through access.stet.
 pub type State {
   pub laptops: store.Table<Text, Private<Laptop>, store.InMemory, LaptopIndexes> = store.Table(),
+  pub preferences: store.Table<Text, Private<Preferences>> = store.Table(),  // by employee
 }
 
 pub State is store.Tables
@@ -37,7 +39,7 @@ pub State is saved_state.Stored {
 
   // This runs after every change, whichever route made it. If a rule is broken, nothing is saved.
   fn rules(before: State, after: State, edit tx: Tx) {
-    State { laptops } = after  // A new table won't compile until it's listed here.
+    State { laptops, preferences } = after  // A new table won't compile until it's listed here.
 
     owners_are_kept = laptops.all_changes(
       before.laptops,
@@ -56,5 +58,12 @@ pub State is saved_state.Stored {
       "only its owner, its key or an administrator changes a laptop",
       changed_by_its_own,
     )
+
+    are_their_own = preferences.all_changes(before.preferences, (id, _, now) => match now {
+      some(stored) => id == tx.user_id and stored.owner == id
+      none => id == tx.user_id or tx.role >= admin_role
+    })
+
+    tx.guard_rule("an employee states only their own preferences", are_their_own)
   }
 }

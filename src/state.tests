@@ -1,5 +1,6 @@
 // These tests break each rule in `State.rules` on purpose. The routes never do, so nothing else
 // would notice if a rule were weakened or removed.
+import ./preferences { usual }
 
 // Returns whether the rules let `user_id`, who isn't an administrator, make this edit. It starts
 // from a State in which Ann has the laptop "a".
@@ -27,4 +28,10 @@ test "only its owner, its key or an administrator changes a laptop" {
   for (user_id, allowed) in [("ann", true), ("key:a", true), ("bo", false), ("key:b", false)] {
     expect is_allowed(user_id, state => put_laptop(edit state, "a", "ann", "new name")) == allowed
   }
+}
+
+test "an employee states only their own preferences" {
+  (id, owner) = (each("ann", "bo"), each("ann", "bo"))
+  expect is_allowed("ann", state => state.preferences.put(id, Private(owner, usual())))
+    == (id == "ann" and owner == "ann")
 }

@@ -2,7 +2,9 @@
 // to a row isn't sent by accident.
 import json { Json }
 import ./policy { Severity }
+import ./preferences { Preferences }
 import ./prompt { Level }
+import ./report { LocalTime }
 import ./restart { Refusal, earliest_booking }
 import ./state { Laptop }
 import ./tracker { Reason, Tracker }
@@ -36,6 +38,14 @@ fn restart_view(tracker: Tracker, now: Moment) -> RestartView? {
   }
 }
 
+// Returns the first time that the owner prefers and could book, with the laptop's offset from UTC.
+fn suggestion(tracker: Tracker, preferences: Preferences, now: Moment) -> LocalTime? {
+  restart = try tracker.pending
+  from = earliest_booking(tracker.returned_at, now + policy.suggestion_lead)
+  at = try preferences.first_between(from, restart.latest_booking(now), tracker.last.offset)
+  LocalTime { at, offset: tracker.last.offset }
+}
+
 pub type Action = nothing | postpone | show | restart
 
 // `seconds_left` is how much longer the prompt has to be displayed before the next step.
@@ -47,19 +57,25 @@ pub data Directions {
   reason: Reason? = none,
   prompt: PromptView? = none,
   restart: RestartView?,
+  suggested_time: LocalTime?,
   booking_refused: Refusal?,
   report_again_in_seconds: Int,
 }
 
 pub Directions is Json { writes_null = true }
 
-pub fn for_laptop(tracker: Tracker, booking_refused: Refusal?) -> Directions {
+pub fn for_laptop(
+  tracker: Tracker,
+  preferences: Preferences,
+  booking_refused: Refusal?,
+) -> Directions {
   instruction = tracker.instruction()
   is_counting = instruction is :show(open) and open.level.is_countdown()
   interval = if is_counting { policy.countdown_report_interval } else { policy.report_interval }
   plain = Directions {
     action: :nothing,
     restart: restart_view(tracker, tracker.last.at),
+    suggested_time: suggestion(tracker, preferences, tracker.last.at),
     booking_refused,
     report_again_in_seconds: interval.seconds(),
   }
@@ -76,15 +92,24 @@ pub fn for_laptop(tracker: Tracker, booking_refused: Refusal?) -> Directions {
   }
 }
 
-pub data OwnLaptop { id: Text, name: Text, last_seen_at: Moment?, restart: RestartView? }
+pub data OwnLaptop {
+  id: Text,
+  name: Text,
+  last_seen_at: Moment? = none,
+  restart: RestartView? = none,
+  suggested_time: LocalTime? = none,
+}
+
 pub OwnLaptop is Json { writes_null = true }
 
-pub fn for_owner(id: Str, laptop: Laptop, now: Moment) -> OwnLaptop {
+pub fn for_owner(id: Str, laptop: Laptop, preferences: Preferences, now: Moment) -> OwnLaptop {
+  tracker = laptop.tracker else return OwnLaptop { id, name: laptop.name }
   OwnLaptop {
     id,
     name: laptop.name,
-    last_seen_at: laptop.tracker?.last.at,
-    restart: if laptop.tracker is some(tracker) { restart_view(tracker, now) } else { none },
+    last_seen_at: tracker.last.at,
+    restart: restart_view(tracker, now),
+    suggested_time: suggestion(tracker, preferences, now),
   }
 }
 

@@ -14,6 +14,7 @@ import ./views { FleetLaptop }
 pub fn add_routes(edit router: http.Router<Text>) {
   router.write("POST /admin/laptops", add_laptop)
   router.read("GET /admin/laptops", list_laptops)
+  router.read("GET /admin/overdue", list_overdue)
   router.write("DELETE /admin/laptops/:id", remove_laptop)
   router.write("POST /admin/laptops/:id/key", replace_key)
 }
@@ -52,6 +53,19 @@ fn list_laptops(admin: Staff<Text>, request: Request, wanted: Wanted) -> Page<Fl
   now = Clock.now()
   database.read(request, state => {
     page = state.laptops.all().page(wanted.from, wanted.limit, (id, stored) => {
+      views.for_admin(id, stored.owner, access.read_as_admin(admin, stored), now)
+    })
+
+    Page { items: page.items, next: page.next }
+  })
+}
+
+// The longest overdue come first.
+fn list_overdue(admin: Staff<Text>, request: Request, wanted: Wanted) -> Page<FleetLaptop> {
+  now = Clock.now()
+  database.read(request, state => {
+    rows = state.laptops.all_by(it => it.due).through(now)
+    page = rows.page(wanted.from, wanted.limit, (id, stored) => {
       views.for_admin(id, stored.owner, access.read_as_admin(admin, stored), now)
     })
 

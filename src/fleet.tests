@@ -1,4 +1,4 @@
-import server/scenarios { anonymous }
+import server/scenarios { anonymous, day, wait }
 import ./scenes { enroll, hire, set_up_office, signed_in, with_server }
 
 with scenarios
@@ -44,5 +44,32 @@ test "a new key ends the old one and starts the sequence again, but keeps the de
 
     expect office.admin.delete("/admin{office.path()}").status() == 204
     expect office.report().status() == 401
+  })
+}
+
+test "the overdue list has the longest overdue first, says why, and loses a laptop that restarts" {
+  with_server(() => {
+    var cy = set_up_office("cy"), bo = set_up_office("bo"), ann = set_up_office("ann")
+    _ = ann.report()
+    wait(1h)
+    _ = bo.report()
+    wait(day)
+    _ = cy.report()
+    expect ann.admin.get("/admin/overdue").int_at("items.size") == 0
+
+    wait(day)
+    bo.next.presenting = true
+    _ = bo.report()
+    first = ann.admin.get("/admin/overdue?limit=1")
+    expect first.text_at("items.0.id") == ann.id
+    expect first.text_at("items.0.overdue_because") == "offline"
+
+    rest = ann.admin.get("/admin/overdue?from={first.text_at("next")}")
+    expect rest.int_at("items.size") == 1 and rest.text_at("items.0.owner") == bo.owner_id
+    expect rest.text_at("items.0.overdue_because") == "presenting"
+
+    ann.next.boot = "second"
+    _ = ann.report()
+    expect ann.admin.get("/admin/overdue").text_at("items.0.id") == bo.id
   })
 }

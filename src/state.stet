@@ -18,10 +18,14 @@ pub data Laptop { name: LaptopName, key_id: Text, last_sequence: Int = 0, tracke
 // Says whether this is the id of a caller who signed in with the laptop's key.
 pub fn Laptop.has_key(self, caller_id: Str) -> Bool { caller_id == "key:{@key_id}" }
 
-pub data LaptopIndexes { owner: store.Index<Text> }
+// `due` has only the laptops that need a restart.
+pub data LaptopIndexes { owner: store.Index<Text>, due: store.Index<Moment> }
 
 pub LaptopIndexes is store.Indexes<Text, Private<Laptop>> {
-  fn add_keys(edit self, _id: Text, stored: Private<Laptop>) { @owner.add(stored.owner) }
+  fn add_keys(edit self, _id: Text, stored: Private<Laptop>) {
+    @owner.add(stored.owner)
+    if stored.read_for_index(@due).tracker?.pending is some(restart) { @due.add(restart.due) }
+  }
 }
 
 // Each row is private to an employee, and can only be read through access.stet.

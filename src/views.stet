@@ -1,6 +1,7 @@
 // What clients are shown. These types are apart from the stored ones, so that a field that's added
 // to a row isn't sent by accident.
 import json { Json }
+import ./overdue { Holdup }
 import ./policy { Severity }
 import ./preferences { Preferences }
 import ./prompt { Level }
@@ -118,18 +119,21 @@ pub data FleetLaptop {
   id: Text,
   name: Text,
   owner: Text,
-  last_seen_at: Moment?,
-  restart: RestartView?,
+  last_seen_at: Moment? = none,
+  restart: RestartView? = none,
+  overdue_because: Holdup? = none,
 }
 
 pub FleetLaptop is Json { writes_null = true }
 
 pub fn for_admin(id: Str, owner: Str, laptop: Laptop, now: Moment) -> FleetLaptop {
+  tracker = laptop.tracker else return FleetLaptop { id, name: laptop.name, owner }
   FleetLaptop {
     id,
     name: laptop.name,
     owner,
-    last_seen_at: laptop.tracker?.last.at,
-    restart: if laptop.tracker is some(tracker) { restart_view(tracker, now) } else { none },
+    last_seen_at: tracker.last.at,
+    restart: restart_view(tracker, now),
+    overdue_because: overdue.holdup(tracker, now),
   }
 }

@@ -1,0 +1,38 @@
+import ./bench { Bench, overdue }
+
+fn Bench.why(self) -> Holdup? { holdup(@tracker, @now) }
+
+test "the reason follows a laptop from its deadline to its restart" {
+  var laptop = Bench(), reasons = List<Holdup>()
+  laptop.install("kernel", :critical)
+  laptop.run_for(48h, :displayed)
+  expect laptop.why() is none
+  expect holdup(laptop.tracker, laptop.now + 30s) == :not_asked_yet
+
+  while laptop.tracker.instruction() is not :restart {
+    laptop.run_for(30s, :displayed)
+    reasons.push_unique(laptop.why() else panic("it's overdue"))
+  }
+
+  expect reasons == [
+    :prompt_not_displayed,
+    :awaiting_answer,
+    :deferred,
+    :in_warning_period,
+    :counting_down,
+    :told_to_restart,
+  ]
+}
+
+test "a booking, a low battery, a presentation and silence each outrank the one before" {
+  var laptop = overdue()
+  laptop.book_in(5h)
+  expect laptop.why() == :booked
+  laptop.report.battery.percent = 5
+  laptop.report_after(5m)
+  expect laptop.why() == :low_battery
+  laptop.report.presenting = true
+  laptop.report_after(5m)
+  expect holdup(laptop.tracker, laptop.now + 10m) == :presenting
+  expect holdup(laptop.tracker, laptop.now + 10m + 1s) == :offline
+}

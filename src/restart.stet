@@ -127,7 +127,9 @@ pub fn Restart.follow_prompt(
       @reminded_at = now
       @prompt = none
     }
-    :request => if outcome is :deferred or prompt.has_run_out() { @spend_deferral(now) }
+    :request => if is_displayed and (outcome is :deferred or prompt.has_run_out()) {
+      @spend_deferral(now)
+    }
     :final_warning | :countdown => {}
     :booked_countdown => if outcome is :deferred { @drop_booking() }
   }

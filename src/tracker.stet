@@ -3,6 +3,10 @@
 import time
 import server/store
 import ./policy
+import ./promises {
+  counts_only_real_time, deferrals_used, has_been_displayed_for, is_counting_down, is_fair,
+  open_prompt, says_displayed,
+}
 import ./prompt { Prompt }
 import ./report { Battery, Label, Report }
 import ./restart { Refusal, Restart, deadline_for }
@@ -54,11 +58,20 @@ pub type Tracker {
   latest_prompt: Int = 0,
   settled_prompt: Int = 0,
 }
+  // As a plain claim, this would be tested on saved rows, which a new policy could then make
+  // unreadable.
+  claim every method {
+    if is_fair(old self) { is_fair(self) }
+  }
+
+  claim every method { @returned_at == old @returned_at or @returned_at == @last.at }
 
 pub Tracker is store.Row
 
 // Makes a tracker that's ready to take a laptop's first report.
 pub fn Tracker.new(first: Report, now: Moment) -> Tracker {
+  claim is_fair(result)
+
   Tracker { last: Contact.of(first, now), returned_at: now }
 }
 
@@ -67,6 +80,59 @@ fn is_long_absence(gap: Duration) -> Bool { gap >= policy.long_absence or gap < 
 
 // If the report has a booking that can't be made, this returns why. The rest of it still counts.
 pub fn Tracker.take_report(edit self, report: Report, now: Moment) -> Refusal? {
+  claim @last.at == now and @last.is_presenting == report.presenting
+  claim counts_only_real_time(old self, report, self)
+
+  // A prompt that was never displayed never uses up a deferral.
+  claim if deferrals_used(self) > deferrals_used(old self) {
+    deferrals_used(self) == deferrals_used(old self) + 1
+      and open_prompt(old self) is some(was)
+      and was.level is :request
+      and says_displayed(report, was)
+  }
+
+  // A laptop that's back from a long absence starts its warning period again.
+  claim if now - (old @last).at >= policy.long_absence {
+    @returned_at == now
+      and not is_counting_down(self)
+      and (open_prompt(self)?.elapsed else 0s) == 0s
+  }
+
+  // A countdown that wasn't booked follows a whole final warning.
+  claim if open_prompt(self)?.level == :countdown and open_prompt(old self)?.level != :countdown {
+    open_prompt(old self)?.level == :final_warning
+      and has_been_displayed_for(policy.warning_period, old self, report, now)
+  }
+
+  // No countdown begins during a presentation, and nothing is shown.
+  claim if report.presenting {
+    @instruction() is :nothing | :postpone(:presenting)
+      and (is_counting_down(old self) or not is_counting_down(self))
+  }
+
+  // One restart clears every update already installed, and no later update is forgotten.
+  claim (@pending is none)
+    == every update in report.updates { update.installed_in_boot != report.boot }
+  claim if @pending is some(next) {
+    next.updates == report.updates.filter(update => update.installed_in_boot == report.boot)
+  }
+
+  claim if report.boot != (old @last).boot and @pending is some(next) {
+    next.deferrals_used == 0 and next.booked_for is none and not is_counting_down(self)
+  }
+
+  // Only a restart, or withdrawing every update, gets rid of a deadline or makes it later.
+  claim if report.boot == (old @last).boot
+      and old @pending is some(was)
+      and @pending is some(next) {
+    next.due <= was.due
+  }
+
+  // An overdue laptop isn't left in peace without a reason.
+  claim if @pending is some(next) and now >= next.due and @instruction() is :postpone(reason) {
+    reason is :presenting | :low_battery | :booked | :deferred
+  }
+
   gap = now - @last.at
   is_back = is_long_absence(gap)
   if report.boot != @last.boot { @pending = none }
@@ -125,6 +191,13 @@ pub fn Tracker.instruction(self) -> Instruction {
 
 // Spends a deferral because the owner asked to, and not in answer to a prompt.
 pub fn Tracker.defer(edit self, now: Moment) {
+  claim if fails { identical(self, old self) }
+  claim if succeeds {
+    deferrals_used(self) == deferrals_used(old self) + 1
+      and @pending?.deferred_until == now + policy.deferral_length
+      and open_prompt(self) is none
+  }
+
   edit restart = @pending else fail Refusal.no_restart_needed
   if restart.deferral_refusal(now) is some(refusal) { fail refusal }
   restart.spend_deferral(now)
@@ -132,6 +205,10 @@ pub fn Tracker.defer(edit self, now: Moment) {
 
 // Books the restart, or moves its booking. That's free, and stops any prompt or countdown.
 pub fn Tracker.book(edit self, at: Moment, now: Moment) {
+  claim if fails { identical(self, old self) }
+  claim if succeeds { @pending?.booked_for == at and open_prompt(self) is none }
+  claim deferrals_used(self) == deferrals_used(old self)
+
   if @instruction() is :restart { fail Refusal.restarting }
   edit restart = @pending else fail Refusal.no_restart_needed
   if restart.booking_refusal(at, @returned_at, now) is some(refusal) { fail refusal }
@@ -140,6 +217,10 @@ pub fn Tracker.book(edit self, at: Moment, now: Moment) {
 }
 
 pub fn Tracker.cancel_booking(edit self) {
+  claim if fails { identical(self, old self) }
+  claim if succeeds { @pending?.booked_for is none and open_prompt(self) is none }
+  claim deferrals_used(self) == deferrals_used(old self)
+
   if @instruction() is :restart { fail Refusal.restarting }
   edit restart = @pending else fail Refusal.no_restart_needed
   if restart.booked_for is none { fail Refusal.not_booked }

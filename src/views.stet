@@ -70,6 +70,13 @@ pub fn for_laptop(
   preferences: Preferences,
   booking_refused: Refusal?,
 ) -> Directions {
+  claim (result.action is :restart) == (tracker.instruction() is :restart)
+  claim match tracker.instruction() {
+    :show(prompt) =>
+      result.prompt is some(sent) and sent.number == prompt.number and sent.level == prompt.level
+    else => result.prompt is none
+  }
+
   instruction = tracker.instruction()
   is_counting = instruction is :show(open) and open.level.is_countdown()
   interval = if is_counting { policy.countdown_report_interval } else { policy.report_interval }

@@ -90,3 +90,20 @@ test "a laptop books a time in answer to a prompt, or is told why it can't" {
     expect booked.text_at("reason") == "booked" and booked.json_at("booking_refused") == "null"
   })
 }
+
+// This runs many times, each with a different crash, power loss, full disk or lost reply.
+test "whatever fails, a deferral that's sent until it's acknowledged is charged exactly once" {
+  with_server(() => {
+    var office = set_up_office("ann")
+    _ = office.report()
+    wait(2 * day)
+    request = office.report()
+
+    first = simulate(() => office.answer(request, :deferred))
+    if first.end is :status(200) {
+      expect office.owner.get(office.path()).int_at("restart.deferrals_left") == 2
+    }
+
+    expect office.answer(request, :deferred).int_at("restart.deferrals_left") == 2
+  })
+}

@@ -1,0 +1,138 @@
+// Random weeks in a laptop's life. A witness sees only what the laptop said and what it was told,
+// and checks the rules in NOTES.md with numbers of its own.
+import ./bench { Bench }
+import ./policy { Severity }
+import ./prompt { Level }
+import ./report { Outcome }
+
+table Stretch | time: Duration {
+  moment      | 1m
+  meeting     | 25m
+  morning     | 3h
+  night       | 15h
+  weekend     | 63h
+}
+
+type Step =
+  | work(Stretch, Outcome)
+  | sleep(Stretch)
+  | present(Bool)
+  | drain(Bool)
+  | install(Severity)
+  | reboot
+  | defer
+  | book(Stretch)
+  | cancel
+
+// - `warned_for` is how long a final warning has been displayed since the last long absence.
+// - `counted_for` is how long a countdown has been on without a break.
+data Witness {
+  laptop: Bench,
+  back_at: Moment,
+  agreed_to: Moment? = none,
+  warned_for: Duration = 0s,
+  counted_for: Duration = 0s,
+}
+
+fn Witness.deferrals_used(self) -> Int { @laptop.tracker.pending?.deferrals_used else 0 }
+
+fn Witness.report(edit self, gap: Duration, outcome: Outcome) {
+  (shown, used) = (@laptop.showing(), @deferrals_used())
+  chosen: Moment? = if outcome is :booked { @laptop.now + 3h } else { none }
+  @laptop.answer(outcome, chosen)
+  @laptop.report_after(gap)
+
+  is_free = not @laptop.report.presenting and @laptop.report.battery.percent >= 20
+  is_seen = is_free and gap <= 1m and outcome is not :not_displayed
+  is_counted =
+    (shown == :countdown and is_seen) or (shown == :booked_countdown and is_free and gap <= 1m)
+  if chosen is not none and @laptop.tracker.pending?.booked_for == chosen { @agreed_to = chosen }
+  if shown == :final_warning and is_seen { @warned_for += gap }
+  @counted_for = if is_counted { @counted_for + gap } else { 0s }
+  if gap >= 24h {
+    @back_at = @laptop.now
+    @warned_for = 0s
+  }
+
+  if @deferrals_used() > used { expect shown == :request and outcome is not :not_displayed }
+  if not is_free {
+    expect @laptop.tracker.instruction() is :nothing | :postpone(_)
+  }
+
+  if @laptop.showing() is some(level) { @check_prompt(level) }
+  if @laptop.tracker.instruction() is :restart {
+    expect @counted_for >= 10m
+    @reboot()
+  }
+}
+
+fn Witness.check_prompt(self, level: Level) {
+  if level is :countdown | :booked_countdown { expect @laptop.now - @back_at >= 2h }
+  if level is :countdown { expect @warned_for >= 2h and @deferrals_used() == 3 }
+  if level is :booked_countdown {
+    expect @agreed_to is some(at) and at <= @laptop.now <= at + 45m
+  }
+}
+
+fn Witness.reboot(edit self) {
+  @laptop.report.boot = "{@laptop.now}"
+  @laptop.report_after(1m)
+  expect @laptop.tracker.instruction() is :nothing
+  @agreed_to = none
+  @warned_for = 0s
+}
+
+// The owner's requests may be refused, which tracker.tests covers.
+fn Witness.take_step(edit self, step: Step) {
+  match step {
+    :work(stretch, outcome) => for _ in 0..min(stretch.time, 8h) / 1m { @report(1m, outcome) }
+    :sleep(stretch) => @report(stretch.time, :not_displayed)
+    :present(is_on) => @laptop.report.presenting = is_on
+    :drain(is_low) => @laptop.report.battery.percent = if is_low { 5 } else { 80 }
+    :install(severity) => if @laptop.report.updates.size < 500 {
+      @laptop.install("an update", severity)
+    }
+    :reboot => @reboot()
+    :defer => @laptop.tracker.defer(@laptop.now) catch _ {}
+    :book(stretch) => {
+      @laptop.book_in(stretch.time) catch _ { return }
+      @agreed_to = @laptop.now + stretch.time
+    }
+    :cancel => {
+      @laptop.tracker.cancel_booking() catch _ { return }
+      @agreed_to = none
+    }
+  }
+}
+
+// Random steps seldom get far up the ladder, so a journey begins some way along this one.
+const climb: List<Step> = [
+  :install(:critical),
+  :sleep(:moment),
+  :sleep(:weekend),
+  :work(:night, :deferred),
+  :work(:morning, :deferred),
+  :work(:morning, :displayed),
+  :work(:meeting, :displayed),
+]
+
+type Head = Int where 2 <= it <= 7
+
+test "no journey breaks a rule, and each can still end in a restart" (
+  head: Head,
+  steps: List<Step>,
+) {
+  set_time_limit(120s)
+  laptop = Bench()
+  var witness = Witness { laptop, back_at: laptop.now }
+  for step in climb[..head] { witness.take_step(step) }
+  for step in steps { witness.take_step(step) }
+
+  // Someone who then sits there and ignores everything is restarted within four days.
+  for step in [Step.present(false), :drain(false), :install(:critical)] { witness.take_step(step) }
+  (boot, began) = (copy witness.laptop.report.boot, witness.laptop.now)
+  while witness.laptop.report.boot == boot {
+    expect witness.laptop.now - began < 4 * 24h
+    witness.report(1m, :displayed)
+  }
+}

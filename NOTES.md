@@ -7,6 +7,11 @@
 - **Consideration wins over the deadline.** A laptop that always says it's presenting, or never
   displays a prompt, is never forced to restart. It stays on the overdue list, with that reason.
   Should there be a hard stop? The spec's "never" and "always" seem to rule one out.
+- **Does an ignored prompt use a deferral?** I took it that one does, after an hour on the screen.
+  Otherwise nobody would ever reach a countdown.
+- **Does a booking outlast a long absence?** It does, if it's at least a warning period after the
+  laptop's return, so Friday's booking for Monday lunchtime holds. Its owner gets the countdown, but
+  no final warning, since they chose the time.
 
 ## What must always hold
 1. A prompt that I never saw never costs me a deferral.
@@ -16,5 +21,44 @@
 4. One restart clears every update that was already installed.
 5. My laptop only restarts after a whole countdown, and only at a time that I booked, or once it's
    overdue and I've had all of my deferrals and a final warning.
-6. Nobody but me can book my laptop's restart or spend my deferrals, and no other employee can see
-   my laptop.
+6. Only I and my laptop can book its restart or spend my deferrals, and only administrators can see
+   it besides.
+
+## Other rules
+**Deadlines**
+- Deadlines go by the server's clock. Only the offset of a laptop's `local_time` is used.
+- A deadline never moves later while any installed update is waiting, even if the update that set
+  it is replaced. If the laptop stops listing all of them, no restart is needed any more.
+- Until the deadline, reminders wait while another update is still installing, so that one restart
+  does for both. Requests and countdowns don't wait.
+
+**Time that counts**
+- More than 10 minutes between reports counts as sleep, and pauses a prompt's time. So a laptop that
+  reports less often than that never reaches a countdown.
+- A countdown goes back to its start after more than 90 seconds between reports, a presentation, a
+  low battery, or (unless it was booked) a report that it isn't displayed.
+- A laptop's first report counts as a return from a long absence. So does one that comes after the
+  server's clock was set back. A long absence doesn't give deferrals back.
+
+**Deferrals**
+- An employee can't defer before the deadline, during another deferral, or while a time is booked.
+
+**Bookings**
+- Booking is free, and stops any prompt or countdown. If it's cancelled or lapses, a final warning
+  starts from the beginning.
+- The latest time is 24 hours after the deadline, or after the first booking was made if that's
+  later. Moving or cancelling a booking doesn't extend that, but a long absence does.
+- No time in the 2 hours after a return can be booked, and an earlier booking for then is dropped.
+- A booking is dropped, and never moved, if its countdown isn't under way within 30 minutes, or if
+  a more urgent update puts it past the latest time.
+- Once the laptop has been told to restart, its owner's account can't book or cancel.
+- The suggestion is the first preferred time that's at least 15 minutes off and can be booked, or
+  null if there's none. It uses the laptop's latest offset, so it's an hour out across a change to
+  or from summer time. Until preferences are stated, they're 12:30 and 17:30 on any day.
+
+**People and limits**
+- Administrators make accounts and set their first passwords. An employee can't be removed while
+  they have a laptop. To give a laptop to someone else, remove it and enroll it again.
+- A laptop's new key ends its old one and starts its `sequence` again. Its pending restart stays.
+- A report may have 500 updates and 50 answers, one for each prompt. Names and ids may have 200
+  bytes.

@@ -16,7 +16,7 @@ fn set_up_employee(name: Str) -> Customer {
     Severity.all.map(severity => Update { id: severity.name, severity, installed_in_boot: "first" })
   _ = office.report()
 
-  wait(2 * day)
+  wait(2 * day, jumps: 2)
   office.next.answers = [
     Answer { prompt: 1, outcome: :displayed },
     Answer { prompt: 2, outcome: :deferred },

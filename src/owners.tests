@@ -14,7 +14,7 @@ test "only the owner spends a deferral, and a refusal says why" {
     early = office.owner.post(path, "")
     expect early.status() == 409 and early.text_at("message").contains("isn't due yet")
 
-    wait(2 * day)
+    wait(2 * day, jumps: 2)
     expect office.admin.post(path, "").status() == 404
     expect office.owner.post(path, "").int_at("restart.deferrals_left") == 2
     expect office.report().text_at("reason") == "deferred"
@@ -25,7 +25,7 @@ test "deferring twice on the web and once on the laptop, all at once, costs one 
   with_server(() => {
     var office = set_up_office("ann")
     _ = office.report()
-    wait(2 * day)
+    wait(2 * day, jumps: 2)
     prompt = office.report().int_at("prompt.number")
     office.next.answers = [Answer { prompt, outcome: :deferred }]
 

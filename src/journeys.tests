@@ -70,7 +70,7 @@ fn Witness.check_prompt(self, level: Level) {
   if level is :countdown | :booked_countdown { expect @laptop.now - @back_at >= 2h }
   if level is :countdown { expect @warned_for >= 2h and @deferrals_used() == 3 }
   if level is :booked_countdown {
-    expect @agreed_to is some(at) and at <= @laptop.now <= at + 45m
+    expect @agreed_to is some(at) and at <= @laptop.now <= at + 30m + min(@counted_for, 10m)
   }
 }
 

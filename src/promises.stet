@@ -2,13 +2,15 @@
 // functions only read fields, so that a slip in the code can't change them too.
 import ./policy { max_deferrals, warning_period }
 import ./prompt { Prompt }
-import ./report { Report }
+import ./report { Answer, Report }
 import ./restart { Restart }
 import ./tracker { Tracker }
 
 pub spec fn open_prompt(tracker: Tracker) -> Prompt? { tracker.pending?.prompt }
 
 pub spec fn deferrals_used(tracker: Tracker) -> Int { tracker.pending?.deferrals_used else 0 }
+
+pub spec fn booking(tracker: Tracker) -> Moment? { tracker.pending?.booked_for }
 
 pub spec fn is_counting_down(tracker: Tracker) -> Bool {
   open_prompt(tracker) is some(prompt) and prompt.level is :countdown | :booked_countdown
@@ -18,6 +20,15 @@ pub spec fn says_displayed(report: Report, prompt: Prompt) -> Bool {
   any answer in report.answers {
     answer.prompt == prompt.number and answer.outcome is not :not_displayed
   }
+}
+
+// Returns the restart that this report carries on with. A reboot ends it.
+pub spec fn carried_over(before: Tracker, report: Report) -> Restart? {
+  if report.boot == before.last.boot { before.pending } else { none }
+}
+
+pub spec fn is_back_from_absence(before: Tracker, now: Moment) -> Bool {
+  now < before.last.at or now - before.last.at >= policy.long_absence
 }
 
 // This is true of a new tracker, and every method keeps it true.
@@ -36,7 +47,8 @@ pub spec fn is_fair(tracker: Tracker) -> Bool {
     :final_warning => has_had_every_chance(restart, now) and prompt.elapsed <= time_back
     :countdown =>
       has_had_every_chance(restart, now) and prompt.elapsed <= time_back - warning_period
-    :booked_countdown => restart.booked_for is some(at) and prompt.elapsed <= now - at
+    :booked_countdown =>
+      restart.booked_for is some(at) and 0s <= now - at - prompt.elapsed <= policy.booking_window
   }
 }
 
@@ -88,6 +100,41 @@ pub spec fn has_been_displayed_for(
       and was.elapsed + gap >= time)
 }
 
+// Says whether this answer books a time, at a prompt that was sent and that nothing has settled.
+pub spec fn asks_to_book(answer: Answer, before: Tracker, report: Report, now: Moment) -> Bool {
+  answer.outcome is :booked
+    and before.settled_prompt < answer.prompt <= before.latest_prompt
+    and carried_over(before, report) is not none
+    and not is_back_from_absence(before, now)
+}
+
+// These are the only reasons for a report to drop a booking while its restart is still needed.
+pub spec fn may_drop_booking(at: Moment, before: Tracker, report: Report, after: Tracker) -> Bool {
+  now = after.last.at
+  is_missed = now - at > policy.booking_window
+  cuts_into_warning = is_back_from_absence(before, now) and at - now < warning_period
+  is_too_late = after.pending is some(restart) and at > last_bookable_time(restart, now)
+  is_called_off = open_prompt(before) is some(prompt)
+    and prompt.level is :booked_countdown
+    and any answer in report.answers {
+      answer.prompt == prompt.number and answer.outcome is :deferred
+    }
+
+  is_missed or cuts_into_warning or is_too_late or is_called_off
+}
+
+spec fn last_bookable_time(restart: Restart, now: Moment) -> Moment {
+  max(restart.due, restart.first_booked_at else now) + policy.booking_allowance
+}
+
+// Says whether this time is within the limits on bookings.
+pub spec fn is_within_limits(at: Moment, tracker: Tracker, now: Moment) -> Bool {
+  tracker.pending is some(restart)
+    and at >= now
+    and at >= tracker.returned_at + warning_period
+    and at <= last_bookable_time(restart, now)
+}
+
 // The harm that all of the rules are there to prevent.
 pub proof fn no_restart_comes_as_a_surprise(tracker: Tracker) {
   require is_fair(tracker)
@@ -103,7 +150,9 @@ pub proof fn no_restart_comes_as_a_surprise(tracker: Tracker) {
 
   claim if is_counting_down(tracker) and tracker.pending is some(restart) {
     if restart.booked_for is some(at) {
-      tracker.last.at >= at
+      // It began at the booked time, or soon after.
+      open_prompt(tracker) is some(prompt)
+        and at <= tracker.last.at - prompt.elapsed <= at + policy.booking_window
     } else {
       has_had_every_chance(restart, tracker.last.at)
     }

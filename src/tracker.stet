@@ -4,8 +4,8 @@ import time
 import server/store
 import ./policy
 import ./promises {
-  counts_only_real_time, deferrals_used, has_been_displayed_for, is_counting_down, is_fair,
-  open_prompt, says_displayed,
+  asks_to_book, booking, carried_over, is_within_limits, may_drop_booking, counts_only_real_time,
+  deferrals_used, has_been_displayed_for, is_counting_down, is_fair, open_prompt, says_displayed,
 }
 import ./prompt { Prompt }
 import ./report { Battery, Label, Report }
@@ -55,8 +55,8 @@ pub type Tracker {
   pub readonly last: Contact,
   pub readonly pending: Restart? = none,
   pub readonly returned_at: Moment,
-  latest_prompt: Int = 0,
-  settled_prompt: Int = 0,
+  pub readonly latest_prompt: Int = 0,
+  pub readonly settled_prompt: Int = 0,
 }
   // As a plain claim, this would be tested on saved rows, which a new policy could then make
   // unreadable.
@@ -126,6 +126,31 @@ pub fn Tracker.take_report(edit self, report: Report, now: Moment) -> Refusal? {
       and old @pending is some(was)
       and @pending is some(next) {
     next.due <= was.due
+  }
+
+  // A booking is the one that was there, or one that this report asked for.
+  claim if booking(self) is some(at) and booking(old self) != at {
+    is_within_limits(at, self, now)
+      and @settled_prompt == old @latest_prompt
+      and any answer in report.answers {
+        asks_to_book(answer, old self, report, now) and answer.at == at
+      }
+  }
+
+  // One that's asked for is made or refused, and none is lost without a reason.
+  claim if result is none
+      and @pending is not none
+      and any answer in report.answers { asks_to_book(answer, old self, report, now) } {
+    any answer in report.answers {
+      asks_to_book(answer, old self, report, now) and answer.at == booking(self)
+    }
+  }
+
+  claim if result is not none { booking(self) is none or booking(self) == booking(old self) }
+  claim if carried_over(old self, report)?.booked_for is some(at)
+      and @pending is some(next)
+      and next.booked_for is none {
+    may_drop_booking(at, old self, report, self)
   }
 
   // An overdue laptop isn't left in peace without a reason.
@@ -198,6 +223,8 @@ pub fn Tracker.defer(edit self, now: Moment) {
       and open_prompt(self) is none
   }
 
+  claim booking(self) == booking(old self)
+
   edit restart = @pending else fail Refusal.no_restart_needed
   if restart.deferral_refusal(now) is some(refusal) { fail refusal }
   restart.spend_deferral(now)
@@ -206,7 +233,10 @@ pub fn Tracker.defer(edit self, now: Moment) {
 // Books the restart, or moves its booking. That's free, and stops any prompt or countdown.
 pub fn Tracker.book(edit self, at: Moment, now: Moment) {
   claim if fails { identical(self, old self) }
-  claim if succeeds { @pending?.booked_for == at and open_prompt(self) is none }
+  claim succeeds
+    == (is_within_limits(at, old self, now) and (old self).instruction() is not :restart)
+  claim if succeeds { booking(self) == at and open_prompt(self) is none }
+  claim if succeeds { @settled_prompt == @latest_prompt }
   claim deferrals_used(self) == deferrals_used(old self)
 
   if @instruction() is :restart { fail Refusal.restarting }
@@ -218,7 +248,9 @@ pub fn Tracker.book(edit self, at: Moment, now: Moment) {
 
 pub fn Tracker.cancel_booking(edit self) {
   claim if fails { identical(self, old self) }
-  claim if succeeds { @pending?.booked_for is none and open_prompt(self) is none }
+  claim succeeds == (booking(old self) is not none and (old self).instruction() is not :restart)
+  claim if succeeds { booking(self) is none and open_prompt(self) is none }
+  claim if succeeds { @settled_prompt == @latest_prompt }
   claim deferrals_used(self) == deferrals_used(old self)
 
   if @instruction() is :restart { fail Refusal.restarting }

@@ -1,5 +1,5 @@
 import ./bench { Bench, about_to_restart, out_of_deferrals, overdue, start }
-import ./report { Update }
+import ./report { Answer, Update }
 
 const day = 24h
 
@@ -355,4 +355,28 @@ test "an old booking answer doesn't undo what has happened since" {
   laptop.report.answers = resent
   laptop.report_after(30s)
   expect laptop.pending().booked_for != resent[0].at
+}
+
+test "of two bookings in one report, the newer prompt's counts, and an unsent prompt's never does" {
+  var laptop = overdue()
+  (earlier, later) = (laptop.now + 5h, laptop.now + 6h)
+  expect laptop.pending().prompt?.number == 2
+  var answers: List<Answer> = [
+    Answer { prompt: 1, outcome: :booked, at: later },
+    Answer { prompt: 2, outcome: :booked, at: earlier },
+    Answer { prompt: 3, outcome: :booked, at: later },
+  ]
+  if each(false, true) { answers.reverse() }
+  laptop.report.answers = answers
+  laptop.report_after(30s)
+  expect laptop.pending().booked_for == earlier
+}
+
+test "a booked countdown that's broken off after its half hour doesn't start again" {
+  var laptop = overdue()
+  laptop.book_in(1h)
+  laptop.report_after(1h + 25m)
+  laptop.run_for(5m, :displayed)
+  laptop.report_after(91s)
+  expect laptop.showing() == :request and laptop.pending().booked_for is none
 }

@@ -22,6 +22,12 @@ pub spec fn says_displayed(report: Report, prompt: Prompt) -> Bool {
   }
 }
 
+pub spec fn says_deferred(report: Report, prompt: Prompt) -> Bool {
+  any answer in report.answers {
+    answer.prompt == prompt.number and answer.outcome is :deferred
+  }
+}
+
 // Returns the restart that this report carries on with. A reboot ends it.
 pub spec fn carried_over(before: Tracker, report: Report) -> Restart? {
   if report.boot == before.last.boot { before.pending } else { none }
@@ -37,13 +43,14 @@ pub spec fn is_fair(tracker: Tracker) -> Bool {
   if now < tracker.returned_at { return false }
   restart = tracker.pending else return true
   if restart.booked_for is some(at) and at < tracker.returned_at + warning_period { return false }
+  if restart.deferrals_used > 0 and restart.deferred_until is none { return false }
   prompt = restart.prompt else return true
+  if prompt.number != tracker.latest_prompt { return false }
   time_back = now - tracker.returned_at
 
   prompt.elapsed >= 0s and match prompt.level {
-    :reminder => restart.booked_for is none
-    :request =>
-      restart.booked_for is none and now >= restart.due and restart.deferrals_used < max_deferrals
+    :reminder => may_be_asked(restart, now)
+    :request => may_be_deferred(restart, now)
     :final_warning => has_had_every_chance(restart, now) and prompt.elapsed <= time_back
     :countdown =>
       has_had_every_chance(restart, now) and prompt.elapsed <= time_back - warning_period
@@ -52,11 +59,16 @@ pub spec fn is_fair(tracker: Tracker) -> Bool {
   }
 }
 
+spec fn may_be_asked(restart: Restart, now: Moment) -> Bool {
+  restart.booked_for is none and now >= (restart.deferred_until else now)
+}
+
+pub spec fn may_be_deferred(restart: Restart, now: Moment) -> Bool {
+  may_be_asked(restart, now) and now >= restart.due and restart.deferrals_used < max_deferrals
+}
+
 spec fn has_had_every_chance(restart: Restart, now: Moment) -> Bool {
-  now >= restart.due
-    and restart.booked_for is none
-    and restart.deferrals_used == max_deferrals
-    and now >= (restart.deferred_until else now)
+  may_be_asked(restart, now) and now >= restart.due and restart.deferrals_used == max_deferrals
 }
 
 // A prompt's time only grows by the gap between two close reports, at both of which the person
@@ -100,6 +112,42 @@ pub spec fn has_been_displayed_for(
       and was.elapsed + gap >= time)
 }
 
+// A report either charges one deferral, which buys its whole length, or leaves them as they were.
+// If the clock was set back, so that more than a whole one is left, it may be cut down to that.
+pub spec fn honors_deferrals(was: Restart, next: Restart, now: Moment) -> Bool {
+  whole = now + policy.deferral_length
+  if next.deferrals_used != was.deferrals_used {
+    return next.deferrals_used == was.deferrals_used + 1 and next.deferred_until == whole
+  }
+
+  next.deferred_until == was.deferred_until
+    or (was.deferred_until is some(until) and until > whole and next.deferred_until == whole)
+}
+
+// The deadline is the earliest of the one that was there and those that the updates would get now.
+pub spec fn has_earliest_deadline(was: Restart?, next: Restart, now: Moment) -> Bool {
+  is_given = was?.due == next.due
+    or any update in next.updates { next.due == now + update.severity.grace }
+
+  is_given
+    and next.due <= (was?.due else next.due)
+    and every update in next.updates { next.due <= now + update.severity.grace }
+}
+
+// Nothing that the owner does changes what the laptop said, or the deadline that came of it.
+pub spec fn keeps_what_was_reported(before: Tracker, after: Tracker) -> Bool {
+  after.last == before.last
+    and after.returned_at == before.returned_at
+    and after.latest_prompt == before.latest_prompt
+    and after.pending?.updates == before.pending?.updates
+    and after.pending?.due == before.pending?.due
+}
+
+pub spec fn has_same_deferrals(before: Tracker, after: Tracker) -> Bool {
+  deferrals_used(after) == deferrals_used(before)
+    and after.pending?.deferred_until == before.pending?.deferred_until
+}
+
 // Says whether this answer books a time, at a prompt that was sent and that nothing has settled.
 pub spec fn asks_to_book(answer: Answer, before: Tracker, report: Report, now: Moment) -> Bool {
   answer.outcome is :booked
@@ -116,9 +164,7 @@ pub spec fn may_drop_booking(at: Moment, before: Tracker, report: Report, after:
   is_too_late = after.pending is some(restart) and at > last_bookable_time(restart, now)
   is_called_off = open_prompt(before) is some(prompt)
     and prompt.level is :booked_countdown
-    and any answer in report.answers {
-      answer.prompt == prompt.number and answer.outcome is :deferred
-    }
+    and says_deferred(report, prompt)
 
   is_missed or cuts_into_warning or is_too_late or is_called_off
 }
@@ -156,5 +202,15 @@ pub proof fn no_restart_comes_as_a_surprise(tracker: Tracker) {
     } else {
       has_had_every_chance(restart, tracker.last.at)
     }
+  }
+}
+
+// Someone who has paid for some quiet gets it, unless they go on to book a time inside it.
+pub proof fn a_deferral_is_never_disturbed(tracker: Tracker) {
+  require is_fair(tracker)
+
+  claim if tracker.pending?.deferred_until is some(until) and tracker.last.at < until {
+    tracker.instruction() is :postpone(_)
+      or (booking(tracker) is some(at) and at <= tracker.last.at)
   }
 }

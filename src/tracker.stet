@@ -4,8 +4,10 @@ import time
 import server/store
 import ./policy
 import ./promises {
-  asks_to_book, booking, carried_over, is_within_limits, may_drop_booking, counts_only_real_time,
-  deferrals_used, has_been_displayed_for, is_counting_down, is_fair, open_prompt, says_displayed,
+  asks_to_book, booking, carried_over, counts_only_real_time, deferrals_used,
+  has_been_displayed_for, has_earliest_deadline, has_same_deferrals, honors_deferrals,
+  is_back_from_absence, is_counting_down, is_fair, is_within_limits, keeps_what_was_reported,
+  may_be_deferred, may_drop_booking, open_prompt, says_deferred, says_displayed,
 }
 import ./prompt { Prompt }
 import ./report { Battery, Label, Report }
@@ -91,11 +93,35 @@ pub fn Tracker.take_report(edit self, report: Report, now: Moment) -> Refusal? {
       and says_displayed(report, was)
   }
 
+  // A new prompt has a number that was never sent, so no earlier answer can count for it.
+  claim @latest_prompt >= old @latest_prompt
+    and @settled_prompt >= min(old @settled_prompt, old @latest_prompt)
+  claim if open_prompt(self) is some(prompt) and prompt.number <= old @latest_prompt {
+    open_prompt(old self) is some(was) and was.number == prompt.number and was.level == prompt.level
+  }
+
+  // A deferral is never given back, cut short, or charged while another or a booking stands.
+  claim if carried_over(old self, report) is some(was) and @pending is some(next) {
+    honors_deferrals(was, next, now)
+  }
+
+  claim if is_fair(old self) and deferrals_used(self) > deferrals_used(old self) {
+    old @pending is some(was) and may_be_deferred(was, now) and booking(self) is none
+  }
+
+  // Someone who defers the open request gets their deferral, unless they also booked.
+  claim if carried_over(old self, report)?.prompt is some(was)
+      and was.level is :request
+      and says_deferred(report, was)
+      and not is_back_from_absence(old self, now)
+      and @pending is some(next) {
+    next.deferrals_used > deferrals_used(old self) or next.booked_for is not none
+  }
+
   // A laptop that's back from a long absence starts its warning period again.
-  claim if now - (old @last).at >= policy.long_absence {
-    @returned_at == now
-      and not is_counting_down(self)
-      and (open_prompt(self)?.elapsed else 0s) == 0s
+  claim @returned_at == if is_back_from_absence(old self, now) { now } else { old @returned_at }
+  claim if is_back_from_absence(old self, now) {
+    not is_counting_down(self) and (open_prompt(self)?.elapsed else 0s) == 0s
   }
 
   // A countdown that wasn't booked follows a whole final warning.
@@ -117,15 +143,17 @@ pub fn Tracker.take_report(edit self, report: Report, now: Moment) -> Refusal? {
     next.updates == report.updates.filter(update => update.installed_in_boot == report.boot)
   }
 
-  claim if report.boot != (old @last).boot and @pending is some(next) {
-    next.deferrals_used == 0 and next.booked_for is none and not is_counting_down(self)
+  claim if carried_over(old self, report) is none and @pending is some(next) {
+    next.deferrals_used == 0
+      and next.deferred_until is none
+      and next.booked_for is none
+      and not is_counting_down(self)
   }
 
-  // Only a restart, or withdrawing every update, gets rid of a deadline or makes it later.
-  claim if report.boot == (old @last).boot
-      and old @pending is some(was)
-      and @pending is some(next) {
-    next.due <= was.due
+  // Only a restart, or withdrawing every update, gets rid of a deadline or makes it later. Only an
+  // update's grace period brings it closer.
+  claim if @pending is some(next) {
+    has_earliest_deadline(carried_over(old self, report), next, now)
   }
 
   // A booking is the one that was there, or one that this report asked for.
@@ -217,13 +245,14 @@ pub fn Tracker.instruction(self) -> Instruction {
 // Spends a deferral because the owner asked to, and not in answer to a prompt.
 pub fn Tracker.defer(edit self, now: Moment) {
   claim if fails { identical(self, old self) }
+  claim succeeds == (old @pending is some(was) and may_be_deferred(was, now))
   claim if succeeds {
     deferrals_used(self) == deferrals_used(old self) + 1
       and @pending?.deferred_until == now + policy.deferral_length
       and open_prompt(self) is none
   }
 
-  claim booking(self) == booking(old self)
+  claim booking(self) == booking(old self) and keeps_what_was_reported(old self, self)
 
   edit restart = @pending else fail Refusal.no_restart_needed
   if restart.deferral_refusal(now) is some(refusal) { fail refusal }
@@ -237,7 +266,7 @@ pub fn Tracker.book(edit self, at: Moment, now: Moment) {
     == (is_within_limits(at, old self, now) and (old self).instruction() is not :restart)
   claim if succeeds { booking(self) == at and open_prompt(self) is none }
   claim if succeeds { @settled_prompt == @latest_prompt }
-  claim deferrals_used(self) == deferrals_used(old self)
+  claim has_same_deferrals(old self, self) and keeps_what_was_reported(old self, self)
 
   if @instruction() is :restart { fail Refusal.restarting }
   edit restart = @pending else fail Refusal.no_restart_needed
@@ -251,7 +280,7 @@ pub fn Tracker.cancel_booking(edit self) {
   claim succeeds == (booking(old self) is not none and (old self).instruction() is not :restart)
   claim if succeeds { booking(self) is none and open_prompt(self) is none }
   claim if succeeds { @settled_prompt == @latest_prompt }
-  claim deferrals_used(self) == deferrals_used(old self)
+  claim has_same_deferrals(old self, self) and keeps_what_was_reported(old self, self)
 
   if @instruction() is :restart { fail Refusal.restarting }
   edit restart = @pending else fail Refusal.no_restart_needed

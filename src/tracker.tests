@@ -380,3 +380,11 @@ test "a booked countdown that's broken off after its half hour doesn't start aga
   laptop.report_after(91s)
   expect laptop.showing() == :request and laptop.pending().booked_for is none
 }
+
+test "setting the clock back leaves one whole deferral, and gives none back" {
+  var laptop = overdue()
+  laptop.run_for(30s, :deferred)
+  laptop.report_after(-10 * day)
+  expect laptop.pending().deferred_until == laptop.now + 4h
+  expect laptop.pending().deferrals_used == 1
+}

@@ -51,7 +51,8 @@
 - No time in the 2 hours after a return can be booked, and an earlier booking for then is dropped.
 - A booking is dropped, and never moved, if its countdown isn't under way within 30 minutes, or if
   a more urgent update puts it past the latest time.
-- Once the laptop has been told to restart, its owner's account can't book or cancel.
+- Once the laptop has been told to restart, its owner's account can't book or cancel, and
+  `bookable` and `suggested_time` are null.
 - The suggestion is the first preferred time that's at least 15 minutes off and can be booked, or
   null if there's none. It uses the laptop's latest offset, so it's an hour out across a change to
   or from summer time. Until preferences are stated, they're 12:30 and 17:30 on any day.

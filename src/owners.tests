@@ -75,3 +75,15 @@ test "the suggested time follows the owner's preferences and the laptop's zone, 
     expect office.owner.put("{office.path()}/booking", booking).status() == 200
   })
 }
+
+test "both ends of bookable can be booked just as they were sent" {
+  with_server(() => {
+    var office = set_up_office("ann")
+    _ = office.report()
+    for end in ["from", "until"] {
+      at = office.owner.get(office.path()).text_at("restart.bookable.{end}")
+      booked = office.owner.put("{office.path()}/booking", json.object().put("at", at).finish())
+      expect booked.text_at("restart.booked_for") == at
+    }
+  })
+}

@@ -49,9 +49,11 @@ pub spec fn is_fair(tracker: Tracker) -> Bool {
   time_back = now - tracker.returned_at
 
   prompt.elapsed >= 0s and match prompt.level {
-    :reminder => may_be_asked(restart, now)
-    :request => may_be_deferred(restart, now)
-    :final_warning => has_had_every_chance(restart, now) and prompt.elapsed <= time_back
+    :reminder => may_be_asked(restart, now) and prompt.elapsed == 0s
+    :request => may_be_deferred(restart, now) and prompt.elapsed < policy.time_to_answer
+    :final_warning => has_had_every_chance(restart, now)
+      and prompt.elapsed <= time_back
+      and prompt.elapsed < warning_period
     :countdown =>
       has_had_every_chance(restart, now) and prompt.elapsed <= time_back - warning_period
     :booked_countdown =>

@@ -52,6 +52,10 @@ test "a laptop is told to remind, to ask once it's overdue, and to postpone" {
     expect request.text_at("prompt.level") == "request"
     expect request.int_at("prompt.seconds_left") == 3_600
 
+    _ = office.answer(request, :displayed)
+    wait(5m)
+    expect office.answer(request, :displayed).int_at("prompt.seconds_left") == 3_300
+
     deferred = office.answer(request, :deferred)
     expect deferred.text_at("action") == "postpone" and deferred.text_at("reason") == "deferred"
     expect deferred.int_at("restart.deferrals_left") == 2

@@ -91,6 +91,8 @@ pub fn Tracker.take_report(edit self, report: Report, now: Moment) -> Refusal? {
       and open_prompt(old self) is some(was)
       and was.level is :request
       and says_displayed(report, was)
+      and (says_deferred(report, was)
+        or has_been_displayed_for(policy.time_to_answer, old self, report, now))
   }
 
   // A new prompt has a number that was never sent, so no earlier answer can count for it.

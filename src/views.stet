@@ -4,7 +4,8 @@ import json { Json }
 import ./overdue { Holdup }
 import ./policy { Severity }
 import ./preferences { Preferences }
-import ./prompt { Level }
+import ./promises { is_fair, is_within_limits }
+import ./prompt { Level, Prompt }
 import ./report { LocalTime }
 import ./restart { Refusal, earliest_booking }
 import ./state { Laptop }
@@ -26,24 +27,54 @@ pub data RestartView {
 
 pub RestartView is Json { writes_null = true }
 
-fn restart_view(tracker: Tracker, now: Moment) -> RestartView? {
+fn bookable(tracker: Tracker, now: Moment) -> Bookable? {
   restart = try tracker.pending
+  if tracker.instruction() is :restart { return none }
   (from, until) = (earliest_booking(tracker.returned_at, now), restart.latest_booking(now))
+  if from <= until { Bookable { from, until } } else { none }
+}
+
+// `Tracker.book` claims to succeed at just these times.
+spec fn can_be_booked(at: Moment, tracker: Tracker, now: Moment) -> Bool {
+  is_within_limits(at, tracker, now) and tracker.instruction() is not :restart
+}
+
+spec fn describes_restart(shown: RestartView?, tracker: Tracker, now: Moment) -> Bool {
+  restart = tracker.pending else return shown is none
+  view = shown else return false
+  is_deferred = restart.deferred_until is some(until) and now < until
+
+  view.due_at == restart.due
+    and view.deferrals_left == policy.max_deferrals - restart.deferrals_used
+    and view.deferred_until == (if is_deferred { restart.deferred_until } else { none })
+    and view.booked_for == restart.booked_for
+    and every at: Moment {
+      (view.bookable is some(times) and times.from <= at <= times.until)
+        == can_be_booked(at, tracker, now)
+    }
+}
+
+fn restart_view(tracker: Tracker, now: Moment) -> RestartView? {
+  claim describes_restart(result, tracker, now)
+
+  restart = try tracker.pending
   RestartView {
     updates: restart.updates.map(update => UpdateView { id: update.id, severity: update.severity }),
     due_at: restart.due,
     deferrals_left: restart.deferrals_left(),
     deferred_until: if restart.is_deferred(now) { restart.deferred_until } else { none },
     booked_for: restart.booked_for,
-    bookable: if from <= until { Bookable { from, until } } else { none },
+    bookable: bookable(tracker, now),
   }
 }
 
 // Returns the first time that the owner prefers and could book, with the laptop's offset from UTC.
 fn suggestion(tracker: Tracker, preferences: Preferences, now: Moment) -> LocalTime? {
-  restart = try tracker.pending
-  from = earliest_booking(tracker.returned_at, now + policy.suggestion_lead)
-  at = try preferences.first_between(from, restart.latest_booking(now), tracker.last.offset)
+  claim if result is some(suggested) { can_be_booked(suggested.at, tracker, now) }
+
+  times = try bookable(tracker, now)
+  from = max(times.from, now + policy.suggestion_lead)
+  at = try preferences.first_between(from, times.until, tracker.last.offset)
   LocalTime { at, offset: tracker.last.offset }
 }
 
@@ -51,6 +82,19 @@ pub type Action = nothing | postpone | show | restart
 
 // `seconds_left` is how much longer the prompt has to be displayed before the next step.
 pub data PromptView { number: Int, level: Level, seconds_left: Int }
+
+// The time that's left is rounded up, so it's only zero once there's none.
+spec fn tells_time_left(view: PromptView, prompt: Prompt) -> Bool {
+  whole = match prompt.level {
+    :reminder => 0s
+    :request => policy.time_to_answer
+    :final_warning => policy.warning_period
+    :countdown | :booked_countdown => policy.countdown_length
+  }
+
+  (view.seconds_left - 1) * 1s < whole - prompt.elapsed <= view.seconds_left * 1s
+    and (view.seconds_left > 0 or prompt.level is :reminder)
+}
 
 // The reply to a report.
 pub data Directions {
@@ -76,6 +120,14 @@ pub fn for_laptop(
       result.prompt is some(sent) and sent.number == prompt.number and sent.level == prompt.level
     else => result.prompt is none
   }
+
+  claim if is_fair(tracker) and tracker.instruction() is :show(prompt) {
+    result.prompt is some(sent) and tells_time_left(sent, prompt)
+  }
+
+  claim describes_restart(result.restart, tracker, tracker.last.at)
+  claim if result.suggested_time is some(time) { can_be_booked(time.at, tracker, tracker.last.at) }
+  claim result.booking_refused == booking_refused
 
   instruction = tracker.instruction()
   is_counting = instruction is :show(open) and open.level.is_countdown()
@@ -111,6 +163,11 @@ pub data OwnLaptop {
 pub OwnLaptop is Json { writes_null = true }
 
 pub fn for_owner(id: Str, laptop: Laptop, preferences: Preferences, now: Moment) -> OwnLaptop {
+  claim if laptop.tracker is some(tracker) {
+    describes_restart(result.restart, tracker, now)
+      and if result.suggested_time is some(time) { can_be_booked(time.at, tracker, now) }
+  }
+
   tracker = laptop.tracker else return OwnLaptop { id, name: laptop.name }
   OwnLaptop {
     id,
@@ -134,6 +191,8 @@ pub data FleetLaptop {
 pub FleetLaptop is Json { writes_null = true }
 
 pub fn for_admin(id: Str, owner: Str, laptop: Laptop, now: Moment) -> FleetLaptop {
+  claim if laptop.tracker is some(tracker) { describes_restart(result.restart, tracker, now) }
+
   tracker = laptop.tracker else return FleetLaptop { id, name: laptop.name, owner }
   FleetLaptop {
     id,

@@ -1,0 +1,93 @@
+import ./bench { Bench, about_to_restart, out_of_deferrals, overdue, start }
+import ./preferences { usual }
+
+fn Bench.directions(self) -> Directions { for_laptop(@tracker, usual(), none) }
+
+fn Bench.seconds_left(self) -> Int? { @directions().prompt?.seconds_left }
+
+// Expects these times to be offered, and tries to book on each side of both ends.
+fn Bench.expect_bookable(self, from: Moment, until: Moment) {
+  expect @directions().restart?.bookable == Bookable { from, until }
+
+  var tracker = copy @tracker
+  expect tracker.book(from - 1ms, @now) fails :too_soon
+  expect tracker.book(until + 1ms, @now) fails :too_late
+  tracker.book(from, @now)
+  tracker.book(until, @now)
+}
+
+test "bookable runs from the end of the warning period to a day after the deadline" {
+  var laptop = Bench()
+  laptop.install("kernel", :critical)
+  laptop.report_after(0s)
+  laptop.expect_bookable(start + 2h, start + 72h)
+  laptop.report_after(5h)
+  laptop.expect_bookable(start + 5h, start + 72h)
+}
+
+test "once overdue, bookable ends a day after the first booking, until a long absence" {
+  var laptop = overdue()
+  laptop.report_after(5h)
+  first = laptop.now
+  laptop.expect_bookable(first, first + 24h)
+
+  laptop.book_in(20h)
+  laptop.report_after(12h)
+  laptop.book_in(1h)
+  laptop.report_after(12h)
+  laptop.expect_bookable(first + 24h, first + 24h)
+
+  laptop.report_after(1ms)
+  expect laptop.directions().restart?.bookable is none
+  expect laptop.book_in(0s) fails :too_late
+
+  laptop.report_after(24h)
+  laptop.expect_bookable(laptop.now + 2h, laptop.now + 24h)
+}
+
+test "no time is offered or suggested once the laptop has been told to restart" {
+  var laptop = about_to_restart()
+  expect laptop.directions().restart?.bookable is not none
+  expect laptop.directions().suggested_time is not none
+
+  laptop.run_for(30s, :displayed)
+  expect laptop.book_in(1h) fails :restarting
+  expect laptop.directions().restart?.bookable is none
+  expect laptop.directions().suggested_time is none
+}
+
+test "seconds_left runs down while a request is displayed, and is rounded up" {
+  var laptop = overdue()
+  laptop.run_for(30s + 20m, :displayed)
+  expect laptop.seconds_left() == 2_400
+  laptop.run_for(1h, :not_displayed)
+  expect laptop.seconds_left() == 2_400
+
+  laptop.run_for(40m, :displayed)
+  laptop.answer(:displayed)
+  laptop.report_after(30s - 1ms)
+  expect laptop.seconds_left() == 1 and laptop.pending().deferrals_used == 0
+  laptop.answer(:displayed)
+  laptop.report_after(1ms)
+  expect laptop.seconds_left() is none and laptop.pending().deferrals_used == 1
+}
+
+test "sleep keeps a final warning's seconds_left, and gives a countdown all of its own back" {
+  var laptop = out_of_deferrals()
+  laptop.run_for(30s + 30m, :displayed)
+  laptop.report_after(8h)
+  expect laptop.seconds_left() == 5_400
+
+  laptop = about_to_restart()
+  expect laptop.seconds_left() == 30
+  laptop.report_after(91s)
+  expect laptop.seconds_left() == 600
+}
+
+test "a booked countdown restarts just when its seconds_left said that it would" {
+  var laptop = overdue()
+  laptop.book_in(1h)
+  laptop.report_after(1h)
+  laptop.run_for(30s + 4m, :not_displayed)
+  expect laptop.seconds_left() == 360 and laptop.time_to_restart() == 6m
+}

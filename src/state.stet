@@ -4,6 +4,7 @@ import server/private_rows { Private }
 import server/saved_state { Tx }
 import server/store
 import ./preferences { Preferences }
+import ./promises { is_fair }
 import ./tracker { Tracker }
 
 // An employee's role is 0.
@@ -35,6 +36,22 @@ pub type State {
 }
 
 pub State is store.Tables
+
+// Only claims can call this, so it can't show anyone a row.
+pub spec fn State.saved_laptop(self, id: Str) -> Laptop? {
+  stored = try @laptops.row(id)
+  stored.read(private_rows.read_as(stored.owner))
+}
+
+// This is proved of every change, but isn't tested as the server runs. If it were, a laptop whose
+// row was saved under another policy couldn't report any more.
+spec fn State.has_fair_trackers(self) -> Bool {
+  every id: Text {
+    if @saved_laptop(id)?.tracker is some(tracker) { is_fair(tracker) }
+  }
+}
+
+pub proof fn a_new_server_has_fair_trackers() { claim State {}.has_fair_trackers() }
 
 pub const database = saved_state.Database<State>.new()
 
@@ -69,5 +86,10 @@ pub State is saved_state.Stored {
     })
 
     tx.guard_rule("an employee states only their own preferences", are_their_own)
+
+    // Only state.tests skips the proof, and package.stet keeps it that way.
+    if not tx.skips_proof {
+      proved require if before.has_fair_trackers() { after.has_fair_trackers() }
+    }
   }
 }

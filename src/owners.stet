@@ -8,7 +8,7 @@ import ./access
 import ./paging { Page, Wanted }
 import ./preferences { Days, Preferences, Times }
 import ./restart { Refusal }
-import ./state { database }
+import ./state { database, Laptop, State }
 import ./tracker { Tracker }
 import ./views { OwnLaptop }
 
@@ -57,33 +57,79 @@ fn show_laptop(caller: SignedIn<Text>, id: Str) -> OwnLaptop {
 }
 
 fn defer(caller: SignedIn<Text>, request: Request, id: Str) -> Response {
-  change_restart(caller, request, id, (tracker, now) => tracker.defer(now))
+  change_restart(caller, request, id, :defer)
 }
 
 data Booking is Json { at: Moment }
 
 fn book(caller: SignedIn<Text>, request: Request, id: Str, booking: Booking) -> Response {
-  change_restart(caller, request, id, (tracker, now) => tracker.book(booking.at, now))
+  change_restart(caller, request, id, :book(booking.at))
 }
 
 fn cancel_booking(caller: SignedIn<Text>, request: Request, id: Str) -> Response {
-  change_restart(caller, request, id, (tracker, _) => tracker.cancel_booking())
+  change_restart(caller, request, id, :cancel_booking)
+}
+
+pub type Choice = defer | book(Moment) | cancel_booking
+
+fn change_restart(caller: SignedIn<Text>, request: Request, id: Str, choice: Choice) -> Response {
+  database.write(
+    request,
+    caller,
+    (state, tx) => save_choice(edit state, caller, id, choice, tx.now),
+  )
 }
 
 // Makes one change to the restart of the caller's laptop, and replies with the laptop.
-inline fn change_restart(
+pub fn save_choice(
+  edit state: State,
   caller: SignedIn<Text>,
-  request: Request,
   id: Str,
-  change: pure fn(edit Tracker, Moment) fails Refusal,
+  choice: Choice,
+  now: Moment,
 ) -> Response {
-  database.write(request, caller, (state, tx) => {
-    var laptop = access.own_laptop(state, caller, id)
-    edit tracker = laptop.tracker else fail conflict(:no_restart_needed)
-    change(edit tracker, tx.now) catch refusal { fail conflict(refusal) }
-    state.laptops.put(id, Private(caller.id, laptop))
-    http.json_of(200, views.for_owner(id, laptop, access.own_preferences(state, caller), tx.now))
-  })
+  // Only the owner can make a choice, and only the tracker can refuse theirs.
+  claim succeeds
+    == ((old state).laptops.row(id)?.owner == caller.id
+      and after_choice((old state).saved_laptop(id)?.tracker, choice, now) is not none)
+
+  // The changed tracker is saved, and the reply is made from what was saved.
+  claim if succeeds and (old state).saved_laptop(id) is some(was) {
+    state.saved_laptop(id) == Laptop { ..was, tracker: after_choice(was.tracker, choice, now) }
+      and state.laptops.differs_only_at(old state.laptops, id)
+  }
+
+  claim if succeeds and state.saved_laptop(id) is some(saved) {
+    view = views.for_owner(id, saved, state.saved_preferences(caller.id), now)
+    identical(result, http.json_of(200, view))
+  }
+
+  var laptop = access.own_laptop(state, caller, id)
+  edit tracker = laptop.tracker else fail conflict(:no_restart_needed)
+  apply(edit tracker, choice, now) catch refusal { fail conflict(refusal) }
+  state.laptops.put(id, Private(caller.id, laptop))
+  http.json_of(200, views.for_owner(id, laptop, access.own_preferences(state, caller), now))
+}
+
+fn apply(edit tracker: Tracker, choice: Choice, now: Moment) {
+  match choice {
+    :defer => tracker.defer(now)
+    :book(at) => tracker.book(at, now)
+    :cancel_booking => tracker.cancel_booking()
+  }
+}
+
+// This is only for the claims above. It doesn't call `apply`, or a slip there would change them
+// too.
+fn after_choice(saved: Tracker?, choice: Choice, now: Moment) -> Tracker? {
+  var tracker = try saved
+  match choice {
+    :defer => tracker.defer(now) catch _ { return none }
+    :book(at) => tracker.book(at, now) catch _ { return none }
+    :cancel_booking => tracker.cancel_booking() catch _ { return none }
+  }
+
+  tracker
 }
 
 fn conflict(refusal: Refusal) -> error.Error {

@@ -1,12 +1,15 @@
 // The one route that laptops call.
 import error
+import server/api_keys
 import server/http { Request, Response, SignedIn }
 import server/private_rows { Private }
 import server/rules
+import server/saved_state { Tx }
 import server/verbs { Verbs }
 import ./access
 import ./report { Report }
-import ./state { database }
+import ./restart { Refusal }
+import ./state { database, Laptop, State }
 import ./tracker { Tracker }
 import ./views
 
@@ -20,19 +23,54 @@ pub fn add_routes(edit router: http.Router<Text>) {
 fn receive(caller: SignedIn<Text>, request: Request, report: Report) -> Response {
   // An old reply mustn't be replayed, since it may say to restart. The sequence stops repeats.
   database.write(request, rules.caller(caller).ignore_idempotency_key(), (state, tx) => {
-    var reporter = access.reporter(state, tx, caller)
-    edit laptop = reporter.laptop
-    if report.sequence <= laptop.last_sequence {
-      fail error.conflict("The sequence has to be above {laptop.last_sequence}.", code: "stale")
-    }
-
-    var tracker = laptop.tracker else Tracker(report, tx.now)
-    booking_refused = tracker.take_report(report, tx.now)
-    reply = views.for_laptop(tracker, reporter.preferences, booking_refused)
-
-    laptop.last_sequence = report.sequence
-    laptop.tracker = tracker
-    state.laptops.put(reporter.id, Private(reporter.owner, reporter.laptop))
-    http.json_of(200, reply)
+    save_report(edit state, tx, caller, report)
   })
+}
+
+// Claims can't see through `database.write`, so all of the route's work is here.
+pub fn save_report(edit state: State, tx: Tx, caller: SignedIn<Text>, report: Report) -> Response {
+  spec sender = api_keys.team_of(tx.members, caller)
+
+  claim succeeds
+    == (sender is some(id)
+      and (old state).saved_laptop(id) is some(was)
+      and report.sequence > was.last_sequence)
+
+  // The laptop's tracker takes the report once. That one is saved, and the reply is made from it.
+  claim if succeeds and sender is some(id) and (old state).saved_laptop(id) is some(was) {
+    (tracker, refusal) = after_report(was.tracker, report, tx.now)
+
+    state.saved_laptop(id) == Laptop { ..was, last_sequence: report.sequence, tracker }
+      and state.laptops.differs_only_at(old state.laptops, id)
+      and state.laptops.row(id)?.owner is some(owner)
+      and identical(
+        result,
+        http.json_of(200, views.for_laptop(tracker, state.saved_preferences(owner), refusal)),
+      )
+  }
+
+  var reporter = access.reporter(state, tx, caller)
+  prove sender == reporter.id and identical(state.saved_laptop(reporter.id), some(reporter.laptop))
+  prove identical(state.saved_preferences(reporter.owner), reporter.preferences)
+  edit laptop = reporter.laptop
+  if report.sequence <= laptop.last_sequence {
+    fail error.conflict("The sequence has to be above {laptop.last_sequence}.", code: "stale")
+  }
+
+  var tracker = laptop.tracker else Tracker(report, tx.now)
+  booking_refused = tracker.take_report(report, tx.now)
+  prove identical((tracker, booking_refused), after_report(laptop.tracker, report, tx.now))
+  reply = views.for_laptop(tracker, reporter.preferences, booking_refused)
+
+  laptop.last_sequence = report.sequence
+  laptop.tracker = tracker
+  state.laptops.put(reporter.id, Private(reporter.owner, reporter.laptop))
+  http.json_of(200, reply)
+}
+
+// This is only for the claim above, which can't call a method that edits.
+fn after_report(saved: Tracker?, report: Report, now: Moment) -> (Tracker, Refusal?) {
+  var tracker = saved else Tracker(report, now)
+  refusal = tracker.take_report(report, now)
+  (tracker, refusal)
 }

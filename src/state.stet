@@ -3,7 +3,7 @@
 import server/private_rows { Private }
 import server/saved_state { Tx }
 import server/store
-import ./preferences { Preferences }
+import ./preferences { Preferences, usual }
 import ./promises { is_fair }
 import ./tracker { Tracker }
 
@@ -37,10 +37,15 @@ pub type State {
 
 pub State is store.Tables
 
-// Only claims can call this, so it can't show anyone a row.
+// Only claims can call these two, so they can't show anyone a row.
 pub spec fn State.saved_laptop(self, id: Str) -> Laptop? {
   stored = try @laptops.row(id)
   stored.read(private_rows.read_as(stored.owner))
+}
+
+pub spec fn State.saved_preferences(self, employee: Str) -> Preferences {
+  stored = @preferences.row(employee) else return usual()
+  stored.read(private_rows.read_as(stored.owner)) else usual()
 }
 
 // This is proved of every change, but isn't tested as the server runs. If it were, a laptop whose

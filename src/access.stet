@@ -37,11 +37,14 @@ pub fn reporter(state: State, tx: Tx, caller: SignedIn<Text>) -> Reporter {
   id = api_keys.team_of(tx.members, caller) else fail error.new(401, code: "key_revoked")
   stored = state.laptops.get(id) else panic("a laptop's key is revoked when it's removed")
   reader = private_rows.read_as(stored.owner)
+  laptop = stored.read(reader) else panic("a row's owner can read it")
+  if not laptop.has_key(tx.user_id) { fail error.new(401, code: "key_revoked") }
+
   stated = state.preferences.get(stored.owner) else Private(stored.owner, preferences.usual())
   Reporter {
     id,
     owner: stored.owner,
-    laptop: stored.read(reader) else panic("a row's owner can read it"),
+    laptop,
     preferences: stated.read(reader) else panic("preferences are kept under their owner's id"),
   }
 }

@@ -73,11 +73,11 @@ fn cancel_booking(caller: SignedIn<Text>, request: Request, id: Str) -> Response
 pub type Choice = defer | book(Moment) | cancel_booking
 
 fn change_restart(caller: SignedIn<Text>, request: Request, id: Str, choice: Choice) -> Response {
-  database.write(
-    request,
-    caller,
-    (state, tx) => save_choice(edit state, caller, id, choice, tx.now),
-  )
+  database.write(request, caller, (state, tx) => {
+    // The store's rules are about `tx.user_id`, and their proofs can't tell that it's the caller.
+    if tx.user_id != caller.id { panic("a route's change is made for its caller") }
+    save_choice(edit state, caller, id, choice, tx.now)
+  })
 }
 
 // Makes one change to the restart of the caller's laptop, and replies with the laptop.

@@ -34,6 +34,7 @@ pub fn save_report(edit state: State, tx: Tx, caller: SignedIn<Text>, report: Re
   claim succeeds
     == (sender is some(id)
       and (old state).saved_laptop(id) is some(was)
+      and was.has_key(tx.user_id)
       and report.sequence > was.last_sequence)
 
   // The laptop's tracker takes the report once. That one is saved, and the reply is made from it.

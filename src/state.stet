@@ -72,7 +72,9 @@ pub State is saved_state.Stored {
       (_, was, now) => tx.role >= admin_role or was?.owner == now?.owner,
     )
 
-    tx.guard_rule("only an administrator adds, removes or reassigns a laptop", owners_are_kept)
+    keeps_owners =
+      tx.keeps_rule("only an administrator adds, removes or reassigns a laptop", owners_are_kept)
+    proved require keeps_owners
 
     changed_by_its_own = laptops.all_old_rows(before.laptops, stored => {
       tx.role >= admin_role
@@ -80,17 +82,33 @@ pub State is saved_state.Stored {
         or stored.read(private_rows.read_as(stored.owner)) is some(it) and it.has_key(tx.user_id)
     })
 
-    tx.guard_rule(
+    keeps_others_out = tx.keeps_rule(
       "only its owner, its key or an administrator changes a laptop",
       changed_by_its_own,
     )
+    proved require keeps_others_out
+
+    // The tracker has the booking and the deferrals, so this rule binds administrators too.
+    trackers_are_left_alone = laptops.all_changes(before.laptops, (_, was, now) => {
+      stored = now else return true
+      next = stored.read(private_rows.read_as(stored.owner))
+      earlier = was else return next?.tracker is none
+      laptop = earlier.read(private_rows.read_as(earlier.owner)) else return false
+      earlier.owner == tx.user_id or laptop.has_key(tx.user_id) or next?.tracker == laptop.tracker
+    })
+
+    keeps_trackers =
+      tx.keeps_rule("only its owner or its key changes a laptop's restart", trackers_are_left_alone)
+    proved require keeps_trackers
 
     are_their_own = preferences.all_changes(before.preferences, (id, _, now) => match now {
       some(stored) => id == tx.user_id and stored.owner == id
       none => id == tx.user_id or tx.role >= admin_role
     })
 
-    tx.guard_rule("an employee states only their own preferences", are_their_own)
+    keeps_preferences =
+      tx.keeps_rule("an employee states only their own preferences", are_their_own)
+    proved require keeps_preferences
 
     // Only state.tests skips the proof, and package.stet keeps it that way.
     if not tx.skips_proof {

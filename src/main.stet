@@ -14,6 +14,7 @@ import ./access
 import ./accounts
 import ./fleet
 import ./owners
+import ./privacy
 import ./reports
 import ./state { admin_role, database }
 

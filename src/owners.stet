@@ -1,4 +1,5 @@
-// The routes by which employees see their own laptops, and say when they may restart.
+// The routes by which employees see their own laptops, and say when they may restart. Each handler
+// only passes its inputs to a function that privacy.stet's proofs cover, so put new logic there.
 import error
 import json { Json }
 import server/http { Request, Response, SignedIn }
@@ -22,10 +23,15 @@ pub fn add_routes(edit router: http.Router<Text>) {
   router.write("DELETE /laptops/:id/booking", cancel_booking)
 }
 
-data Stated is Json { days: Days, times: Times }
+pub data Stated { days: Days, times: Times }
+pub Stated is Json
 
 fn show_preferences(caller: SignedIn<Text>) -> Stated {
-  Preferences { days, times } = access.own_preferences(database.state(), caller)
+  preferences_reply(database.state(), caller)
+}
+
+pub fn preferences_reply(state: State, caller: SignedIn<Text>) -> Stated {
+  Preferences { days, times } = access.own_preferences(state, caller)
   Stated { days, times }
 }
 
@@ -39,21 +45,39 @@ fn set_preferences(caller: SignedIn<Text>, request: Request, stated: Stated) -> 
 
 fn list_laptops(caller: SignedIn<Text>, request: Request, wanted: Wanted) -> Page<OwnLaptop> {
   now = Clock.now()
-  database.read(request, state => {
-    preferences = access.own_preferences(state, caller)
-    rows = state.laptops.all_with_key(it => it.owner, caller.id)
-    page = rows.page(wanted.from, wanted.limit, (id, stored) => {
-      views.for_owner(id, try access.read_as_owner(caller, stored), preferences, now)
-    })
+  database.read(request, state => list_reply(state, caller, wanted, now))
+}
 
-    Page { items: page.items, next: page.next }
+pub fn list_reply(
+  state: State,
+  caller: SignedIn<Text>,
+  wanted: Wanted,
+  now: Moment,
+) -> Page<OwnLaptop> {
+  claim if succeeds {
+    every item in result.items {
+      state.laptops.row(item.id)?.owner == caller.id
+        and state.saved_laptop(item.id) is some(laptop)
+        and item == views.for_owner(item.id, laptop, state.saved_preferences(caller.id), now)
+    }
+  }
+
+  preferences = access.own_preferences(state, caller)
+  rows = state.laptops.all_with_key(it => it.owner, caller.id)
+  page = rows.page(wanted.from, wanted.limit, (id, stored) => {
+    views.for_owner(id, try access.read_as_owner(caller, stored), preferences, now)
   })
+
+  Page { items: page.items, next: page.next }
 }
 
 fn show_laptop(caller: SignedIn<Text>, id: Str) -> OwnLaptop {
-  state = database.state()
+  laptop_reply(database.state(), caller, id, Clock.now())
+}
+
+pub fn laptop_reply(state: State, caller: SignedIn<Text>, id: Str, now: Moment) -> OwnLaptop {
   laptop = access.own_laptop(state, caller, id)
-  views.for_owner(id, laptop, access.own_preferences(state, caller), Clock.now())
+  views.for_owner(id, laptop, access.own_preferences(state, caller), now)
 }
 
 fn defer(caller: SignedIn<Text>, request: Request, id: Str) -> Response {

@@ -2,15 +2,16 @@
 import json
 import server/access_test { Customer }
 import server/request_search
-import server/scenarios { day, wait }
+import server/scenarios { day, move_clock, wait }
 import ./policy { Severity }
+import ./relay
 import ./report { Answer, Update }
-import ./scenes { enroll, set_up_office, signed_in, with_server }
+import ./scenes { Office, admin_settings, enroll, set_up_office, signed_in, with_server }
 
 with scenarios
 
-// Here a customer is one employee.
-fn set_up_employee(name: Str) -> Customer {
+// Sends one of each request that the tests should copy.
+fn set_up_busy_office(name: Str) -> Office {
   var office = set_up_office(name)
   office.next.updates =
     Severity.all.map(severity => Update { id: severity.name, severity, installed_in_boot: "first" })
@@ -39,7 +40,11 @@ fn set_up_employee(name: Str) -> Customer {
   password = "{name} password"
   change = json.object().put("old_password", password).put("password", password).finish()
   _ = office.owner.put("/password", change)
+  office
+}
 
+// Here a customer is one employee.
+fn as_customer(name: Str, office: Office) -> Customer {
   (owner, spare) = (signed_in(name), signed_in(name))
   Customer {
     people: [owner, office.laptop],
@@ -49,9 +54,37 @@ fn set_up_employee(name: Str) -> Customer {
   }
 }
 
+fn set_up_employee(name: Str) -> Customer { as_customer(name, set_up_busy_office(name)) }
+
+// Leaves a request open, so that the answers that come through the relay have something to act on.
+fn set_up_relayed_office(name: Str) -> Office {
+  var office = set_up_busy_office(name)
+  move_clock(5h)
+  office.laptop = office.laptop.with_port(relay.port)
+  expect office.report().text_at("prompt.level") == "request"
+  office
+}
+
+fn set_up_relayed_employee(name: Str) -> Customer { as_customer(name, set_up_relayed_office(name)) }
+
+fn with_relay(scene: fn()) {
+  scenarios.run(main, settings: admin_settings, beside: relay.serve, scene)
+}
+
 test "each route keeps employees apart" {
   set_time_limit(5m)
-  access_test.run(with_server, set_up_employee)
+  access_test.run(with_relay, set_up_relayed_employee)
+}
+
+test "each kind of answer that the access test makes up takes effect through the relay" {
+  (outcome, effect) =
+    each(("displayed", "awaiting_answer"), ("deferred", "deferred"), ("booked", "booked"))
+  with_relay(() => {
+    var office = set_up_relayed_office("ann")
+    office.next.answers = [Answer { prompt: 73, outcome: :not_displayed }]
+    _ = office.laptop.post("/reports", json.encode(office.next).replace("not_displayed", outcome))
+    expect office.admin.get("/admin/overdue").text_at("items.0.overdue_because") == effect
+  })
 }
 
 // This sends thousands of generated requests, and fails if one breaks a rule in state.stet, causes

@@ -5,9 +5,9 @@ import ./bench { Bench }
 import ./main
 import ./report { Answer, Outcome, Report }
 
-pub fn with_server(scenario: fn()) {
-  scenarios.run(main.main, settings: ["ADMIN_NAME=root", "ADMIN_PASSWORD=root password"], scenario)
-}
+pub const admin_settings: [Str] = ["ADMIN_NAME=root", "ADMIN_PASSWORD=root password"]
+
+pub fn with_server(scenario: fn()) { scenarios.run(main.main, settings: admin_settings, scenario) }
 
 pub fn login_of(name: Str) -> Text {
   json.object().put("name", name).put("password", "{name} password").finish()

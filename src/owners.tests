@@ -1,7 +1,7 @@
 import tasks
-import server/scenarios { day, power_loss, start, wait }
+import server/scenarios { day, move_clock, power_loss, start, wait }
 import ./report { Answer }
-import ./scenes { set_up_office, with_server }
+import ./scenes { Office, set_up_office, with_server }
 
 with scenarios
 
@@ -21,19 +21,57 @@ test "only the owner spends a deferral, and a refusal says why" {
   })
 }
 
-test "deferring twice on the web and once on the laptop, all at once, costs one deferral" {
-  with_server(() => {
-    var office = set_up_office("ann")
-    _ = office.report()
-    wait(2 * day, jumps: 2)
-    prompt = office.report().int_at("prompt.number")
-    office.next.answers = [Answer { prompt, outcome: :deferred }]
+// The laptop's next report will defer the open request. This moves the clock and doesn't wait,
+// since a simulation tries fewer orders of its tasks if each run is long.
+fn about_to_defer() -> Office {
+  var office = set_up_office("ann")
+  _ = office.report()
+  move_clock(2 * day)
+  prompt = office.report().int_at("prompt.number")
+  office.next.answers = [Answer { prompt, outcome: :deferred }]
+  office
+}
 
-    _ = simulate(only: [], () => tasks.map_index(3, i => {
-      if i == 0 { office.send_next() } else { office.owner.post("{office.path()}/deferrals", "") }
+test "deferring twice on the web and once on the laptop, all at once, costs one deferral" {
+  laptop_turn = each(0..3)
+  with_server(() => {
+    office = about_to_defer()
+    var replies = simulate(only: [], () => tasks.map_index(3, i => {
+      if i == laptop_turn { return office.send_next() }
+      office.owner.post("{office.path()}/deferrals", "")
     }))
 
-    expect office.owner.get(office.path()).int_at("restart.deferrals_left") == 2
+    saved = office.owner.get(office.path())
+    expect saved.int_at("restart.deferrals_left") == 2
+
+    // Everyone who wasn't refused was told of the one deferral that was saved.
+    until = saved.text_at("restart.deferred_until")
+    expect replies.remove(laptop_turn).text_at("restart.deferred_until") == until
+    expect replies.count(reply => reply.status() == 200) <= 1
+    for reply in replies {
+      if reply.status() == 200 {
+        expect reply.text_at("restart.deferred_until") == until
+      } else {
+        expect reply.text_at("error") == "already_deferred"
+      }
+    }
+  })
+}
+
+test "a booking on the web and a deferral on the laptop, both at once, don't undo each other" {
+  laptop_turn = each(0..2)
+  with_server(() => {
+    office = about_to_defer()
+    replies = simulate(only: [], () => tasks.map_index(2, i => {
+      if i == laptop_turn { return office.send_next() }
+      office.owner.put("{office.path()}/booking", `{"at":"2027-03-03T18:00:00Z"}`)
+    }))
+
+    // A booking that comes first closes the request, so there's nothing to charge for.
+    was_charged = replies[laptop_turn].text_at("reason") == "deferred"
+    saved = office.owner.get(office.path())
+    expect saved.text_at("restart.booked_for") == "2027-03-03T18:00:00.000Z"
+    expect saved.int_at("restart.deferrals_left") == if was_charged { 2 } else { 3 }
   })
 }
 

@@ -12,6 +12,8 @@ pub spec fn deferrals_used(tracker: Tracker) -> Int { tracker.pending?.deferrals
 
 pub spec fn booking(tracker: Tracker) -> Moment? { tracker.pending?.booked_for }
 
+pub spec fn first_booked_at(tracker: Tracker) -> Moment? { tracker.pending?.first_booked_at }
+
 pub spec fn is_counting_down(tracker: Tracker) -> Bool {
   open_prompt(tracker) is some(prompt) and prompt.level is :countdown | :booked_countdown
 }
@@ -40,12 +42,15 @@ pub spec fn is_back_from_absence(before: Tracker, now: Moment) -> Bool {
 // This is true of a new tracker, and every method keeps it true.
 pub spec fn is_fair(tracker: Tracker) -> Bool {
   now = tracker.last.at
-  if now < tracker.returned_at { return false }
+  if now < tracker.returned_at or tracker.settled_prompt > tracker.latest_prompt { return false }
   restart = tracker.pending else return true
   if restart.booked_for is some(at) and at < tracker.returned_at + warning_period { return false }
   if restart.deferrals_used > 0 and restart.deferred_until is none { return false }
   prompt = restart.prompt else return true
-  if prompt.number != tracker.latest_prompt { return false }
+  if prompt.number != tracker.latest_prompt or prompt.number == tracker.settled_prompt {
+    return false
+  }
+
   time_back = now - tracker.returned_at
 
   prompt.elapsed >= 0s and match prompt.level {

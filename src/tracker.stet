@@ -4,7 +4,7 @@ import time
 import server/store
 import ./policy
 import ./promises {
-  asks_to_book, booking, carried_over, counts_only_real_time, deferrals_used,
+  asks_to_book, booking, carried_over, counts_only_real_time, deferrals_used, first_booked_at,
   has_been_displayed_for, has_earliest_deadline, has_same_deferrals, honors_deferrals,
   is_back_from_absence, is_counting_down, is_fair, is_within_limits, keeps_what_was_reported,
   may_be_deferred, may_drop_booking, open_prompt, says_deferred, says_displayed,
@@ -176,12 +176,30 @@ pub fn Tracker.take_report(edit self, report: Report, now: Moment) -> Refusal? {
     }
   }
 
-  claim if result is not none { booking(self) is none or booking(self) == booking(old self) }
+  claim if result is not none {
+    (booking(self) is none or booking(self) == booking(old self)) and any answer in report.answers {
+      asks_to_book(answer, old self, report, now)
+        and answer.at is some(at)
+        and not is_within_limits(at, self, now)
+    }
+  }
+
   claim if carried_over(old self, report)?.booked_for is some(at)
       and @pending is some(next)
       and next.booked_for is none {
     may_drop_booking(at, old self, report, self)
   }
+
+  // The first booking fixes the latest time, until a long absence.
+  claim first_booked_at(self)
+    == if is_back_from_absence(old self, now) or @pending is none {
+      none
+    } else if result is none
+        and any answer in report.answers { asks_to_book(answer, old self, report, now) } {
+          some(carried_over(old self, report)?.first_booked_at else now)
+        } else {
+          carried_over(old self, report)?.first_booked_at
+        }
 
   // An overdue laptop isn't left in peace without a reason.
   claim if @pending is some(next) and now >= next.due and @instruction() is :postpone(reason) {
@@ -254,7 +272,8 @@ pub fn Tracker.defer(edit self, now: Moment) {
       and open_prompt(self) is none
   }
 
-  claim booking(self) == booking(old self) and keeps_what_was_reported(old self, self)
+  claim booking(self) == booking(old self) and first_booked_at(self) == first_booked_at(old self)
+  claim @settled_prompt == old @settled_prompt and keeps_what_was_reported(old self, self)
 
   edit restart = @pending else fail Refusal.no_restart_needed
   if restart.deferral_refusal(now) is some(refusal) { fail refusal }
@@ -267,6 +286,10 @@ pub fn Tracker.book(edit self, at: Moment, now: Moment) {
   claim succeeds
     == (is_within_limits(at, old self, now) and (old self).instruction() is not :restart)
   claim if succeeds { booking(self) == at and open_prompt(self) is none }
+  claim if succeeds {
+    first_booked_at(self) == (first_booked_at(old self) else now)
+  }
+
   claim if succeeds { @settled_prompt == @latest_prompt }
   claim has_same_deferrals(old self, self) and keeps_what_was_reported(old self, self)
 
@@ -282,6 +305,7 @@ pub fn Tracker.cancel_booking(edit self) {
   claim succeeds == (booking(old self) is not none and (old self).instruction() is not :restart)
   claim if succeeds { booking(self) is none and open_prompt(self) is none }
   claim if succeeds { @settled_prompt == @latest_prompt }
+  claim first_booked_at(self) == first_booked_at(old self)
   claim has_same_deferrals(old self, self) and keeps_what_was_reported(old self, self)
 
   if @instruction() is :restart { fail Refusal.restarting }

@@ -22,7 +22,8 @@
 5. My laptop only restarts after a whole countdown, and only at a time that I booked, or once it's
    overdue and I've had all of my deferrals and a final warning.
 6. Only I and my laptop can book its restart or spend my deferrals, and only administrators can see
-   it besides.
+   it besides. Only I and my laptops learn anything of my preferences.
+7. The times that I'm offered can be booked, and a prompt's `seconds_left` is right to the second.
 
 ## Other rules
 **Deadlines**
@@ -42,6 +43,7 @@
 
 **Deferrals**
 - An employee can't defer before the deadline, during another deferral, or while a time is booked.
+- If the server's clock is set back, a deferral lasts at most 4 hours from the laptop's next report.
 
 **Bookings**
 - Booking is free, and stops any prompt or countdown. If it's cancelled or lapses, a final warning
@@ -51,6 +53,8 @@
 - No time in the 2 hours after a return can be booked, and an earlier booking for then is dropped.
 - A booking is dropped, and never moved, if its countdown isn't under way within 30 minutes, or if
   a more urgent update puts it past the latest time.
+- A `booked` answer is ignored, with no `booking_refused`, if its prompt was never sent, or was sent
+  before the latest booking, cancellation on the web or long absence, or for an earlier restart.
 - Once the laptop has been told to restart, its owner's account can't book or cancel, and
   `bookable` and `suggested_time` are null.
 - The suggestion is the first preferred time that's at least 15 minutes off and can be booked, or

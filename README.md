@@ -89,28 +89,67 @@ It sends a report like the one above, does what the reply's `action` says, and r
 | `show` | Shows `prompt`, which has a `number`, a `level` and `seconds_left`, and offers `suggested_time` |
 | `restart` | Restarts now. It never restarts on its own timer, so it reports when a countdown reaches zero |
 
-The reply's `restart` has the updates, the deadline, the deferrals, the booking and the times that
-are `bookable`. If a `booked` answer can't be honored, `booking_refused` says why.
+`seconds_left` is how much longer the prompt's time has to run, rounded up. The reply's `restart`
+has the updates, the deadline, the deferrals, the booking and the times that are `bookable`. If a
+`booked` answer's time is too soon or too late, `booking_refused` says which.
 
 ## What's proved, and what isn't
 
-These are proved of the code that decides (src/tracker.stet and src/promises.stet), for any reports,
+**Proved of the code that decides** (src/tracker.stet and src/promises.stet), for any reports,
 bookings and deferrals, in any order:
 
-- A report uses up a deferral only if it says that the open request was displayed, and never more
-  than one.
+- A report uses up a deferral only if it says that the open request was displayed, and that was
+  deferred or ignored for its hour. It never uses more than one.
+- Each deferral buys its whole length, and nothing is shown in that time unless the owner books a
+  restart inside it. While the restart is needed, none is given back or cut short, except that if
+  the server's clock is set back, at most one whole length remains.
+- The deadline is the earliest that the updates' grace periods give, and nothing else moves it.
 - After a long absence, no countdown runs until the whole warning period has passed. One that
   wasn't booked also waits for a final warning to be displayed for that long again.
 - A laptop that reports a presentation is told to show nothing, begins no countdown and isn't told
   to restart.
 - A restart clears every update that was installed before it, and none that was installed after.
-- A laptop is told to restart only after a whole countdown. That runs only once a booked time has
-  come, or once the laptop is overdue and every deferral has been used and has ended.
+- A booking is always a time that the owner or their laptop asked for. It's refused, ignored or
+  dropped only for the reasons in NOTES.md, or because they called it off.
+- A laptop is told to restart only after a whole countdown. That begins within 30 minutes after a
+  booked time, or else once the laptop is overdue and every deferral has been used and has ended.
 
-It's also proved that the reply says to restart, or has a prompt, just when that code decided so.
-The proofs take the laptop's word, and take their numbers from src/policy.stet.
+**Proved of what's saved and sent** (src/state.stet, src/reports.stet, src/owners.stet and
+src/views.stet):
 
-Who may change a laptop or a set of preferences is checked on every write. The rest is only tested:
-the numbers, reading and saving reports, who can see what, the limits on bookings, suggested times,
-the battery rule, the overdue list, that ignoring everything does end in a restart, and recovery
-from crashes and disk faults.
+- No route saves a laptop in a state that those rules forbid, such as counting down with no booking
+  and a deferral left. `is_fair` in src/promises.stet has the conditions.
+- A report with the laptop's key and a new `sequence` is accepted, and so is an owner's request that
+  the rules allow. Each saves just what the deciding code made of it, changes no other laptop, and
+  is answered from what was saved.
+- The reply says to restart, or has a prompt, just when that code decided so. Its `seconds_left`,
+  deadline, deferrals and booking are right. `bookable` has exactly the times that the owner could
+  book just then, and a suggested time is one of them.
+- On every route, only a laptop's owner or its key changes its restart, and only an administrator
+  adds, removes or reassigns a laptop. Employees state only their own preferences. These are also
+  checked on every write.
+
+**Proved of who sees what** (src/privacy.stet and src/owners.stet):
+
+- When an employee reads a laptop or their preferences, or defers, books or cancels, the reply or
+  refusal doesn't depend on anyone else's laptop or preferences, or on whether those exist.
+- The reply to a report doesn't depend on any other laptop, or any preferences but its owner's.
+- Each item in `GET /laptops` is one of the caller's own laptops.
+
+**Where the proofs stop.** They take the laptop's word, so one that stops listing its updates and
+lists them again gets a new deadline and new deferrals. They take their numbers from
+src/policy.stet, and start from an empty store, so they don't cover rows that were saved under other
+numbers. They trust the library to sign callers in, store rows, and read and write JSON. They say
+nothing of timing, or of a request that panics. The proofs about replies cover the functions that
+today's handlers call, and not the handlers themselves or a new route.
+
+**Only tested:**
+
+- That each handler passes on the right caller and request, and sends the reply that it's given.
+- That `GET /laptops` leaves none out and its paging gives nothing away, that only administrators
+  can use `/admin`, and that they can't see anyone's preferences.
+- The numbers, the battery rule, when reminders come, which time is suggested, a reply's `reason`
+  and list of updates, and the overdue list.
+- That a prompt's time does run, that a booked countdown starts and may finish after its 30 minutes,
+  and that ignoring everything ends in a restart.
+- Requests that arrive together, and recovery from crashes and disk faults.

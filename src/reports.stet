@@ -51,8 +51,11 @@ pub fn save_report(edit state: State, tx: Tx, caller: SignedIn<Text>, report: Re
   }
 
   var reporter = access.reporter(state, tx, caller)
+
+  // What was read through access.stet is what the claims call saved.
   prove sender == reporter.id and identical(state.saved_laptop(reporter.id), some(reporter.laptop))
   prove identical(state.saved_preferences(reporter.owner), reporter.preferences)
+
   edit laptop = reporter.laptop
   if report.sequence <= laptop.last_sequence {
     fail error.conflict("The sequence has to be above {laptop.last_sequence}.", code: "stale")

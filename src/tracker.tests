@@ -388,3 +388,21 @@ test "setting the clock back leaves one whole deferral, and gives none back" {
   expect laptop.pending().deferred_until == laptop.now + 4h
   expect laptop.pending().deferrals_used == 1
 }
+
+test "a deferral that was spent while the clock was a year fast lasts four hours" {
+  var laptop = overdue()
+  laptop.tracker.defer(laptop.now + 365 * day)
+  laptop.report_after(5m)
+  expect laptop.pending().deferred_until == laptop.now + 4h
+  laptop.report_after(4h)
+  expect laptop.showing() == :request and laptop.pending().deferrals_used == 1
+}
+
+test "a booking that was made while the clock was a year fast doesn't hold the restart back" {
+  var laptop = overdue()
+  laptop.tracker.book(laptop.now + 365 * day + 1h, laptop.now + 365 * day)
+  laptop.report_after(5m)
+  expect laptop.showing() == :request
+  expect laptop.book_in(day + 1s) fails :too_late
+  laptop.book_in(day)
+}

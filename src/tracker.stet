@@ -201,6 +201,12 @@ pub fn Tracker.take_report(edit self, report: Report, now: Moment) -> Refusal? {
           carried_over(old self, report)?.first_booked_at
         }
 
+  // Whatever the server's clock has done, nothing puts the restart off for longer than it should.
+  claim if @pending is some(next) {
+    (next.deferred_until else now) <= now + policy.deferral_length
+      and (next.booked_for else now) <= max(next.due, now) + policy.booking_allowance
+  }
+
   // An overdue laptop isn't left in peace without a reason.
   claim if @pending is some(next) and now >= next.due and @instruction() is :postpone(reason) {
     reason is :presenting | :low_battery | :booked | :deferred

@@ -52,7 +52,7 @@
   later. Moving or cancelling a booking doesn't extend that, but a long absence does.
 - No time in the 2 hours after a return can be booked, and an earlier booking for then is dropped.
 - A booking is dropped, and never moved, if its countdown isn't under way within 30 minutes, or if
-  a more urgent update puts it past the latest time.
+  it's past the latest time because a more urgent update came or the server's clock was set back.
 - A `booked` answer is ignored, with no `booking_refused`, if its prompt was never sent, or was sent
   before the latest booking, cancellation on the web or long absence, or for an earlier restart.
 - Once the laptop has been told to restart, its owner's account can't book or cancel, and

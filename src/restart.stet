@@ -98,8 +98,8 @@ pub fn Restart.drop_booking(edit self) {
   @prompt = none
 }
 
-// Drops a booking that was missed, or that a more urgent update has put out of bounds. It's never
-// moved, since the person didn't agree to another time.
+// Drops a booking that was missed, or that a more urgent update or a change of clock has put out of
+// bounds. It's never moved, since the person didn't agree to another time.
 pub fn Restart.review_booking(edit self, now: Moment) {
   at = @booked_for else return
   is_under_way = @prompt is some(prompt) and prompt.elapsed > 0s
@@ -142,9 +142,13 @@ pub fn Restart.start_over(edit self, now: Moment) {
   @reminded_at = none
   @first_booked_at = none
   if @booked_for is some(at) and at - now < policy.warning_period { @drop_booking() }
+}
 
-  // This only shortens a deferral if the server's clock was set back.
+// Takes a deferral or a first booking that seems to have been made in the future as made now. The
+// owner acts between reports, so the laptop needn't have seen the server's clock go back.
+pub fn Restart.allow_for_clock_set_back(edit self, now: Moment) {
   @deferred_until = @deferred_until.map(until => min(until, now + policy.deferral_length))
+  @first_booked_at = @first_booked_at.map(at => min(at, now))
 }
 
 fn Restart.is_warned(self) -> Bool {

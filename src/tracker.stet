@@ -190,15 +190,17 @@ pub fn Tracker.take_report(edit self, report: Report, now: Moment) -> Refusal? {
     may_drop_booking(at, old self, report, self)
   }
 
-  // The first booking fixes the latest time, until a long absence.
+  // The first booking fixes the latest time, until a long absence. It's never in the future.
   claim first_booked_at(self)
     == if is_back_from_absence(old self, now) or @pending is none {
       none
+    } else if carried_over(old self, report)?.first_booked_at is some(first) {
+      some(min(first, now))
     } else if result is none
         and any answer in report.answers { asks_to_book(answer, old self, report, now) } {
-          some(carried_over(old self, report)?.first_booked_at else now)
+          some(now)
         } else {
-          carried_over(old self, report)?.first_booked_at
+          none
         }
 
   // Whatever the server's clock has done, nothing puts the restart off for longer than it should.
@@ -227,6 +229,7 @@ pub fn Tracker.take_report(edit self, report: Report, now: Moment) -> Refusal? {
 
   var restart = @pending else Restart { updates: [], due: deadline }
   if is_back { restart.start_over(now) }
+  restart.allow_for_clock_set_back(now)
   restart.fold_in(updates, deadline)
 
   // A booking counts even if its prompt was closed while the person was choosing a time.

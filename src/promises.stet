@@ -163,6 +163,19 @@ pub spec fn asks_to_book(answer: Answer, before: Tracker, report: Report, now: M
     and not is_back_from_absence(before, now)
 }
 
+// Says whether the restart is booked for this answer's time, or for that of a newer answer in the
+// same report. Any other answer replaces one to a prompt that was never sent.
+pub spec fn is_booked_or_replaced(
+  answer: Answer,
+  before: Tracker,
+  report: Report,
+  after: Tracker,
+) -> Bool {
+  booking(after) is some(at) and any kept in report.answers {
+    kept.at == at and (kept.prompt >= answer.prompt or answer.prompt > before.latest_prompt)
+  }
+}
+
 // These are the only reasons for a report to drop a booking while its restart is still needed.
 pub spec fn may_drop_booking(at: Moment, before: Tracker, report: Report, after: Tracker) -> Bool {
   now = after.last.at

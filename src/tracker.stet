@@ -6,8 +6,9 @@ import ./policy
 import ./promises {
   asks_to_book, booking, carried_over, counts_only_real_time, deferrals_used, first_booked_at,
   has_been_displayed_for, has_earliest_deadline, has_same_deferrals, honors_deferrals,
-  is_back_from_absence, is_counting_down, is_fair, is_within_limits, keeps_what_was_reported,
-  may_be_deferred, may_drop_booking, open_prompt, says_deferred, says_displayed,
+  is_back_from_absence, is_booked_or_replaced, is_counting_down, is_fair, is_within_limits,
+  keeps_what_was_reported, may_be_deferred, may_drop_booking, open_prompt, says_deferred,
+  says_displayed,
 }
 import ./prompt { Prompt }
 import ./report { Battery, Label, Report }
@@ -188,6 +189,13 @@ pub fn Tracker.take_report(edit self, report: Report, now: Moment) -> Refusal? {
       and @pending is some(next)
       and next.booked_for is none {
     may_drop_booking(at, old self, report, self)
+  }
+
+  // Nobody is left thinking that they've booked a time when they haven't, whatever they answered.
+  claim if result is none {
+    every answer in report.answers {
+      if answer.outcome is :booked { is_booked_or_replaced(answer, old self, report, self) }
+    }
   }
 
   // The first booking fixes the latest time, until a long absence. It's never in the future.

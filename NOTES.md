@@ -53,8 +53,9 @@
 - No time in the 2 hours after a return can be booked, and an earlier booking for then is dropped.
 - A booking is dropped, and never moved, if its countdown isn't under way within 30 minutes, or if
   it's past the latest time because a more urgent update came or the server's clock was set back.
-- A `booked` answer is ignored, with no `booking_refused`, if its prompt was never sent, or was sent
-  before the latest booking, cancellation on the web or long absence, or for an earlier restart.
+- A `booked` answer is refused as `outdated` if its prompt was never sent, or was sent before the
+  latest booking, cancellation on the web or long absence, or for an earlier restart. It isn't
+  refused if its time is the one that's booked already. Of several in a report, the newest counts.
 - Once the laptop has been told to restart, its owner's account can't book or cancel, and
   `bookable` and `suggested_time` are null.
 - The suggestion is the first preferred time that's at least 15 minutes off and can be booked, or

@@ -91,7 +91,8 @@ It sends a report like the one above, does what the reply's `action` says, and r
 
 `seconds_left` is how much longer the prompt's time has to run, rounded up. The reply's `restart`
 has the updates, the deadline, the deferrals, the booking and the times that are `bookable`. If a
-`booked` answer's time is too soon or too late, `booking_refused` says which.
+`booked` answer's time isn't booked, `booking_refused` says why: `too_soon`, `too_late`, `outdated`
+or `no_restart_needed`.
 
 ## What's proved, and what isn't
 
@@ -109,8 +110,9 @@ bookings and deferrals, in any order:
 - A laptop that reports a presentation is told to show nothing, begins no countdown and isn't told
   to restart.
 - A restart clears every update that was installed before it, and none that was installed after.
-- A booking is always a time that the owner or their laptop asked for. It's refused, ignored or
-  dropped only for the reasons in NOTES.md, or because they called it off.
+- A booking is always a time that the owner or their laptop asked for. It's refused or dropped
+  only for the reasons in NOTES.md, or because they called it off. Unless a report's reply has a
+  refusal, each time that it asked for is booked, or replaced by a newer answer's.
 - A laptop is told to restart only after a whole countdown. That begins within 30 minutes after a
   booked time, or else once the laptop is overdue and every deferral has been used and has ended.
 

@@ -3,7 +3,7 @@
 import ./policy { max_deferrals, warning_period }
 import ./prompt { Prompt }
 import ./report { Answer, Report }
-import ./restart { Restart }
+import ./restart { Refusal, Restart }
 import ./tracker { Tracker }
 
 pub spec fn open_prompt(tracker: Tracker) -> Prompt? { tracker.pending?.prompt }
@@ -173,6 +173,29 @@ pub spec fn is_booked_or_replaced(
 ) -> Bool {
   booking(after) is some(at) and any kept in report.answers {
     kept.at == at and (kept.prompt >= answer.prompt or answer.prompt > before.latest_prompt)
+  }
+}
+
+// These are the only reasons to refuse a booking in a report.
+pub spec fn is_fair_refusal(
+  refusal: Refusal,
+  before: Tracker,
+  report: Report,
+  after: Tracker,
+) -> Bool {
+  now = after.last.at
+  is_unmet = any answer in report.answers { answer.at is some(at) and booking(after) != at }
+
+  match refusal {
+    :too_soon | :too_late => any answer in report.answers {
+      asks_to_book(answer, before, report, now)
+        and answer.at is some(at)
+        and not is_within_limits(at, after, now)
+    }
+    :outdated => is_unmet
+      and every answer in report.answers { not asks_to_book(answer, before, report, now) }
+    :no_restart_needed => is_unmet and after.pending is none
+    else => false
   }
 }
 

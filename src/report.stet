@@ -67,8 +67,12 @@ pub fn Report.outcome_of(self, prompt: Int) -> Outcome {
   @answers.first_where(answer => answer.prompt == prompt)?.outcome else :not_displayed
 }
 
-// Returns the time that was booked in answer to the newest of the prompts after `settled`, up to
-// and including `latest`.
+// Returns the time that was booked in answer to the newest prompt.
+pub fn Report.newest_booking(self) -> Moment? {
+  @answers.filter(answer => answer.outcome is :booked).max_by(answer => answer.prompt)?.at
+}
+
+// The same, of the prompts after `settled`, up to and including `latest`.
 pub fn Report.booking_between(self, settled: Int, latest: Int) -> Moment? {
   bookings =
     @answers.filter(answer => answer.outcome is :booked and settled < answer.prompt <= latest)

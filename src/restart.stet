@@ -15,6 +15,7 @@ pub table Refusal   | message: Literal {
   not_booked        | "The restart isn't booked."
   too_soon          | "That time has passed, or is within the warning period after the laptop's return."
   too_late          | "That time is too long after the deadline."
+  outdated          | "That prompt can't be answered any more."
   restarting        | "The laptop has already been told to restart."
 }
 

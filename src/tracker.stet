@@ -6,9 +6,9 @@ import ./policy
 import ./promises {
   asks_to_book, booking, carried_over, counts_only_real_time, deferrals_used, first_booked_at,
   has_been_displayed_for, has_earliest_deadline, has_same_deferrals, honors_deferrals,
-  is_back_from_absence, is_booked_or_replaced, is_counting_down, is_fair, is_within_limits,
-  keeps_what_was_reported, may_be_deferred, may_drop_booking, open_prompt, says_deferred,
-  says_displayed,
+  is_back_from_absence, is_booked_or_replaced, is_counting_down, is_fair, is_fair_refusal,
+  is_within_limits, keeps_what_was_reported, may_be_deferred, may_drop_booking, open_prompt,
+  says_deferred, says_displayed,
 }
 import ./prompt { Prompt }
 import ./report { Battery, Label, Report }
@@ -177,12 +177,9 @@ pub fn Tracker.take_report(edit self, report: Report, now: Moment) -> Refusal? {
     }
   }
 
-  claim if result is not none {
-    (booking(self) is none or booking(self) == booking(old self)) and any answer in report.answers {
-      asks_to_book(answer, old self, report, now)
-        and answer.at is some(at)
-        and not is_within_limits(at, self, now)
-    }
+  claim if result is some(refusal) {
+    (booking(self) is none or booking(self) == booking(old self))
+      and is_fair_refusal(refusal, old self, report, self)
   }
 
   claim if carried_over(old self, report)?.booked_for is some(at)
@@ -232,7 +229,7 @@ pub fn Tracker.take_report(edit self, report: Report, now: Moment) -> Refusal? {
   updates = report.awaiting_restart()
   deadline = deadline_for(updates, now) else {
     @pending = none
-    return none
+    return if report.newest_booking() is none { none } else { :no_restart_needed }
   }
 
   var restart = @pending else Restart { updates: [], due: deadline }
@@ -242,7 +239,8 @@ pub fn Tracker.take_report(edit self, report: Report, now: Moment) -> Refusal? {
 
   // A booking counts even if its prompt was closed while the person was choosing a time.
   var refusal: Refusal? = none
-  if report.booking_between(@settled_prompt, @latest_prompt) is some(at) {
+  chosen = report.booking_between(@settled_prompt, @latest_prompt)
+  if chosen is some(at) {
     refusal = restart.booking_refusal(at, @returned_at, now)
     if refusal is none {
       restart.book(at, now)
@@ -256,6 +254,12 @@ pub fn Tracker.take_report(edit self, report: Report, now: Moment) -> Refusal? {
   }
 
   restart.review_booking(now)
+
+  // Any other booking is too old to act on, though it may be the one that stands, sent again.
+  if chosen is none and report.newest_booking() is some(at) and restart.booked_for != at {
+    refusal = :outdated
+  }
+
   needed = restart.level_needed(@last.is_installing, now)
   if is_free and needed != restart.prompt?.level {
     if needed is not none { @latest_prompt += 1 }

@@ -125,3 +125,16 @@ test "both ends of bookable can be booked just as they were sent" {
     }
   })
 }
+
+test "the first time that's offered can still be booked once the owner has read it" {
+  with_server(() => {
+    var office = set_up_office("ann")
+    _ = office.report()
+    wait(3h)  // The warning period is over, so it doesn't set the first time.
+    at = office.owner.get(office.path()).text_at("restart.bookable.from")
+
+    wait(1m)
+    booked = office.owner.put("{office.path()}/booking", json.object().put("at", at).finish())
+    expect booked.status() == 200 and booked.text_at("restart.booked_for") == at
+  })
+}

@@ -28,6 +28,15 @@ pub data RestartView {
 pub RestartView is Json { writes_null = true }
 
 fn bookable(tracker: Tracker, now: Moment) -> Bookable? {
+  // Nobody is refused a time that they were offered, just because they took a while to choose it.
+  claim if result is some(times) {
+    every at: Moment, chosen_at: Moment {
+      if times.from <= at <= times.until and now <= chosen_at <= now + policy.time_to_choose {
+        can_be_booked(at, tracker, chosen_at)
+      }
+    }
+  }
+
   restart = try tracker.pending
   if tracker.instruction() is :restart { return none }
   (from, until) = (earliest_booking(tracker.returned_at, now), restart.latest_booking(now))
@@ -73,7 +82,7 @@ fn suggestion(tracker: Tracker, preferences: Preferences, now: Moment) -> LocalT
   claim if result is some(suggested) { can_be_booked(suggested.at, tracker, now) }
 
   times = try bookable(tracker, now)
-  from = max(times.from, now + policy.suggestion_lead)
+  from = max(times.from, now + policy.time_to_choose)
   at = try preferences.first_between(from, times.until, tracker.last.offset)
   LocalTime { at, offset: tracker.last.offset }
 }

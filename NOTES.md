@@ -23,7 +23,8 @@
    overdue and I've had all of my deferrals and a final warning.
 6. Only I and my laptop can book its restart or spend my deferrals, and only administrators can see
    it besides. Only I and my laptops learn anything of my preferences.
-7. The times that I'm offered can be booked, and a prompt's `seconds_left` is right to the second.
+7. The times that I'm offered can still be booked 15 minutes later, if nothing else has changed, and
+   a prompt's `seconds_left` is right to the second.
 
 ## Other rules
 **Deadlines**
@@ -58,9 +59,10 @@
   refused if its time is the one that's booked already. Of several in a report, the newest counts.
 - Once the laptop has been told to restart, its owner's account can't book or cancel, and
   `bookable` and `suggested_time` are null.
-- The suggestion is the first preferred time that's at least 15 minutes off and can be booked, or
-  null if there's none. It uses the laptop's latest offset, so it's an hour out across a change to
-  or from summer time. Until preferences are stated, they're 12:30 and 17:30 on any day.
+- `bookable` begins at least 15 minutes off, though a sooner time is accepted if it hasn't passed.
+- The suggestion is the first preferred time in `bookable`, or null if there's none. It uses the
+  laptop's latest offset, so it's an hour out across a change to or from summer time. Until
+  preferences are stated, they're 12:30 and 17:30 on any day.
 
 **People and limits**
 - Administrators make accounts and set their first passwords. An employee can't be removed while

@@ -25,7 +25,7 @@ pub const countdown_length = 10m
 // that's later.
 pub const booking_allowance = 24h
 
-// A suggested time is at least this far off, so that it's still ahead when the person accepts it.
+// An offered time is at least this far off, so that it's still ahead when the person accepts it.
 pub const time_to_choose = 15m
 
 // A booking lapses if its countdown can't get under way within this long.

@@ -13,7 +13,7 @@ import ./tracker { Reason, Tracker }
 
 pub data UpdateView { id: Text, severity: Severity }
 
-// The times that can be booked, including both ends.
+// The times that are offered for a booking, including both ends.
 pub data Bookable { from: Moment, until: Moment }
 
 pub data RestartView {
@@ -39,13 +39,18 @@ fn bookable(tracker: Tracker, now: Moment) -> Bookable? {
 
   restart = try tracker.pending
   if tracker.instruction() is :restart { return none }
-  (from, until) = (earliest_booking(tracker.returned_at, now), restart.latest_booking(now))
+  from = earliest_booking(tracker.returned_at, now + policy.time_to_choose)
+  until = restart.latest_booking(now)
   if from <= until { Bookable { from, until } } else { none }
 }
 
 // `Tracker.book` claims to succeed at just these times.
 spec fn can_be_booked(at: Moment, tracker: Tracker, now: Moment) -> Bool {
   is_within_limits(at, tracker, now) and tracker.instruction() is not :restart
+}
+
+spec fn is_worth_offering(at: Moment, tracker: Tracker, now: Moment) -> Bool {
+  can_be_booked(at, tracker, now) and at >= now + policy.time_to_choose
 }
 
 spec fn describes_restart(shown: RestartView?, tracker: Tracker, now: Moment) -> Bool {
@@ -59,7 +64,7 @@ spec fn describes_restart(shown: RestartView?, tracker: Tracker, now: Moment) ->
     and view.booked_for == restart.booked_for
     and every at: Moment {
       (view.bookable is some(times) and times.from <= at <= times.until)
-        == can_be_booked(at, tracker, now)
+        == is_worth_offering(at, tracker, now)
     }
 }
 
@@ -79,11 +84,10 @@ fn restart_view(tracker: Tracker, now: Moment) -> RestartView? {
 
 // Returns the first time that the owner prefers and could book, with the laptop's offset from UTC.
 fn suggestion(tracker: Tracker, preferences: Preferences, now: Moment) -> LocalTime? {
-  claim if result is some(suggested) { can_be_booked(suggested.at, tracker, now) }
+  claim if result is some(suggested) { is_worth_offering(suggested.at, tracker, now) }
 
   times = try bookable(tracker, now)
-  from = max(times.from, now + policy.time_to_choose)
-  at = try preferences.first_between(from, times.until, tracker.last.offset)
+  at = try preferences.first_between(times.from, times.until, tracker.last.offset)
   LocalTime { at, offset: tracker.last.offset }
 }
 
@@ -135,7 +139,10 @@ pub fn for_laptop(
   }
 
   claim describes_restart(result.restart, tracker, tracker.last.at)
-  claim if result.suggested_time is some(time) { can_be_booked(time.at, tracker, tracker.last.at) }
+  claim if result.suggested_time is some(time) {
+    is_worth_offering(time.at, tracker, tracker.last.at)
+  }
+
   claim result.booking_refused == booking_refused
 
   instruction = tracker.instruction()
@@ -174,7 +181,7 @@ pub OwnLaptop is Json { writes_null = true }
 pub fn for_owner(id: Str, laptop: Laptop, preferences: Preferences, now: Moment) -> OwnLaptop {
   claim if laptop.tracker is some(tracker) {
     describes_restart(result.restart, tracker, now)
-      and if result.suggested_time is some(time) { can_be_booked(time.at, tracker, now) }
+      and if result.suggested_time is some(time) { is_worth_offering(time.at, tracker, now) }
   }
 
   tracker = laptop.tracker else return OwnLaptop { id, name: laptop.name }

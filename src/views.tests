@@ -10,10 +10,12 @@ fn Bench.expect_bookable(self, from: Moment, until: Moment) {
   expect @directions().restart?.bookable == Bookable { from, until }
 
   var tracker = copy @tracker
-  expect tracker.book(from - 1ms, @now) fails :too_soon
+  expect tracker.book(from - 1ms, @now + 15m) fails :too_soon
   expect tracker.book(until + 1ms, @now) fails :too_late
-  tracker.book(from, @now)
-  tracker.book(until, @now)
+  for chosen_at in [@now, @now + 15m] {
+    tracker.book(from, chosen_at)
+    tracker.book(until, chosen_at)
+  }
 }
 
 test "bookable runs from the end of the warning period to a day after the deadline" {
@@ -22,20 +24,27 @@ test "bookable runs from the end of the warning period to a day after the deadli
   laptop.report_after(0s)
   laptop.expect_bookable(start + 2h, start + 72h)
   laptop.report_after(5h)
-  laptop.expect_bookable(start + 5h, start + 72h)
+  laptop.expect_bookable(start + 5h + 15m, start + 72h)
 }
 
 test "once overdue, bookable ends a day after the first booking, until a long absence" {
   var laptop = overdue()
   laptop.report_after(5h)
   first = laptop.now
-  laptop.expect_bookable(first, first + 24h)
+  laptop.expect_bookable(first + 15m, first + 24h)
 
   laptop.book_in(20h)
   laptop.report_after(12h)
   laptop.book_in(1h)
-  laptop.report_after(12h)
+  laptop.report_after(12h - 15m)
   laptop.expect_bookable(first + 24h, first + 24h)
+
+  // The last quarter of an hour isn't offered, though it can be booked.
+  laptop.report_after(1ms)
+  expect laptop.directions().restart?.bookable is none
+  laptop.report_after(15m - 1ms)
+  expect laptop.book_in(-1ms) fails :too_soon
+  laptop.book_in(0s)
 
   laptop.report_after(1ms)
   expect laptop.directions().restart?.bookable is none

@@ -101,12 +101,16 @@ bookings and deferrals, in any order:
 
 - A report uses up a deferral only if it says that the open request was displayed, and that was
   deferred or ignored for its hour. It never uses more than one.
+- A prompt that the laptop is told to show is the one whose time is counted, and that time doesn't
+  run while the laptop is told to show nothing.
 - Each deferral buys its whole length, and nothing is shown in that time unless the owner books a
   restart inside it. While the restart is needed, none is given back or cut short, except that if
   the server's clock is set back, at most one whole length remains.
+- After any report, a booking is at most 24 hours after the deadline, or after that report if that's
+  later, whatever the server's clock has done.
 - The deadline is the earliest that the updates' grace periods give, and nothing else moves it.
-- After a long absence, no countdown runs until the whole warning period has passed. One that
-  wasn't booked also waits for a final warning to be displayed for that long again.
+- After a long absence or a first report, no countdown runs until the whole warning period has
+  passed. One that wasn't booked also waits for a final warning to be displayed for that long again.
 - A laptop that reports a presentation is told to show nothing, begins no countdown and isn't told
   to restart.
 - A restart clears every update that was installed before it, and none that was installed after.

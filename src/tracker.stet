@@ -74,6 +74,7 @@ pub Tracker is store.Row
 // Makes a tracker that's ready to take a laptop's first report.
 pub fn Tracker.new(first: Report, now: Moment) -> Tracker {
   claim is_fair(result)
+  claim result.pending is none and result.returned_at == now and result.last.at == now
 
   Tracker { last: Contact.of(first, now), returned_at: now }
 }
@@ -83,8 +84,13 @@ fn is_long_absence(gap: Duration) -> Bool { gap >= policy.long_absence or gap < 
 
 // If the report has a booking that can't be made, this returns why. The rest of it still counts.
 pub fn Tracker.take_report(edit self, report: Report, now: Moment) -> Refusal? {
-  claim @last.at == now and @last.is_presenting == report.presenting
+  claim @last.at == now and @last.boot == report.boot and @last.is_presenting == report.presenting
   claim counts_only_real_time(old self, report, self)
+
+  // A prompt's time never runs unless the laptop is told to show it, or it has led to the restart.
+  claim if open_prompt(self) is some(prompt) and prompt.is_running {
+    @instruction() is :show(_) | :restart
+  }
 
   // A prompt that was never displayed never uses up a deferral.
   claim if deferrals_used(self) > deferrals_used(old self) {
@@ -272,6 +278,9 @@ pub fn Tracker.take_report(edit self, report: Report, now: Moment) -> Refusal? {
 
 // Returns what the laptop should do, given its last report.
 pub fn Tracker.instruction(self) -> Instruction {
+  claim (result is :nothing) == (@pending is none)
+  claim if result is :show(shown) { open_prompt(self) == shown }
+
   restart = @pending else return :nothing
   if @last.obstacle() is some(reason) { return :postpone(reason) }
   if restart.prompt is some(prompt) {

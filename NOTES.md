@@ -1,9 +1,28 @@
 # Notes
 
 ## Open questions
+- **May an administrator act as an employee?** Today one can, which gets around rule 6. They can set
+  the employee's password and sign in, or make a key for a laptop of theirs and report with it, and
+  so book, defer and learn their preferences. The log shows who issued the password or key. To stop
+  that, employees would have to set passwords by mail or single sign-on, and accept each new key.
+- **Should a restart stay due if the laptop stops listing its updates without restarting?** Today it
+  doesn't. If the only installed update is replaced by one that's still installing, the booking is
+  lost, and the deadline and deferrals start afresh. Keeping the restart until the next boot would
+  stop that, but would also restart a laptop whose updates were really withdrawn.
+- **Is it a long absence if the laptop keeps reporting while its owner is away?** Today it isn't. If
+  the final warning had run out before a holiday, a laptop that was left locked on the desk gives
+  its owner just the countdown. The warning could start again after a day of not being displayed.
+- **Should an update that never finishes installing hold back reminders?** Today it does, right up
+  to the deadline, so the first prompt may be a request. Such an update is never overdue itself,
+  and administrators don't see it. The wait could be limited to a day.
+- **Should deferring during a presentation be free?** Today it costs a deferral, since the person
+  saw the request and gets their 4 hours, though they couldn't really have agreed to it.
+- **Should laptops report their time zone?** With only an offset, a suggestion is an hour out across
+  a change to or from summer time.
 - **The spec gives no numbers.** The grace periods, the number and length of deferrals, the warning
   period and what counts as a long absence are my choices. They are constants in src/policy.stet,
-  and an administrator can't change them at run time.
+  and an administrator can't change them at run time. Fewer deferrals would need an upgrade of the
+  saved rows, which `stet check` insists on.
 - **Consideration wins over the deadline.** A laptop that always says it's presenting, or never
   displays a prompt, is never forced to restart. It stays on the overdue list, with that reason.
   Should there be a hard stop? The spec's "never" and "always" seem to rule one out.
@@ -11,7 +30,8 @@
   Otherwise nobody would ever reach a countdown.
 - **Does a booking outlast a long absence?** It does, if it's at least a warning period after the
   laptop's return, so Friday's booking for Monday lunchtime holds. Its owner gets the countdown, but
-  no final warning, since they chose the time.
+  no final warning, since they chose the time. While a laptop is away, its owner can still book a
+  time in the next 2 hours, though its return will drop that booking. That could be refused instead.
 
 ## What must always hold
 1. A prompt that I never saw never costs me a deferral.
@@ -61,12 +81,11 @@
   `bookable` and `suggested_time` are null.
 - `bookable` begins at least 15 minutes off, though a sooner time is accepted if it hasn't passed.
 - The suggestion is the first preferred time in `bookable`, or null if there's none. It uses the
-  laptop's latest offset, so it's an hour out across a change to or from summer time. Until
-  preferences are stated, they're 12:30 and 17:30 on any day.
+  laptop's latest offset. Until preferences are stated, they're 12:30 and 17:30 on any day.
 
 **People and limits**
 - Administrators make accounts and set their first passwords. An employee can't be removed while
   they have a laptop. To give a laptop to someone else, remove it and enroll it again.
 - A laptop's new key ends its old one and starts its `sequence` again. Its pending restart stays.
-- A report may have 500 updates and 50 answers, one for each prompt. Names and ids may have 200
-  bytes.
+- A report may have 500 updates and 50 answers, one for each prompt, in at most 1 MiB. A laptop's
+  name, a `boot` and an update's id may have 200 bytes, and an employee's name 64.

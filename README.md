@@ -144,19 +144,21 @@ src/views.stet):
 - Each item in `GET /laptops` is one of the caller's own laptops.
 
 **Where the proofs stop.** They take the laptop's word, so one that stops listing its updates and
-lists them again gets a new deadline and new deferrals. They take their numbers from
-src/policy.stet, and start from an empty store, so they don't cover rows that were saved under other
-numbers. They trust the library to sign callers in, store rows, and read and write JSON. They say
-nothing of timing, or of a request that panics. The proofs about replies cover the functions that
-today's handlers call, and not the handlers themselves or a new route.
+lists them again gets a new deadline and new deferrals. They take whoever has a password or a key to
+be its owner, and an administrator can issue both, so nothing keeps one from acting as an employee
+or a laptop. They take their numbers from src/policy.stet, and start from an empty store, so they
+don't cover rows that were saved under other numbers. They trust the library to sign callers in,
+store rows, and read and write JSON. They say nothing of timing, or of a request that panics. The
+proofs about replies cover the functions that today's handlers call, and not the handlers themselves
+or a new route.
 
 **Only tested:**
 
 - That each handler passes on the right caller and request, and sends the reply that it's given.
 - That `GET /laptops` leaves none out and its paging gives nothing away, that only administrators
-  can use `/admin`, and that they can't see anyone's preferences.
+  can use `/admin`, and that their own accounts can't see anyone else's preferences.
 - The numbers, the battery rule, when reminders come, which time is suggested, a reply's `reason`
-  and list of updates, and the overdue list.
+  and list of updates, any `action` but `restart`, and the overdue list.
 - That a prompt's time does run, that a booked countdown starts and may finish after its 30 minutes,
   and that ignoring everything ends in a restart.
 - Requests that arrive together, and recovery from crashes and disk faults.

@@ -92,7 +92,7 @@ pub fn Restart.book(edit self, at: Moment, now: Moment) {
   @prompt = none
 }
 
-// The next report gets a prompt, so the person finds out that there's no booking any more.
+// Prompts start again without waiting a day, so the person finds out that there's no booking now.
 pub fn Restart.drop_booking(edit self) {
   @booked_for = none
   @reminded_at = none

@@ -1,9 +1,11 @@
 // A laptop on a test bench, which reports to a Tracker with no server in between.
 import ./policy { Severity }
+import ./preferences { usual }
 import ./prompt { Level }
 import ./report { Answer, Battery, Label, LocalTime, Outcome, Report, Update }
 import ./restart { Restart }
 import ./tracker { Tracker }
+import ./views { Directions }
 
 pub const start = Moment.from_seconds(1_803_891_600)  // Monday 2027-03-01, 09:00 UTC
 
@@ -35,6 +37,10 @@ pub fn Bench.install(edit self, id: Label, severity: Severity) {
 }
 
 pub fn Bench.pending(self) -> Restart { @tracker.pending else panic("no restart is pending") }
+
+pub fn Bench.directions(self) -> Directions { views.for_laptop(@tracker, usual(), none) }
+
+pub fn Bench.seconds_left(self) -> Int? { @directions().prompt?.seconds_left }
 
 // Returns the level of the prompt that the laptop has been told to show.
 pub fn Bench.showing(self) -> Level? {

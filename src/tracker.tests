@@ -1,5 +1,6 @@
 import ./bench { Bench, about_to_restart, out_of_deferrals, overdue, start }
 import ./report { Answer, Update }
+import ./views { PromptView }
 
 const day = 24h
 
@@ -405,4 +406,41 @@ test "a booking that was made while the clock was a year fast doesn't hold the r
   expect laptop.showing() == :request
   expect laptop.book_in(day + 1s) fails :too_late
   laptop.book_in(day)
+}
+
+test "a countdown that goes unseen for a day gives way to a whole final warning" {
+  var laptop = out_of_deferrals()
+  laptop.run_for(whole_warning, :displayed)
+  (number, due) = (laptop.tracker.latest_prompt + 1, laptop.pending().due)
+  warning = PromptView { number, level: :final_warning, seconds_left: 7_200 }
+
+  laptop.report_after(12h)
+  expect laptop.showing() == :countdown
+  for _ in 1..28 {
+    laptop.report_after(12h)
+    expect laptop.directions().prompt == warning
+  }
+
+  laptop.run_for(30s, :displayed)
+  expect laptop.directions().prompt == warning
+  expect laptop.pending().deferrals_left() == 0 and laptop.pending().due == due
+  expect laptop.time_to_restart() == 2h + whole_countdown
+}
+
+// Its first request was last seen 23 hours ago, with 5 minutes left.
+fn locked_at_a_request() -> Bench {
+  var laptop = overdue()
+  laptop.run_for(30s + 55m, :displayed)
+  for _ in 0..23 { laptop.report_after(1h) }
+  laptop
+}
+
+test "a request that goes unseen for a day keeps its number and gets its whole hour back" {
+  var laptop = locked_at_a_request()
+  number = laptop.tracker.latest_prompt
+  (silence, seconds_left) = each((1h - 1s, 300), (1h, 3_600))
+  laptop.answer(:displayed)
+  laptop.report_after(silence)
+  expect laptop.directions().prompt == PromptView { number, level: :request, seconds_left }
+  expect laptop.pending().deferrals_left() == 3
 }

@@ -1,9 +1,4 @@
 import ./bench { Bench, about_to_restart, out_of_deferrals, overdue, start }
-import ./preferences { usual }
-
-fn Bench.directions(self) -> Directions { for_laptop(@tracker, usual(), none) }
-
-fn Bench.seconds_left(self) -> Int? { @directions().prompt?.seconds_left }
 
 // Expects these times to be offered, and tries to book on each side of both ends.
 fn Bench.expect_bookable(self, from: Moment, until: Moment) {

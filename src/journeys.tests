@@ -10,12 +10,14 @@ table Stretch | time: Duration {
   meeting     | 25m
   morning     | 3h
   night       | 15h
+  day         | 24h
   weekend     | 63h
 }
 
 type Step =
   | work(Stretch, Outcome)
   | sleep(Stretch)
+  | lock(Stretch)
   | present(Bool)
   | drain(Bool)
   | install(Severity)
@@ -24,12 +26,16 @@ type Step =
   | book(Stretch)
   | cancel
 
-// - `warned_for` is how long a final warning has been displayed since the last long absence.
+// - `seen_at` is when the person last saw a prompt.
+// - `asked_for` and `warned_for` are how long they've seen this request and a final warning, since
+//   they last went a day without seeing anything.
 // - `counted_for` is how long a countdown has been on without a break.
 data Witness {
   laptop: Bench,
   back_at: Moment,
+  seen_at: Moment,
   agreed_to: Moment? = none,
+  asked_for: Duration = 0s,
   warned_for: Duration = 0s,
   counted_for: Duration = 0s,
 }
@@ -47,14 +53,23 @@ fn Witness.report(edit self, gap: Duration, outcome: Outcome) {
   is_counted =
     (shown == :countdown and is_seen) or (shown == :booked_countdown and is_free and gap <= 1m)
   if chosen is not none and @laptop.tracker.pending?.booked_for == chosen { @agreed_to = chosen }
+  if shown == :request and is_seen { @asked_for += gap }
   if shown == :final_warning and is_seen { @warned_for += gap }
   @counted_for = if is_counted { @counted_for + gap } else { 0s }
-  if gap >= 24h {
-    @back_at = @laptop.now
+  if gap >= 24h { @back_at = @laptop.now }
+  if @laptop.now - @seen_at >= 24h {
+    @asked_for = 0s
     @warned_for = 0s
   }
 
-  if @deferrals_used() > used { expect shown == :request and outcome is not :not_displayed }
+  if is_free and shown is not none and outcome is not :not_displayed { @seen_at = @laptop.now }
+
+  if @deferrals_used() > used {
+    expect shown == :request and outcome is not :not_displayed
+    expect outcome is :deferred or @asked_for >= 1h
+    @asked_for = 0s
+  }
+
   if not is_free {
     expect @laptop.tracker.instruction() is :nothing | :postpone(_)
   }
@@ -87,6 +102,7 @@ fn Witness.take_step(edit self, step: Step) {
   match step {
     :work(stretch, outcome) => for _ in 0..min(stretch.time, 8h) / 1m { @report(1m, outcome) }
     :sleep(stretch) => @report(stretch.time, :not_displayed)
+    :lock(stretch) => for _ in 0..6 { @report(stretch.time / 6, :not_displayed) }
     :present(is_on) => @laptop.report.presenting = is_on
     :drain(is_low) => @laptop.report.battery.percent = if is_low { 5 } else { 80 }
     :install(severity) => if @laptop.report.updates.size < 500 {
@@ -124,7 +140,7 @@ test "no journey breaks a rule, and each can still end in a restart" (
 ) {
   set_time_limit(120s)
   laptop = Bench()
-  var witness = Witness { laptop, back_at: laptop.now }
+  var witness = Witness { laptop, back_at: laptop.now, seen_at: laptop.now }
   for step in climb[..head] { witness.take_step(step) }
   for step in steps { witness.take_step(step) }
 

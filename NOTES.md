@@ -1,6 +1,9 @@
 # Notes
 
 ## Open questions
+- **Should a choice count in the report that ends a long absence?** Today it doesn't. A prompt that
+  goes unseen for a day keeps its number and can still be answered, but I took that to be about
+  laptops that keep reporting. After 24 hours of silence, every earlier prompt is closed.
 - **May an administrator act as an employee?** Today one can, which gets around rule 6. They can set
   the employee's password and sign in, or make a key for a laptop of theirs and report with it, and
   so book, defer and learn their preferences. The log shows who issued the password or key. To stop
@@ -9,9 +12,6 @@
   doesn't. If the only installed update is replaced by one that's still installing, the booking is
   lost, and the deadline and deferrals start afresh. Keeping the restart until the next boot would
   stop that, but would also restart a laptop whose updates were really withdrawn.
-- **Is it a long absence if the laptop keeps reporting while its owner is away?** Today it isn't. If
-  the final warning had run out before a holiday, a laptop that was left locked on the desk gives
-  its owner just the countdown. The warning could start again after a day of not being displayed.
 - **Should an update that never finishes installing hold back reminders?** Today it does, right up
   to the deadline, so the first prompt may be a request. Such an update is never overdue itself,
   and administrators don't see it. The wait could be limited to a day.
@@ -45,6 +45,8 @@
    it besides. Only I and my laptops learn anything of my preferences.
 7. The times that I'm offered can still be booked 15 minutes later, if nothing else has changed, and
    a prompt's `seconds_left` is right to the second.
+8. If I've seen no prompt for a day, I get a whole final warning before any countdown that I didn't
+   book, whether or not my laptop kept reporting.
 
 ## Other rules
 **Deadlines**
@@ -59,6 +61,11 @@
   reports less often than that never reaches a countdown.
 - A countdown goes back to its start after more than 90 seconds between reports, a presentation, a
   low battery, or (unless it was booked) a report that it isn't displayed.
+- A prompt is seen at a report that says it's displayed while nothing holds it back. At a report 24
+  hours or more after that, even one that says `displayed`, a request or a final warning keeps its
+  number and gets its whole time back, and an unbooked countdown gives way to a new final warning.
+  A choice in that report counts. No deadline, deferral, booking or booking limit changes.
+- If a saved laptop has no record of when its prompt was seen, that counts from its last report.
 - A laptop's first report counts as a return from a long absence. So does one that comes after the
   server's clock was set back. A long absence doesn't give deferrals back.
 

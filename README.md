@@ -17,6 +17,7 @@ All of a laptop's installed updates share one restart. It's due 2, 7 or 14 days 
 A prompt's time runs only while the laptop is awake and says that it's displayed, though a booked
 countdown also runs behind a locked screen. A presentation or a low battery (under 20%, and
 unplugged) holds everything back. After 24 hours without a report, the warning period starts again.
+After 24 hours without seeing a prompt, a person gets their whole request or final warning again.
 These numbers are in src/policy.stet, and NOTES.md has the finer rules.
 
 ## Running it

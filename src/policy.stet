@@ -34,6 +34,9 @@ pub const booking_window = 30m
 // A laptop that hasn't reported for this long starts its warning period again.
 pub const long_absence = 24h
 
+// Someone who hasn't seen a prompt for this long gets their whole request or final warning again.
+pub const time_to_forget = 24h
+
 // A laptop isn't asked to restart with less charge than this, unless it's plugged in.
 pub const min_battery_percent = 20
 

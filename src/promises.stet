@@ -39,6 +39,20 @@ pub spec fn is_back_from_absence(before: Tracker, now: Moment) -> Bool {
   now < before.last.at or now - before.last.at >= policy.long_absence
 }
 
+// Says whether the open prompt was last seen so long ago that its time no longer counts.
+pub spec fn is_forgotten(before: Tracker, now: Moment) -> Bool {
+  open_prompt(before) is some(prompt)
+    and prompt.unseen_for + (now - before.last.at) >= policy.time_to_forget
+}
+
+// Only a report at which a prompt's time runs stops it from being forgotten.
+pub spec fn counts_time_unseen(before: Tracker, after: Tracker) -> Bool {
+  prompt = open_prompt(after) else return true
+  if prompt.is_running or prompt.number > before.latest_prompt { return prompt.unseen_for == 0s }
+  was = open_prompt(before) else return false
+  prompt.unseen_for == was.unseen_for + (after.last.at - before.last.at)
+}
+
 // This is true of a new tracker, and every method keeps it true.
 pub spec fn is_fair(tracker: Tracker) -> Bool {
   now = tracker.last.at
@@ -52,6 +66,8 @@ pub spec fn is_fair(tracker: Tracker) -> Bool {
   }
 
   time_back = now - tracker.returned_at
+  longest_unseen = if prompt.is_running { 0s } else { time_back }
+  if prompt.unseen_for < 0s or prompt.unseen_for > longest_unseen { return false }
 
   prompt.elapsed >= 0s and match prompt.level {
     :reminder => may_be_asked(restart, now) and prompt.elapsed == 0s
@@ -88,11 +104,12 @@ pub spec fn counts_only_real_time(before: Tracker, report: Report, after: Tracke
   is_seen =
     not report.presenting and (says_displayed(report, was) or was.level is :booked_countdown)
   is_counting = is_counting_down(after)
+  starts_again = is_counting or (was.level is not :reminder and is_forgotten(before, after.last.at))
 
   was.number == prompt.number
     and was.level == prompt.level
     and (is_seen or not prompt.is_running)
-    and if prompt.elapsed == (if is_counting { 0s } else { was.elapsed }) {
+    and if prompt.elapsed == (if starts_again { 0s } else { was.elapsed }) {
       true
     } else {
       prompt.elapsed == was.elapsed + gap
@@ -103,6 +120,7 @@ pub spec fn counts_only_real_time(before: Tracker, report: Report, after: Tracke
 }
 
 // Says whether the open prompt had been displayed for this long, by the end of this report's gap.
+// Time that has been forgotten doesn't count.
 pub spec fn has_been_displayed_for(
   time: Duration,
   before: Tracker,
@@ -110,6 +128,7 @@ pub spec fn has_been_displayed_for(
   now: Moment,
 ) -> Bool {
   was = open_prompt(before) else return false
+  if is_forgotten(before, now) { return false }
   gap = now - before.last.at
   was.elapsed >= time
     or (was.is_running

@@ -14,8 +14,15 @@ pub table Level    | lasts: Duration {
 pub fn Level.is_countdown(self) -> Bool { self is :countdown | :booked_countdown }
 
 // `is_running` says whether the person could see the prompt at the laptop's last report. `elapsed`
-// adds up the time between such reports.
-pub data Prompt { number: Int, level: Level, is_running: Bool = false, elapsed: Duration = 0s }
+// adds up the time between such reports. `unseen_for` is the time from the latest of them, or else
+// from the prompt's opening, to the last report.
+pub data Prompt {
+  number: Int,
+  level: Level,
+  is_running: Bool = false,
+  elapsed: Duration = 0s,
+  unseen_for: Duration = 0s,
+}
 
 // `gap` is the time since the last report. It counts only if the prompt was seen at both ends, and
 // it's too short for the laptop to have slept for long. Any other gap pauses a prompt, but puts a
@@ -30,6 +37,7 @@ pub fn Prompt.run_clock(edit self, is_seen: Bool, gap: Duration) {
   }
 
   @is_running = is_seen
+  @unseen_for = if is_seen { 0s } else { @unseen_for + gap }
 }
 
 pub fn Prompt.has_run_out(self) -> Bool { @elapsed >= @level.lasts }

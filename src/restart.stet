@@ -108,6 +108,19 @@ pub fn Restart.review_booking(edit self, now: Moment) {
   if is_missed or at > @latest_booking(now) { @drop_booking() }
 }
 
+// Starts the warning again if the open prompt has gone unseen for too long, by the end of `gap`. A
+// countdown opens just as its final warning is last seen, so its own `unseen_for` covers both.
+pub fn Restart.renew_if_forgotten(edit self, gap: Duration) {
+  edit prompt = @prompt else return
+  if prompt.unseen_for + gap < policy.time_to_forget { return }
+
+  match prompt.level {
+    :request | :final_warning => prompt.elapsed = 0s
+    :countdown => @prompt = none
+    :reminder | :booked_countdown => {}
+  }
+}
+
 // Acts on what became of the open prompt in the `gap` since the last report. `is_free` is false if
 // the person couldn't have restarted just now.
 pub fn Restart.follow_prompt(

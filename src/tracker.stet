@@ -8,7 +8,7 @@ import ./promises {
   has_been_displayed_for, has_earliest_deadline, has_same_deferrals, honors_deferrals,
   is_back_from_absence, is_booked_or_replaced, is_counting_down, is_fair, is_fair_refusal,
   is_within_limits, keeps_what_was_reported, may_be_deferred, may_drop_booking, open_prompt,
-  says_deferred, says_displayed,
+  says_deferred, says_displayed, is_forgotten, counts_time_unseen,
 }
 import ./prompt { Prompt }
 import ./report { Battery, Label, Report }
@@ -133,6 +133,12 @@ pub fn Tracker.take_report(edit self, report: Report, now: Moment) -> Refusal? {
     not is_counting_down(self) and (open_prompt(self)?.elapsed else 0s) == 0s
   }
 
+  // So does a person who has seen no prompt for a day, even if their laptop kept reporting.
+  claim if is_fair(old self) { counts_time_unseen(old self, self) }
+  claim if is_fair(old self) and is_forgotten(old self, now) and open_prompt(self) is some(prompt) {
+    prompt.level is :booked_countdown or (prompt.level is not :countdown and prompt.elapsed == 0s)
+  }
+
   // A countdown that wasn't booked follows a whole final warning.
   claim if open_prompt(self)?.level == :countdown and open_prompt(old self)?.level != :countdown {
     open_prompt(old self)?.level == :final_warning
@@ -240,6 +246,7 @@ pub fn Tracker.take_report(edit self, report: Report, now: Moment) -> Refusal? {
 
   var restart = @pending else Restart { updates: [], due: deadline }
   if is_back { restart.start_over(now) }
+  restart.renew_if_forgotten(gap)
   restart.allow_for_clock_set_back(now)
   restart.fold_in(updates, deadline)
 

@@ -176,8 +176,9 @@ test "a laptop that became overdue while it was away still has its deferrals" {
 test "a night's sleep only pauses the warning" {
   var laptop = out_of_deferrals()
   laptop.run_for(30s + 1h, :displayed)
+  laptop.answer(:displayed)
   laptop.report_after(day - 1s)
-  expect laptop.time_to_restart() == 30s + 1h + whole_countdown
+  expect laptop.time_to_restart() == 1h + whole_countdown
 }
 
 test "no countdown begins during a presentation" {
@@ -443,4 +444,50 @@ test "a request that goes unseen for a day keeps its number and gets its whole h
   laptop.report_after(silence)
   expect laptop.directions().prompt == PromptView { number, level: :request, seconds_left }
   expect laptop.pending().deferrals_left() == 3
+}
+
+test "a choice counts even if its request had gone unseen for a day" {
+  var laptop = locked_at_a_request()
+  laptop.answer(:deferred)
+  laptop.report_after(1h)
+  expect laptop.tracker.instruction() == :postpone(:deferred)
+  expect laptop.pending().deferrals_left() == 2
+
+  laptop = locked_at_a_request()
+  laptop.answer(:booked, at: laptop.now + 90m)
+  laptop.report_after(1h)
+  expect laptop.pending().booked_for == laptop.now + 30m
+}
+
+test "a warning that's held back goes unseen, whatever the laptop says it displayed" {
+  var laptop = out_of_deferrals()
+  laptop.run_for(each(2h, 2h + 5m), :displayed)  // The second reaches the countdown.
+  displayed = Answer { prompt: laptop.tracker.latest_prompt, outcome: :displayed }
+  free = copy laptop.report
+  if each(true, false) {
+    laptop.report.presenting = true
+  } else {
+    laptop.report.battery.percent = 5
+  }
+
+  for _ in 0..24 {
+    laptop.report.answers = [displayed]
+    laptop.report_after(1h)
+  }
+
+  laptop.report = free
+  laptop.report_after(5m)
+  expect laptop.time_to_restart() == whole_warning + whole_countdown
+}
+
+test "a laptop whose prompts go unseen can be booked at short notice, and restarts while locked" {
+  var laptop = Bench()
+  laptop.install("kernel", :critical)
+  laptop.report_after(0s)
+  laptop.run_for(30h, :not_displayed)
+  laptop.book_in(30m)
+  laptop.run_for(30m, :not_displayed)
+  expect laptop.showing() == :booked_countdown
+  laptop.run_for(whole_countdown, :not_displayed)
+  expect laptop.tracker.instruction() is :restart
 }

@@ -148,3 +148,37 @@ test "a laptop is told when its booking comes after a long absence, a restart or
     expect office.answer(reminder, :booked, at).json_at("booking_refused") == json.quote(refusal)
   })
 }
+
+test "a final warning carries on after a report that leaves its update unlisted" {
+  with_server(() => {
+    var office = set_up_office("ann")
+    due = office.report().text_at("restart.due_at")
+    wait(2 * day)
+    for _ in 0..3 {
+      _ = office.answer(office.report(), :deferred)
+      wait(4h)
+    }
+
+    var warning = office.report()
+    for _ in 0..=12 {
+      warning = office.answer(warning, :displayed)
+      wait(5m)
+    }
+
+    expect warning.text_at("prompt.level") == "final_warning"
+    expect warning.int_at("prompt.seconds_left") == 3_600
+
+    updates = replace(edit office.next.updates, [])
+    held = office.answer(warning, :displayed)
+    expect held.text_at("action") == "postpone" and held.text_at("reason") == "no_installed_updates"
+    overdue = office.admin.get("/admin/overdue")
+    expect overdue.text_at("items.0.overdue_because") == "no_installed_updates"
+
+    wait(5m)
+    office.next.updates = updates
+    resumed = office.answer(warning, :displayed)
+    expect resumed.json_at("prompt") == warning.json_at("prompt")
+    expect resumed.int_at("restart.deferrals_left") == 0
+    expect resumed.text_at("restart.due_at") == due
+  })
+}

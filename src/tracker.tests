@@ -491,3 +491,27 @@ test "a laptop whose prompts go unseen can be booked at short notice, and restar
   laptop.run_for(whole_countdown, :not_displayed)
   expect laptop.tracker.instruction() is :restart
 }
+
+// It's Monday at 09:00, and the restart is booked for 17:30.
+fn booked_for_the_evening() -> Bench {
+  var laptop = Bench()
+  laptop.install("kernel", :critical)
+  laptop.report_after(0s)
+  laptop.book_in(8h + 30m)
+  laptop
+}
+
+test "a booking waits for an unlisted update's replacement to install" {
+  var laptop = booked_for_the_evening()
+  laptop.report.updates = [Update { id: "newer", severity: :critical, installed_in_boot: none }]
+  laptop.report_after(1h)
+  expect laptop.directions().restart?.booked_for == start + 8h + 30m
+  expect laptop.directions().restart?.updates.size == 0
+  expect laptop.directions().reason?.name == "no_installed_updates"
+
+  laptop.report.updates = []
+  laptop.install("newer", :critical)
+  laptop.report_after(10m)
+  expect laptop.tracker.instruction() == :postpone(:booked)
+  expect laptop.pending().booked_for == start + 8h + 30m and laptop.pending().due == start + 2 * day
+}

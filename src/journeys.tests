@@ -4,6 +4,7 @@ import ./bench { Bench }
 import ./policy { Severity }
 import ./prompt { Level }
 import ./report { Outcome }
+import ./restart { Restart }
 
 table Stretch | time: Duration {
   moment      | 1m
@@ -21,6 +22,7 @@ type Step =
   | present(Bool)
   | drain(Bool)
   | install(Severity)
+  | unlist
   | reboot
   | defer
   | book(Stretch)
@@ -30,6 +32,7 @@ type Step =
 // - `asked_for` and `warned_for` are how long they've seen this request and a final warning, since
 //   they last went a day without seeing anything.
 // - `counted_for` is how long a countdown has been on without a break.
+// - `unlisted_at` is when the laptop stopped listing any update that awaits a restart.
 data Witness {
   laptop: Bench,
   back_at: Moment,
@@ -38,17 +41,23 @@ data Witness {
   asked_for: Duration = 0s,
   warned_for: Duration = 0s,
   counted_for: Duration = 0s,
+  unlisted_at: Moment? = none,
 }
 
 fn Witness.deferrals_used(self) -> Int { @laptop.tracker.pending?.deferrals_used else 0 }
 
 fn Witness.report(edit self, gap: Duration, outcome: Outcome) {
   (shown, used) = (@laptop.showing(), @deferrals_used())
+  pending = copy @laptop.tracker.pending
   chosen: Moment? = if outcome is :booked { @laptop.now + 3h } else { none }
   @laptop.answer(outcome, chosen)
   @laptop.report_after(gap)
 
-  is_free = not @laptop.report.presenting and @laptop.report.battery.percent >= 20
+  is_listed = @laptop.report.updates.any(update => update.installed_in_boot == @laptop.report.boot)
+  @unlisted_at = if is_listed { none } else { @unlisted_at else @laptop.now }
+  if pending is some(was) { @check_carries_on(was) }
+
+  is_free = is_listed and not @laptop.report.presenting and @laptop.report.battery.percent >= 20
   is_seen = is_free and gap <= 1m and outcome is not :not_displayed
   is_counted =
     (shown == :countdown and is_seen) or (shown == :booked_countdown and is_free and gap <= 1m)
@@ -81,6 +90,14 @@ fn Witness.report(edit self, gap: Duration, outcome: Outcome) {
   }
 }
 
+fn Witness.check_carries_on(self, was: Restart) {
+  is_withdrawn = @unlisted_at is some(at) and @laptop.now - at >= 24h
+  expect (@laptop.tracker.instruction() is :nothing) == is_withdrawn
+  if @laptop.tracker.pending is some(next) {
+    expect next.due <= was.due and next.deferrals_used >= was.deferrals_used
+  }
+}
+
 fn Witness.check_prompt(self, level: Level) {
   if level is :countdown | :booked_countdown { expect @laptop.now - @back_at >= 2h }
   if level is :countdown { expect @warned_for >= 2h and @deferrals_used() == 3 }
@@ -108,6 +125,7 @@ fn Witness.take_step(edit self, step: Step) {
     :install(severity) => if @laptop.report.updates.size < 500 {
       @laptop.install("an update", severity)
     }
+    :unlist => @laptop.report.updates = []
     :reboot => @reboot()
     :defer => @laptop.tracker.defer(@laptop.now) catch _ {}
     :book(stretch) => {

@@ -8,10 +8,6 @@
   the employee's password and sign in, or make a key for a laptop of theirs and report with it, and
   so book, defer and learn their preferences. The log shows who issued the password or key. To stop
   that, employees would have to set passwords by mail or single sign-on, and accept each new key.
-- **Should a restart stay due if the laptop stops listing its updates without restarting?** Today it
-  doesn't. If the only installed update is replaced by one that's still installing, the booking is
-  lost, and the deadline and deferrals start afresh. Keeping the restart until the next boot would
-  stop that, but would also restart a laptop whose updates were really withdrawn.
 - **Should an update that never finishes installing hold back reminders?** Today it does, right up
   to the deadline, so the first prompt may be a request. Such an update is never overdue itself,
   and administrators don't see it. The wait could be limited to a day.
@@ -47,12 +43,19 @@
    a prompt's `seconds_left` is right to the second.
 8. If I've seen no prompt for a day, I get a whole final warning before any countdown that I didn't
    book, whether or not my laptop kept reporting.
+9. Leaving updates off the list for less than a day never moves my deadline later or gives a
+   deferral back.
+10. My laptop is never prompted or told to restart while it lists no update awaiting a restart.
 
 ## Other rules
 **Deadlines**
 - Deadlines go by the server's clock. Only the offset of a laptop's `local_time` is used.
-- A deadline never moves later while any installed update is waiting, even if the update that set
-  it is replaced. If the laptop stops listing all of them, no restart is needed any more.
+- A restart's deadline never moves later, even if the update that set it is replaced.
+- If a report in the same boot lists no update awaiting a restart, the restart stays, with empty
+  `updates`. It's held back just as by a low battery, and `no_installed_updates` ranks just after
+  `low_battery`. Its owner can still book, cancel and defer.
+- That restart ends at a new boot, or at a report that still lists none 24 hours or more after the
+  first of an unbroken run of them. Silence neither ends it nor breaks the run.
 - Until the deadline, reminders wait while another update is still installing, so that one restart
   does for both. Requests and countdowns don't wait.
 
@@ -60,7 +63,8 @@
 - More than 10 minutes between reports counts as sleep, and pauses a prompt's time. So a laptop that
   reports less often than that never reaches a countdown.
 - A countdown goes back to its start after more than 90 seconds between reports, a presentation, a
-  low battery, or (unless it was booked) a report that it isn't displayed.
+  low battery, a report with no update awaiting a restart, or (unless it was booked) a report that
+  it isn't displayed.
 - A prompt is seen at a report that says it's displayed while nothing holds it back. At a report 24
   hours or more after that, even one that says `displayed`, a request or a final warning keeps its
   number and gets its whole time back, and an unbooked countdown gives way to a new final warning.

@@ -16,9 +16,10 @@ All of a laptop's installed updates share one restart. It's due 2, 7 or 14 days 
 
 A prompt's time runs only while the laptop is awake and says that it's displayed, though a booked
 countdown also runs behind a locked screen. A presentation or a low battery (under 20%, and
-unplugged) holds everything back. After 24 hours without a report, the warning period starts again.
-After 24 hours without seeing a prompt, a person gets their whole request or final warning again.
-These numbers are in src/policy.stet, and NOTES.md has the finer rules.
+unplugged) holds everything back. So does listing no update that awaits a restart, and after 24
+hours of that the restart is called off. After 24 hours without a report, the warning period starts
+again. After 24 hours without seeing a prompt, a person gets their whole request or final warning
+again. These numbers are in src/policy.stet, and NOTES.md has the finer rules.
 
 ## Running it
 
@@ -67,8 +68,9 @@ the time that's suggested:
 
 A list has `items` and `next`, and takes `?limit=` and `?from=NEXT`. A refusal has an `error` code
 and a `message`. In an administrator's lists, `overdue_because` is `offline`, `presenting`,
-`low_battery`, `booked`, `deferred`, `not_asked_yet`, `prompt_not_displayed`, `awaiting_answer`,
-`in_warning_period`, `counting_down` or `told_to_restart`.
+`low_battery`, `no_installed_updates`, `booked`, `deferred`, `not_asked_yet`,
+`prompt_not_displayed`, `awaiting_answer`, `in_warning_period`, `counting_down` or
+`told_to_restart`.
 
 ## What a laptop does
 
@@ -86,7 +88,7 @@ It sends a report like the one above, does what the reply's `action` says, and r
 | `action` | The laptop |
 |-|-|
 | `nothing` | Needs no restart |
-| `postpone` | Shows nothing. `reason` is `presenting`, `low_battery`, `booked`, `deferred`, `installing` or `reminded` |
+| `postpone` | Shows nothing. `reason` is `presenting`, `low_battery`, `no_installed_updates`, `booked`, `deferred`, `installing` or `reminded` |
 | `show` | Shows `prompt`, which has a `number`, a `level` and `seconds_left`, and offers `suggested_time` |
 | `restart` | Restarts now. It never restarts on its own timer, so it reports when a countdown reaches zero |
 
@@ -144,8 +146,8 @@ src/views.stet):
 - The reply to a report doesn't depend on any other laptop, or any preferences but its owner's.
 - Each item in `GET /laptops` is one of the caller's own laptops.
 
-**Where the proofs stop.** They take the laptop's word, so one that stops listing its updates and
-lists them again gets a new deadline and new deferrals. They take whoever has a password or a key to
+**Where the proofs stop.** They take the laptop's word, so one that reports a new `boot`, or lists
+no update for a day, gets a new deadline and deferrals. They take whoever has a password or a key to
 be its owner, and an administrator can issue both, so nothing keeps one from acting as an employee
 or a laptop. They take their numbers from src/policy.stet, and start from an empty store, so they
 don't cover rows that were saved under other numbers. They trust the library to sign callers in,

@@ -7,6 +7,7 @@ pub type Holdup =
   | offline
   | presenting
   | low_battery
+  | no_installed_updates
   | booked
   | deferred
   | not_asked_yet  // It will be, at its next report.
@@ -26,6 +27,7 @@ pub fn holdup(tracker: Tracker, now: Moment) -> Holdup? {
     :nothing => panic("a restart is pending")
     :postpone(:presenting) => :presenting
     :postpone(:low_battery) => :low_battery
+    :postpone(:no_installed_updates) => :no_installed_updates
     :postpone(:booked) => :booked
     :postpone(:deferred) => :deferred
     :postpone(:installing | :reminded) => :not_asked_yet

@@ -24,10 +24,13 @@ test "the reason follows a laptop from its deadline to its restart" {
   ]
 }
 
-test "a booking, a low battery, a presentation and silence each outrank the one before" {
+test "a booking, an empty list, a low battery, a presentation and silence each outrank the last" {
   var laptop = overdue()
   laptop.book_in(5h)
   expect laptop.why() == :booked
+  laptop.report.updates = []
+  laptop.report_after(5m)
+  expect laptop.why() == :no_installed_updates
   laptop.report.battery.percent = 5
   laptop.report_after(5m)
   expect laptop.why() == :low_battery

@@ -7,6 +7,9 @@ pub table Severity | grace: Duration {
   routine          | 14 * 24h
 }
 
+// A restart is called off once its laptop has listed no update that awaits it for this long.
+pub const time_to_relist = 24h
+
 // Until a laptop is overdue, it shows a reminder this often.
 pub const reminder_interval = 24h
 

@@ -35,6 +35,17 @@ pub spec fn carried_over(before: Tracker, report: Report) -> Restart? {
   if report.boot == before.last.boot { before.pending } else { none }
 }
 
+// Says whether the report lists no update that awaits a restart.
+pub spec fn lists_none(report: Report) -> Bool {
+  every update in report.updates { update.installed_in_boot != report.boot }
+}
+
+// Says whether there's a restart that has to stay even if this report lists none.
+pub spec fn outlasts_empty_list(before: Tracker, report: Report, now: Moment) -> Bool {
+  carried_over(before, report) is some(was)
+    and now - (was.unlisted_since else now) < policy.time_to_relist
+}
+
 pub spec fn is_back_from_absence(before: Tracker, now: Moment) -> Bool {
   now < before.last.at or now - before.last.at >= policy.long_absence
 }
@@ -166,6 +177,7 @@ pub spec fn keeps_what_was_reported(before: Tracker, after: Tracker) -> Bool {
     and after.returned_at == before.returned_at
     and after.latest_prompt == before.latest_prompt
     and after.pending?.updates == before.pending?.updates
+    and after.pending?.unlisted_since == before.pending?.unlisted_since
     and after.pending?.due == before.pending?.due
 }
 

@@ -20,7 +20,8 @@ pub table Refusal   | message: Literal {
 }
 
 // The laptop is overdue from `due` on. `prompt` is the one that's open. It's sent with every reply
-// until it closes, so nothing is lost with a reply.
+// until it closes, so nothing is lost with a reply. While `updates` is empty, `unlisted_since` is
+// when it became so.
 pub data Restart {
   updates: List<Update>,
   due: Moment,
@@ -30,19 +31,27 @@ pub data Restart {
   booked_for: Moment? = none,
   first_booked_at: Moment? = none,
   prompt: Prompt? = none,
+  unlisted_since: Moment? = none,
 }
 
 // Returns the earliest deadline that any of these updates would get if it were new.
-pub fn deadline_for(updates: [Update], now: Moment) -> Moment? {
+fn deadline_for(updates: [Update], now: Moment) -> Moment? {
   most_urgent = try updates.min_by(update => update.severity.grace)
   now + most_urgent.severity.grace
 }
 
-// Takes the latest list of updates. The deadline can only come closer, so a steady stream of
-// updates that replace each other doesn't put the restart off.
-pub fn Restart.fold_in(edit self, take updates: List<Update>, deadline: Moment) {
-  @updates = updates
-  @due = min(@due, deadline)
+// Returns the restart that's needed, given the latest list of updates that await one. The deadline
+// can only come closer, so a steady stream of updates that replace each other doesn't put it off.
+pub fn fold_in(take pending: Restart?, take updates: List<Update>, now: Moment) -> Restart? {
+  if deadline_for(updates, now) is some(deadline) {
+    was = pending else return Restart { updates, due: deadline }
+    return Restart { ..was, updates, due: min(was.due, deadline), unlisted_since: none }
+  }
+
+  was = try pending
+  since = min(was.unlisted_since else now, now)  // The server's clock may have been set back.
+  if now - since >= policy.time_to_relist { return none }
+  Restart { ..was, updates, unlisted_since: since }
 }
 
 pub fn Restart.deferrals_left(self) -> Int { policy.max_deferrals - @deferrals_used }

@@ -4,15 +4,16 @@ import time
 import server/store
 import ./policy
 import ./promises {
-  asks_to_book, booking, carried_over, counts_only_real_time, deferrals_used, first_booked_at,
-  has_been_displayed_for, has_earliest_deadline, has_same_deferrals, honors_deferrals,
-  is_back_from_absence, is_booked_or_replaced, is_counting_down, is_fair, is_fair_refusal,
-  is_within_limits, keeps_what_was_reported, may_be_deferred, may_drop_booking, open_prompt,
-  says_deferred, says_displayed, is_forgotten, counts_time_unseen,
+  asks_to_book, booking, carried_over, counts_only_real_time, counts_time_unseen, deferrals_used,
+  first_booked_at, has_been_displayed_for, has_earliest_deadline, has_same_deferrals,
+  honors_deferrals, is_back_from_absence, is_booked_or_replaced, is_counting_down, is_fair,
+  is_fair_refusal, is_forgotten, is_within_limits, keeps_what_was_reported, lists_none,
+  may_be_deferred, may_drop_booking, open_prompt, outlasts_empty_list, says_deferred,
+  says_displayed,
 }
 import ./prompt { Prompt }
 import ./report { Battery, Label, Report }
-import ./restart { Refusal, Restart, deadline_for }
+import ./restart { Refusal, Restart, fold_in }
 
 // How the laptop was when it last reported. `at` is by the server's clock.
 pub data Contact {
@@ -36,21 +37,29 @@ fn Contact.of(report: Report, now: Moment) -> Contact {
 }
 
 // Why a laptop that needs a restart should show nothing for now.
-pub type Reason = presenting | low_battery | booked | deferred | installing | reminded
+pub type Reason =
+  | presenting
+  | low_battery
+  | no_installed_updates
+  | booked
+  | deferred
+  | installing
+  | reminded
 
-// Returns what keeps the person from agreeing to a restart, if anything does.
-fn Contact.obstacle(self) -> Reason? {
+// Returns what keeps the person from agreeing to the restart, if anything does.
+fn Contact.obstacle(self, restart: Restart) -> Reason? {
   if @is_presenting { return :presenting }
   if @battery.percent < policy.min_battery_percent and not @battery.plugged_in {
     return :low_battery
   }
 
+  if restart.updates.is_empty() { return :no_installed_updates }
   none
 }
 
 pub type Instruction = nothing | postpone(Reason) | show(Prompt) | restart
 
-// - `pending` is none if no installed update is waiting for a restart.
+// - `pending` is none if no restart is needed.
 // - `returned_at` is when the laptop's last long absence ended, or else when it first reported.
 // - Prompts are numbered across restarts, so that a late answer can't be taken for a newer one's.
 //   It's too late to book in answer to `settled_prompt`, or to any before it.
@@ -151,9 +160,20 @@ pub fn Tracker.take_report(edit self, report: Report, now: Moment) -> Refusal? {
       and (is_counting_down(old self) or not is_counting_down(self))
   }
 
-  // One restart clears every update already installed, and no later update is forgotten.
+  // The same goes for a laptop that lists no update awaiting a restart.
+  claim if lists_none(report) {
+    @instruction() is :nothing | :postpone(_) and @latest_prompt == old @latest_prompt
+  }
+
+  // One restart clears every update already installed, and no later update is forgotten. Short of a
+  // restart, only a whole day of listing none ends the need for one.
   claim (@pending is none)
-    == every update in report.updates { update.installed_in_boot != report.boot }
+    == (lists_none(report) and not outlasts_empty_list(old self, report, now))
+  claim if @pending is some(next) {
+    since = carried_over(old self, report)?.unlisted_since else now
+    next.unlisted_since == if lists_none(report) { some(min(since, now)) } else { none }
+  }
+
   claim if @pending is some(next) {
     next.updates == report.updates.filter(update => update.installed_in_boot == report.boot)
   }
@@ -165,8 +185,7 @@ pub fn Tracker.take_report(edit self, report: Report, now: Moment) -> Refusal? {
       and not is_counting_down(self)
   }
 
-  // Only a restart, or withdrawing every update, gets rid of a deadline or makes it later. Only an
-  // update's grace period brings it closer.
+  // A restart's deadline never moves later, and only an update's grace period brings it closer.
   claim if @pending is some(next) {
     has_earliest_deadline(carried_over(old self, report), next, now)
   }
@@ -229,6 +248,7 @@ pub fn Tracker.take_report(edit self, report: Report, now: Moment) -> Refusal? {
   // An overdue laptop isn't left in peace without a reason.
   claim if @pending is some(next) and now >= next.due and @instruction() is :postpone(reason) {
     reason is :presenting | :low_battery | :booked | :deferred
+      or (reason is :no_installed_updates and next.updates.is_empty())
   }
 
   gap = now - @last.at
@@ -238,17 +258,13 @@ pub fn Tracker.take_report(edit self, report: Report, now: Moment) -> Refusal? {
   if is_back or @pending is none { @settled_prompt = @latest_prompt }
   @last = Contact.of(report, now)
 
-  updates = report.awaiting_restart()
-  deadline = deadline_for(updates, now) else {
-    @pending = none
+  var restart = fold_in(@pending.take(), report.awaiting_restart(), now) else {
     return if report.newest_booking() is none { none } else { :no_restart_needed }
   }
 
-  var restart = @pending else Restart { updates: [], due: deadline }
   if is_back { restart.start_over(now) }
   restart.renew_if_forgotten(gap)
   restart.allow_for_clock_set_back(now)
-  restart.fold_in(updates, deadline)
 
   // A booking counts even if its prompt was closed while the person was choosing a time.
   var refusal: Refusal? = none
@@ -261,7 +277,7 @@ pub fn Tracker.take_report(edit self, report: Report, now: Moment) -> Refusal? {
     }
   }
 
-  is_free = @last.obstacle() is none
+  is_free = @last.obstacle(restart) is none
   if restart.prompt?.number is some(number) {
     restart.follow_prompt(report.outcome_of(number), is_free, gap, now)
   }
@@ -289,7 +305,7 @@ pub fn Tracker.instruction(self) -> Instruction {
   claim if result is :show(shown) { open_prompt(self) == shown }
 
   restart = @pending else return :nothing
-  if @last.obstacle() is some(reason) { return :postpone(reason) }
+  if @last.obstacle(restart) is some(reason) { return :postpone(reason) }
   if restart.prompt is some(prompt) {
     return if prompt.is_finished_countdown() { :restart } else { :show(prompt) }
   }

@@ -28,12 +28,18 @@ test "an update that replaces another doesn't move the deadline" {
   expect laptop.pending().due == start + 2 * day
 }
 
-test "no restart is needed for an update that isn't installed, or was withdrawn" {
+test "no restart is needed for an update that isn't installed, or was withdrawn a day ago" {
   var laptop = Bench()
+  driver = Update { id: "driver", severity: :critical, installed_in_boot: none }
+  laptop.report.updates = [driver]
+  laptop.report_after(0s)
+  expect laptop.tracker.pending is none
+
   laptop.install("kernel", :critical)
   laptop.report_after(0s)
-  laptop.report.updates = [Update { id: "driver", severity: :critical, installed_in_boot: none }]
+  laptop.report.updates = [driver]
   laptop.report_after(5m)
+  laptop.report_after(day)
   expect laptop.tracker.pending is none
 }
 
@@ -507,11 +513,76 @@ test "a booking waits for an unlisted update's replacement to install" {
   laptop.report_after(1h)
   expect laptop.directions().restart?.booked_for == start + 8h + 30m
   expect laptop.directions().restart?.updates.size == 0
-  expect laptop.directions().reason?.name == "no_installed_updates"
+  expect laptop.tracker.instruction() == :postpone(:no_installed_updates)
 
   laptop.report.updates = []
   laptop.install("newer", :critical)
   laptop.report_after(10m)
   expect laptop.tracker.instruction() == :postpone(:booked)
   expect laptop.pending().booked_for == start + 8h + 30m and laptop.pending().due == start + 2 * day
+}
+
+test "a restart is held back while no update is listed, and ends after a day of that" {
+  var laptop = booked_for_the_evening()
+  laptop.report_after(55m)
+  laptop.report.updates = []
+  for _ in 0..day / 5m {
+    laptop.report_after(5m)
+    expect laptop.tracker.instruction() == :postpone(:no_installed_updates)
+    expect laptop.pending().prompt is none
+    expect (laptop.pending().booked_for is none) == (laptop.now >= start + 9h + 5m)
+  }
+
+  laptop.report_after(5m - 1s)
+  expect laptop.tracker.instruction() == :postpone(:no_installed_updates)
+  laptop.report_after(1s)
+  expect laptop.now == start + day + 1h
+  expect laptop.directions().action is :nothing and laptop.directions().restart is none
+
+  laptop.install("newer", :critical)
+  laptop.report_after(5m)
+  expect laptop.pending().due == laptop.now + 2 * day and laptop.pending().deferrals_left() == 3
+}
+
+test "a new boot ends a restart at once, even if no update is listed" {
+  var laptop = booked_for_the_evening()
+  laptop.report.updates = []
+  if each(false, true) { laptop.report_after(5m) }
+  laptop.report.boot = "second"
+  laptop.report_after(1h)
+  expect laptop.tracker.instruction() is :nothing
+}
+
+test "an update that's listed again keeps its restart, however late, and starts the day afresh" {
+  var laptop = overdue()
+  laptop.run_for(30s, :deferred)
+  for silence in [23h, 23h, 9 * day] {
+    laptop.report.updates = []
+    laptop.report_after(2h)
+    laptop.install("kernel", :critical)
+    laptop.report_after(silence)
+    expect laptop.pending().due == start + 2 * day and laptop.pending().deferrals_left() == 2
+  }
+}
+
+test "the owner can book, cancel and defer while no update is listed" {
+  var laptop = overdue()
+  laptop.report.updates = []
+  laptop.answer(:booked, at: laptop.now + 1h)
+  laptop.report_after(0s)
+  expect laptop.pending().booked_for == laptop.now + 1h
+
+  laptop.book_in(2h)
+  laptop.tracker.cancel_booking()
+  laptop.tracker.defer(laptop.now)
+  expect laptop.tracker.instruction() == :postpone(:no_installed_updates)
+}
+
+test "a list that was emptied while the clock was a year fast ends the restart after a day" {
+  var laptop = overdue()
+  laptop.report.updates = []
+  for silence in [365 * day, -365 * day, day - 1s] { laptop.report_after(silence) }
+  expect laptop.tracker.pending is not none
+  laptop.report_after(1s)
+  expect laptop.tracker.pending is none
 }

@@ -87,6 +87,20 @@ test "an update that's still installing holds back reminders, but not requests" 
   expect laptop.showing() == :request
 }
 
+test "an install that's stuck holds back reminders for only a day" {
+  var laptop = Bench()
+  laptop.report.updates = [Update { id: "driver", severity: :routine, installed_in_boot: none }]
+  laptop.install("browser", :routine)
+  laptop.report_after(0s)
+  for _ in 0..23 { laptop.report_after(1h) }
+  laptop.report_after(1h - 1s)
+  expect laptop.tracker.instruction() == :postpone(:installing)
+  laptop.report_after(1s)
+  expect laptop.showing() == :reminder
+  laptop.run_for(30s, :displayed)
+  expect laptop.tracker.instruction() == :postpone(:reminded)
+}
+
 test "a request that's never displayed never uses up a deferral" {
   var laptop = overdue()
   laptop.run_for(3 * day, :not_displayed)

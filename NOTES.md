@@ -8,9 +8,6 @@
   the employee's password and sign in, or make a key for a laptop of theirs and report with it, and
   so book, defer and learn their preferences. The log shows who issued the password or key. To stop
   that, employees would have to set passwords by mail or single sign-on, and accept each new key.
-- **Should an update that never finishes installing hold back reminders?** Today it does, right up
-  to the deadline, so the first prompt may be a request. Such an update is never overdue itself,
-  and administrators don't see it. The wait could be limited to a day.
 - **Should deferring during a presentation be free?** Today it costs a deferral, since the person
   saw the request and gets their 4 hours, though they couldn't really have agreed to it.
 - **Should laptops report their time zone?** With only an offset, a suggestion is an hour out across
@@ -58,6 +55,12 @@
   first of an unbroken run of them. Silence neither ends it nor breaks the run.
 - Until the deadline, reminders wait while another update is still installing, so that one restart
   does for both. Requests and countdowns don't wait.
+- That wait ends 24 hours after the first of an unbroken run of reports that list any update as
+  still installing. Reminders and `reason` are then as if nothing were. Neither silence nor a new
+  boot breaks the run, and one whose start wasn't saved counts from the laptop's last report.
+- If the server's clock is set back to before either kind of run began, it counts from the next
+  report.
+- An update that never finishes installing is never overdue, and administrators don't see it.
 
 **Time that counts**
 - More than 10 minutes between reports counts as sleep, and pauses a prompt's time. So a laptop that

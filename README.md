@@ -8,7 +8,7 @@ All of a laptop's installed updates share one restart. It's due 2, 7 or 14 days 
 
 | Prompt | When | What follows |
 |-|-|-|
-| `reminder` | Once a day until the restart is due | Nothing. It's free to put off |
+| `reminder` | Once a day until the restart is due. It waits up to 24 hours for other updates to install | Nothing. It's free to put off |
 | `request` | Once it's overdue | Deferring it, or ignoring it for an hour, uses one of 3 deferrals of 4 hours |
 | `final_warning` | With no deferrals left | A countdown, after the warning period of 2 hours |
 | `countdown` | After the final warning | A restart, after 10 minutes without a break |

@@ -180,7 +180,7 @@ fn Restart.is_warned(self) -> Bool {
 }
 
 // Returns the kind of prompt that should be open now.
-pub fn Restart.level_needed(self, is_installing: Bool, now: Moment) -> Level? {
+pub fn Restart.level_needed(self, waits_for_install: Bool, now: Moment) -> Level? {
   if @booked_for is some(at) {
     return if now >= at { :booked_countdown } else { none }
   }
@@ -190,7 +190,7 @@ pub fn Restart.level_needed(self, is_installing: Bool, now: Moment) -> Level? {
   if now < @due {
     // While there's time, wait for the rest of the updates, so that one restart will do for all.
     was_reminded = @reminded_at is some(at) and now - at < policy.reminder_interval
-    return if was_reminded or is_installing { none } else { :reminder }
+    return if was_reminded or waits_for_install { none } else { :reminder }
   }
 
   if @deferrals_left() > 0 { return :request }

@@ -15,7 +15,8 @@ import ./prompt { Prompt }
 import ./report { Battery, Label, Report }
 import ./restart { Refusal, Restart, fold_in }
 
-// How the laptop was when it last reported. `at` is by the server's clock.
+// How the laptop was when it last reported. `at` is by the server's clock. `installing_for` is the
+// time since the first of an unbroken run of reports that list an update as still installing.
 pub data Contact {
   at: Moment,
   boot: Label,
@@ -23,6 +24,7 @@ pub data Contact {
   battery: Battery,
   is_presenting: Bool,
   is_installing: Bool,
+  installing_for: Duration = 0s,
 }
 
 fn Contact.of(report: Report, now: Moment) -> Contact {
@@ -34,6 +36,20 @@ fn Contact.of(report: Report, now: Moment) -> Contact {
     is_presenting: report.presenting,
     is_installing: report.updates.any(update => update.installed_in_boot is none),
   }
+}
+
+// If the server's clock is set back to before a run of installing began, it counts from now.
+fn Contact.followed_by(self, report: Report, now: Moment) -> Contact {
+  var next = Contact.of(report, now)
+  if @is_installing and next.is_installing {
+    next.installing_for = max(@installing_for + (now - @at), 0s)
+  }
+
+  next
+}
+
+fn Contact.waits_for_install(self) -> Bool {
+  @is_installing and @installing_for < policy.time_to_install
 }
 
 // Why a laptop that needs a restart should show nothing for now.
@@ -256,7 +272,7 @@ pub fn Tracker.take_report(edit self, report: Report, now: Moment) -> Refusal? {
   if report.boot != @last.boot { @pending = none }
   if is_back { @returned_at = now }
   if is_back or @pending is none { @settled_prompt = @latest_prompt }
-  @last = Contact.of(report, now)
+  @last = @last.followed_by(report, now)
 
   var restart = fold_in(@pending.take(), report.awaiting_restart(), now) else {
     return if report.newest_booking() is none { none } else { :no_restart_needed }
@@ -289,7 +305,7 @@ pub fn Tracker.take_report(edit self, report: Report, now: Moment) -> Refusal? {
     refusal = :outdated
   }
 
-  needed = restart.level_needed(@last.is_installing, now)
+  needed = restart.level_needed(@last.waits_for_install(), now)
   if is_free and needed != restart.prompt?.level {
     if needed is not none { @latest_prompt += 1 }
     restart.prompt = needed.map(level => Prompt { number: @latest_prompt, level })
@@ -312,7 +328,7 @@ pub fn Tracker.instruction(self) -> Instruction {
 
   if restart.booked_for is not none { return :postpone(:booked) }
   if restart.is_deferred(@last.at) { return :postpone(:deferred) }
-  :postpone(if @last.is_installing { :installing } else { :reminded })
+  :postpone(if @last.waits_for_install() { :installing } else { :reminded })
 }
 
 // Spends a deferral because the owner asked to, and not in answer to a prompt.

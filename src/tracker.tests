@@ -83,6 +83,15 @@ test "an update that's still installing holds back reminders, but not requests" 
   laptop.install("kernel", :critical)
   laptop.report_after(0s)
   expect laptop.tracker.instruction() == :postpone(:installing)
+
+  // By the deadline, this install is either two days old or has only just begun.
+  if each(false, true) {
+    driver = laptop.report.updates[0]
+    laptop.report.updates = [laptop.report.updates[1]]
+    laptop.report_after(0s)
+    laptop.report.updates += [driver]
+  }
+
   laptop.report_after(2 * day)
   expect laptop.showing() == :request
 }
@@ -99,6 +108,27 @@ test "an install that's stuck holds back reminders for only a day" {
   expect laptop.showing() == :reminder
   laptop.run_for(30s, :displayed)
   expect laptop.tracker.instruction() == :postpone(:reminded)
+}
+
+test "a stuck install's day runs even when no restart is needed, and across a new boot" {
+  var laptop = Bench()
+  laptop.report.updates = [Update { id: "driver", severity: :routine, installed_in_boot: none }]
+  laptop.report_after(0s)
+  laptop.report.boot = "second"
+  laptop.report_after(12h)
+  laptop.install("browser", :routine)
+  laptop.report_after(12h)
+  expect laptop.showing() == :reminder
+}
+
+test "an install that began while the clock was a year fast holds back reminders for a day" {
+  var laptop = Bench()
+  laptop.report.updates = [Update { id: "driver", severity: :routine, installed_in_boot: none }]
+  laptop.install("browser", :routine)
+  for silence in [365 * day, -365 * day, day - 1s] { laptop.report_after(silence) }
+  expect laptop.tracker.instruction() == :postpone(:installing)
+  laptop.report_after(1s)
+  expect laptop.showing() == :reminder
 }
 
 test "a request that's never displayed never uses up a deferral" {

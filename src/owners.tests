@@ -138,3 +138,14 @@ test "the first time that's offered can still be booked once the owner has read 
     expect booked.status() == 200 and booked.text_at("restart.booked_for") == at
   })
 }
+
+test "a time that a silent laptop would drop on its return is refused" {
+  with_server(() => {
+    var office = set_up_office("ann")
+    _ = office.report()
+    wait(25h)
+    booking = json.object().put("at", "{Clock.now() + 1h}").finish()
+    refused = office.owner.put("{office.path()}/booking", booking)
+    expect refused.status() == 409 and refused.text_at("error") == "too_soon"
+  })
+}

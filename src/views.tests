@@ -1,4 +1,5 @@
 import ./bench { Bench, about_to_restart, out_of_deferrals, overdue, start }
+import ./preferences { usual }
 
 // Expects these times to be offered, and tries to book on each side of both ends.
 fn Bench.expect_bookable(self, from: Moment, until: Moment) {
@@ -94,4 +95,23 @@ test "a booked countdown restarts just when its seconds_left said that it would"
   laptop.report_after(1h)
   laptop.run_for(30s + 4m, :not_displayed)
   expect laptop.seconds_left() == 360 and laptop.time_to_restart() == 6m
+}
+
+test "nothing in the next two hours is offered or booked once a laptop has been silent for a day" {
+  var laptop = Bench()
+  laptop.install("kernel", :critical)
+  laptop.report_after(0s)
+  nine = start + 24h
+  expect bookable(laptop.tracker, nine - 16m)?.from == nine - 1m
+  expect bookable(laptop.tracker, nine - 15m)?.from == nine + 2h
+  expect bookable(laptop.tracker, nine + 1h)?.from == nine + 3h + 15m
+  expect suggestion(laptop.tracker, usual(), nine + 75m)?.at == nine + 3h + 30m
+  expect suggestion(laptop.tracker, usual(), nine + 76m)?.at == nine + 8h + 30m
+
+  laptop.tracker.book(nine, nine - 1s)
+  expect laptop.tracker.book(nine + 2h - 1s, nine) fails :too_soon
+  expect laptop.tracker.book(nine + 3h - 1s, nine + 1h) fails :too_soon
+  laptop.tracker.book(nine + 3h, nine + 1h)
+  laptop.report_after(25h)
+  expect laptop.pending().booked_for == nine + 3h
 }

@@ -288,3 +288,23 @@ pub proof fn a_deferral_is_never_disturbed(tracker: Tracker) {
       or (booking(tracker) is some(at) and at <= tracker.last.at)
   }
 }
+
+// A booking that's accepted survives if the laptop reports just then, with no answers and the same
+// deadline. This leaves out a server whose clock has been set back.
+pub fn no_booking_is_doomed(
+  edit tracker: Tracker,
+  at: Moment,
+  report: Report,
+  now: Moment,
+) -> ProofOnly<Bool> fails nothing {
+  claim result
+
+  is_set_back = now < tracker.last.at or now < (tracker.pending?.first_booked_at else now)
+  has_news = report.boot != tracker.last.boot or not report.answers.is_empty()
+  if is_set_back or has_news { return proof_only(true) }
+
+  tracker.book(at, now) catch _ { return proof_only(true) }
+  due = tracker.pending?.due
+  _ = tracker.take_report(report, now)
+  proof_only(tracker.pending?.booked_for == at or tracker.pending?.due != due)
+}

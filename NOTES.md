@@ -23,8 +23,7 @@
   Otherwise nobody would ever reach a countdown.
 - **Does a booking outlast a long absence?** It does, if it's at least a warning period after the
   laptop's return, so Friday's booking for Monday lunchtime holds. Its owner gets the countdown, but
-  no final warning, since they chose the time. While a laptop is away, its owner can still book a
-  time in the next 2 hours, though its return will drop that booking. That could be refused instead.
+  no final warning, since they chose the time.
 
 ## What must always hold
 1. A prompt that I never saw never costs me a deferral.
@@ -86,6 +85,7 @@
 - The latest time is 24 hours after the deadline, or after the first booking was made if that's
   later. Moving or cancelling a booking doesn't extend that, but a long absence does.
 - No time in the 2 hours after a return can be booked, and an earlier booking for then is dropped.
+- While a laptop's last report is 24 hours old or more, a time less than 2 hours off is `too_soon`.
 - A booking is dropped, and never moved, if its countdown isn't under way within 30 minutes, or if
   it's past the latest time because a more urgent update came or the server's clock was set back.
 - A `booked` answer is refused as `outdated` if its prompt was never sent, or was sent before the
@@ -93,7 +93,8 @@
   refused if its time is the one that's booked already. Of several in a report, the newest counts.
 - Once the laptop has been told to restart, its owner's account can't book or cancel, and
   `bookable` and `suggested_time` are null.
-- `bookable` begins at least 15 minutes off, though a sooner time is accepted if it hasn't passed.
+- `bookable` has just the times that can be booked throughout the next 15 minutes, if no report or
+  booking comes. A sooner time is accepted if the rules above allow it.
 - The suggestion is the first preferred time in `bookable`, or null if there's none. It uses the
   laptop's latest offset. Until preferences are stated, they're 12:30 and 17:30 on any day.
 

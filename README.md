@@ -133,8 +133,8 @@ src/views.stet):
   is answered from what was saved.
 - The reply says to restart, or has a prompt, just when that code decided so. Its `seconds_left`,
   deadline, deferrals and booking are right. `bookable` has exactly the times that the owner could
-  book just then and that are at least 15 minutes off. They stay bookable for those 15 minutes,
-  unless a report or a booking comes first, and a suggested time is one of them.
+  book throughout the next 15 minutes, unless a report or a booking comes first, and a suggested
+  time is one of them.
 - On every route, only a laptop's owner or its key changes its restart, and only an administrator
   adds, removes or reassigns a laptop. Employees state only their own preferences. These are also
   checked on every write.

@@ -252,6 +252,7 @@ pub spec fn is_within_limits(at: Moment, tracker: Tracker, now: Moment) -> Bool 
   tracker.pending is some(restart)
     and at >= now
     and at >= tracker.returned_at + warning_period
+    and (now - tracker.last.at < policy.long_absence or at - now >= warning_period)
     and at <= last_bookable_time(restart, now)
 }
 

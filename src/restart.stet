@@ -78,19 +78,14 @@ pub fn Restart.spend_deferral(edit self, now: Moment) {
   @prompt = none
 }
 
-// Not even a booking starts a countdown within the warning period after a long absence.
-pub fn earliest_booking(returned_at: Moment, now: Moment) -> Moment {
-  max(now, returned_at + policy.warning_period)
-}
-
 // The first booking fixes this limit, so moving a booking again and again can't put the restart off
 // for ever.
 pub fn Restart.latest_booking(self, now: Moment) -> Moment {
   max(@due, @first_booked_at else now) + policy.booking_allowance
 }
 
-pub fn Restart.booking_refusal(self, at: Moment, returned_at: Moment, now: Moment) -> Refusal? {
-  if at < earliest_booking(returned_at, now) { return :too_soon }
+pub fn Restart.booking_refusal(self, at: Moment, earliest: Moment, now: Moment) -> Refusal? {
+  if at < earliest { return :too_soon }
   if at > @latest_booking(now) { return :too_late }
   none
 }

@@ -107,6 +107,13 @@ pub fn Tracker.new(first: Report, now: Moment) -> Tracker {
 // If the server's clock was set back, there's no telling how long the laptop was away.
 fn is_long_absence(gap: Duration) -> Bool { gap >= policy.long_absence or gap < 0s }
 
+// Not even a booking starts a countdown within the warning period after a long absence. A laptop
+// that's still away can't return any sooner than now.
+pub fn Tracker.earliest_booking(self, now: Moment) -> Moment {
+  if now - @last.at >= policy.long_absence { return now + policy.warning_period }
+  max(now, @returned_at + policy.warning_period)
+}
+
 // If the report has a booking that can't be made, this returns why. The rest of it still counts.
 pub fn Tracker.take_report(edit self, report: Report, now: Moment) -> Refusal? {
   claim @last.at == now and @last.boot == report.boot and @last.is_presenting == report.presenting
@@ -286,7 +293,7 @@ pub fn Tracker.take_report(edit self, report: Report, now: Moment) -> Refusal? {
   var refusal: Refusal? = none
   chosen = report.booking_between(@settled_prompt, @latest_prompt)
   if chosen is some(at) {
-    refusal = restart.booking_refusal(at, @returned_at, now)
+    refusal = restart.booking_refusal(at, @earliest_booking(now), now)
     if refusal is none {
       restart.book(at, now)
       @settled_prompt = @latest_prompt
@@ -363,8 +370,9 @@ pub fn Tracker.book(edit self, at: Moment, now: Moment) {
   claim has_same_deferrals(old self, self) and keeps_what_was_reported(old self, self)
 
   if @instruction() is :restart { fail Refusal.restarting }
+  earliest = @earliest_booking(now)
   edit restart = @pending else fail Refusal.no_restart_needed
-  if restart.booking_refusal(at, @returned_at, now) is some(refusal) { fail refusal }
+  if restart.booking_refusal(at, earliest, now) is some(refusal) { fail refusal }
   restart.book(at, now)
   @settled_prompt = @latest_prompt
 }

@@ -452,7 +452,7 @@ test "a deferral that was spent while the clock was a year fast lasts four hours
 
 test "a booking that was made while the clock was a year fast doesn't hold the restart back" {
   var laptop = overdue()
-  laptop.tracker.book(laptop.now + 365 * day + 1h, laptop.now + 365 * day)
+  laptop.tracker.book(laptop.now + 365 * day + 2h, laptop.now + 365 * day)
   laptop.report_after(5m)
   expect laptop.showing() == :request
   expect laptop.book_in(day + 1s) fails :too_late

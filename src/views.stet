@@ -7,7 +7,7 @@ import ./preferences { Preferences }
 import ./promises { is_fair, is_within_limits }
 import ./prompt { Level, Prompt }
 import ./report { LocalTime }
-import ./restart { Refusal, earliest_booking }
+import ./restart { Refusal }
 import ./state { Laptop }
 import ./tracker { Reason, Tracker }
 
@@ -39,7 +39,7 @@ fn bookable(tracker: Tracker, now: Moment) -> Bookable? {
 
   restart = try tracker.pending
   if tracker.instruction() is :restart { return none }
-  from = earliest_booking(tracker.returned_at, now + policy.time_to_choose)
+  from = tracker.earliest_booking(now + policy.time_to_choose)
   until = restart.latest_booking(now)
   if from <= until { Bookable { from, until } } else { none }
 }
@@ -50,7 +50,7 @@ spec fn can_be_booked(at: Moment, tracker: Tracker, now: Moment) -> Bool {
 }
 
 spec fn is_worth_offering(at: Moment, tracker: Tracker, now: Moment) -> Bool {
-  can_be_booked(at, tracker, now) and at >= now + policy.time_to_choose
+  can_be_booked(at, tracker, now) and can_be_booked(at, tracker, now + policy.time_to_choose)
 }
 
 spec fn describes_restart(shown: RestartView?, tracker: Tracker, now: Moment) -> Bool {

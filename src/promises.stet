@@ -252,7 +252,7 @@ pub spec fn is_within_limits(at: Moment, tracker: Tracker, now: Moment) -> Bool 
   tracker.pending is some(restart)
     and at >= now
     and at >= tracker.returned_at + warning_period
-    and (now - tracker.last.at < policy.long_absence or at - now >= warning_period)
+    and (now - tracker.last.at < policy.long_absence or at >= now + warning_period)
     and at <= last_bookable_time(restart, now)
 }
 
@@ -301,8 +301,9 @@ pub fn no_booking_is_doomed(
   claim result
 
   is_set_back = now < tracker.last.at or now < (tracker.pending?.first_booked_at else now)
+  is_end_of_time = (now + warning_period) - now < warning_period  // Moments stop in the year 20237.
   has_news = report.boot != tracker.last.boot or not report.answers.is_empty()
-  if is_set_back or has_news { return proof_only(true) }
+  if is_set_back or is_end_of_time or has_news { return proof_only(true) }
 
   tracker.book(at, now) catch _ { return proof_only(true) }
   due = tracker.pending?.due

@@ -119,7 +119,7 @@ pub fn Restart.renew_if_forgotten(edit self, gap: Duration) {
   if prompt.unseen_for + gap < policy.time_to_forget { return }
 
   match prompt.level {
-    :request | :final_warning => prompt.elapsed = 0s
+    :request | :final_warning => prompt = Prompt { ..prompt, is_running: false, elapsed: 0s }
     :countdown => @prompt = none
     :reminder | :booked_countdown => {}
   }

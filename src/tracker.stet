@@ -110,8 +110,8 @@ fn is_long_absence(gap: Duration) -> Bool { gap >= policy.long_absence or gap < 
 // Not even a booking starts a countdown within the warning period after a long absence. A laptop
 // that's still away can't return any sooner than now.
 pub fn Tracker.earliest_booking(self, now: Moment) -> Moment {
-  if now - @last.at >= policy.long_absence { return now + policy.warning_period }
-  max(now, @returned_at + policy.warning_period)
+  notice = if now - @last.at >= policy.long_absence { policy.warning_period } else { 0s }
+  max(now + notice, @returned_at + policy.warning_period)
 }
 
 // If the report has a booking that can't be made, this returns why. The rest of it still counts.

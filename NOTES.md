@@ -4,26 +4,9 @@
 - **Should a choice count in the report that ends a long absence?** Today it doesn't. A prompt that
   goes unseen for a day keeps its number and can still be answered, but I took that to be about
   laptops that keep reporting. After 24 hours of silence, every earlier prompt is closed.
-- **May an administrator act as an employee?** Today one can, which gets around rule 6. They can set
-  the employee's password and sign in, or make a key for a laptop of theirs and report with it, and
-  so book, defer and learn their preferences. The log shows who issued the password or key. To stop
-  that, employees would have to set passwords by mail or single sign-on, and accept each new key.
-- **Should deferring during a presentation be free?** Today it costs a deferral, since the person
-  saw the request and gets their 4 hours, though they couldn't really have agreed to it.
-- **Should laptops report their time zone?** With only an offset, a suggestion is an hour out across
-  a change to or from summer time.
-- **The spec gives no numbers.** The grace periods, the number and length of deferrals, the warning
-  period and what counts as a long absence are my choices. They are constants in src/policy.stet,
-  and an administrator can't change them at run time. Fewer deferrals would need an upgrade of the
-  saved rows, which `stet check` insists on.
-- **Consideration wins over the deadline.** A laptop that always says it's presenting, or never
-  displays a prompt, is never forced to restart. It stays on the overdue list, with that reason.
-  Should there be a hard stop? The spec's "never" and "always" seem to rule one out.
-- **Does an ignored prompt use a deferral?** I took it that one does, after an hour on the screen.
-  Otherwise nobody would ever reach a countdown.
-- **Does a booking outlast a long absence?** It does, if it's at least a warning period after the
-  laptop's return, so Friday's booking for Monday lunchtime holds. Its owner gets the countdown, but
-  no final warning, since they chose the time.
+- **Should a time in the next 2 hours be refused after the server's clock is set back?** Today it's
+  accepted. If the laptop reports before the clock has caught up with its last report, that counts
+  as a return, and drops the booking.
 
 ## What must always hold
 1. A prompt that I never saw never costs me a deferral.
@@ -34,7 +17,8 @@
 5. My laptop only restarts after a whole countdown, and only at a time that I booked, or once it's
    overdue and I've had all of my deferrals and a final warning.
 6. Only I and my laptop can book its restart or spend my deferrals, and only administrators can see
-   it besides. Only I and my laptops learn anything of my preferences.
+   it besides. Only I and my laptops learn anything of my preferences. Administrators are trusted to
+   issue passwords and keys, though with those they could act as me or my laptop.
 7. The times that I'm offered can still be booked 15 minutes later, if nothing else has changed, and
    a prompt's `seconds_left` is right to the second.
 8. If I've seen no prompt for a day, I get a whole final warning before any countdown that I didn't
@@ -45,7 +29,11 @@
 
 ## Other rules
 **Deadlines**
-- Deadlines go by the server's clock. Only the offset of a laptop's `local_time` is used.
+- The numbers are constants in src/policy.stet, which an administrator can't change at run time.
+- There's no hard stop. A laptop that always says it's presenting, or never displays a prompt, is
+  never forced to restart. It stays on the overdue list, with that reason.
+- Deadlines go by the server's clock. Only the offset of a laptop's `local_time` is used, and
+  laptops don't report a time zone.
 - A restart's deadline never moves later, even if the update that set it is replaced.
 - If a report in the same boot lists no update awaiting a restart, the restart stays, with empty
   `updates`. It's held back just as by a low battery, and `no_installed_updates` ranks just after
@@ -76,6 +64,8 @@
   server's clock was set back. A long absence doesn't give deferrals back.
 
 **Deferrals**
+- Deferring a displayed request costs a deferral, even during a presentation. So does ignoring one
+  for its hour.
 - An employee can't defer before the deadline, during another deferral, or while a time is booked.
 - If the server's clock is set back, a deferral lasts at most 4 hours from the laptop's next report.
 
@@ -85,6 +75,7 @@
 - The latest time is 24 hours after the deadline, or after the first booking was made if that's
   later. Moving or cancelling a booking doesn't extend that, but a long absence does.
 - No time in the 2 hours after a return can be booked, and an earlier booking for then is dropped.
+  A booking at least 2 hours after the return outlasts the absence, and needs no final warning.
 - While a laptop's last report is 24 hours old or more, a time less than 2 hours off is `too_soon`.
 - A booking is dropped, and never moved, if its countdown isn't under way within 30 minutes, or if
   it's past the latest time because a more urgent update came or the server's clock was set back.
@@ -101,6 +92,7 @@
 **People and limits**
 - Administrators make accounts and set their first passwords. An employee can't be removed while
   they have a laptop. To give a laptop to someone else, remove it and enroll it again.
+- The log shows which administrator issued a password or a key.
 - A laptop's new key ends its old one and starts its `sequence` again. Its pending restart stays.
 - A report may have 500 updates and 50 answers, one for each prompt, in at most 1 MiB. A laptop's
   name, a `boot` and an update's id may have 200 bytes, and an employee's name 64.

@@ -97,6 +97,9 @@ has the updates, the deadline, the deferrals, the booking and the times that are
 `booked` answer's time isn't booked, `booking_refused` says why: `too_soon`, `too_late`, `outdated`
 or `no_restart_needed`.
 
+Laptops report only an offset from UTC, so a `suggested_time` is an hour out if a change to or from
+summer time comes between the last report and that time.
+
 ## What's proved, and what isn't
 
 **Proved of the code that decides** (src/tracker.stet and src/promises.stet), for any reports,
@@ -114,12 +117,18 @@ bookings and deferrals, in any order:
 - The deadline is the earliest that the updates' grace periods give, and nothing else moves it.
 - After a long absence or a first report, no countdown runs until the whole warning period has
   passed. One that wasn't booked also waits for a final warning to be displayed for that long again.
-- A laptop that reports a presentation is told to show nothing, begins no countdown and isn't told
-  to restart.
+- Once a request, a final warning or an unbooked countdown has gone unseen for 24 hours, none of its
+  time counts, and no unbooked countdown runs until a whole final warning has been displayed.
+- A laptop that reports a presentation, or lists no update awaiting a restart, is told to show
+  nothing, begins no countdown and isn't told to restart.
+- A restart stops being needed only at a new boot, or once reports have listed no such update for
+  24 hours without a break.
 - A restart clears every update that was installed before it, and none that was installed after.
 - A booking is always a time that the owner or their laptop asked for. It's refused or dropped
   only for the reasons in NOTES.md, or because they called it off. Unless a report's reply has a
   refusal, each time that it asked for is booked, or replaced by a newer answer's.
+- A booking that the owner makes survives a report at that moment with the same boot and deadline
+  and no answers, unless the server's clock was set back. A later return can still drop it.
 - A laptop is told to restart only after a whole countdown. That begins within 30 minutes after a
   booked time, or else once the laptop is overdue and every deferral has been used and has ended.
 
@@ -148,12 +157,12 @@ src/views.stet):
 
 **Where the proofs stop.** They take the laptop's word, so one that reports a new `boot`, or lists
 no update for a day, gets a new deadline and deferrals. They take whoever has a password or a key to
-be its owner, and an administrator can issue both, so nothing keeps one from acting as an employee
-or a laptop. They take their numbers from src/policy.stet, and start from an empty store, so they
-don't cover rows that were saved under other numbers. They trust the library to sign callers in,
-store rows, and read and write JSON. They say nothing of timing, or of a request that panics. The
-proofs about replies cover the functions that today's handlers call, and not the handlers themselves
-or a new route.
+be its owner, and trust administrators to issue both, so nothing keeps one from acting as an
+employee or a laptop. They take their numbers from src/policy.stet, and start from an empty store,
+so they don't cover rows that were saved under other numbers. They trust the library to sign callers
+in, store rows, and read and write JSON. They say nothing of timing, or of a request that panics.
+The proofs about replies cover the functions that today's handlers call, and not the handlers
+themselves or a new route.
 
 **Only tested:**
 
@@ -162,6 +171,7 @@ or a new route.
   can use `/admin`, and that their own accounts can't see anyone else's preferences.
 - The numbers, the battery rule, when reminders come, which time is suggested, a reply's `reason`
   and list of updates, any `action` but `restart`, and the overdue list.
-- That a prompt's time does run, that a booked countdown starts and may finish after its 30 minutes,
-  and that ignoring everything ends in a restart.
+- That a prompt's time does run, that one whose time is given back keeps its number, that a booked
+  countdown starts and may finish after its 30 minutes, and that ignoring everything ends in a
+  restart.
 - Requests that arrive together, and recovery from crashes and disk faults.

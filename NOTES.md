@@ -1,12 +1,10 @@
 # Notes
 
 ## Open questions
-- **Should a choice count in the report that ends a long absence?** Today it doesn't. A prompt that
-  goes unseen for a day keeps its number and can still be answered, but I took that to be about
-  laptops that keep reporting. After 24 hours of silence, every earlier prompt is closed.
-- **Should a time in the next 2 hours be refused after the server's clock is set back?** Today it's
-  accepted. If the laptop reports before the clock has caught up with its last report, that counts
-  as a return, and drops the booking.
+- **What should setting the server's clock back do to an urgent restart?** The ticket doesn't say.
+  If its deadline or its first booking then seems to be in the future, I take it to be at the next
+  report, as with other saved times. So it stays overdue, and a booking that's then more than 10
+  hours off is dropped. `since` doesn't change.
 
 ## What must always hold
 1. A prompt that I never saw never costs me a deferral.
@@ -15,7 +13,7 @@
 3. No countdown starts, and no restart happens, while my laptop says that I'm presenting.
 4. One restart clears every update that was already installed.
 5. My laptop only restarts after a whole countdown, and only at a time that I booked, or once it's
-   overdue and I've had all of my deferrals and a final warning.
+   overdue and I've had all of my deferrals (an urgent restart may have fewer) and a final warning.
 6. Only I and my laptop can book its restart or spend my deferrals, and only administrators can see
    it besides. Only I and my laptops learn anything of my preferences. Administrators are trusted to
    issue passwords and keys, though with those they could act as me or my laptop.
@@ -26,6 +24,12 @@
 9. Leaving updates off the list for less than a day never moves my deadline later or gives a
    deferral back.
 10. My laptop is never prompted or told to restart while it lists no update awaiting a restart.
+11. An emergency changes my restart only once my laptop has listed its update as awaiting that
+    restart.
+12. However many emergencies come, I get at least one whole deferral, a whole final warning and a
+    whole countdown before a restart that I didn't book.
+13. Once my restart is urgent, I can begin at most one deferral, and its booked time is never more
+    than 10 hours after its first booking was made.
 
 ## Other rules
 **Deadlines**
@@ -62,6 +66,7 @@
 - If a saved laptop has no record of when its prompt was seen, that counts from its last report.
 - A laptop's first report counts as a return from a long absence. So does one that comes after the
   server's clock was set back. A long absence doesn't give deferrals back.
+- A long absence closes every earlier prompt, so a choice in the report that ends it doesn't count.
 
 **Deferrals**
 - Deferring a displayed request costs a deferral, even during a presentation. So does ignoring one
@@ -77,6 +82,7 @@
 - No time in the 2 hours after a return can be booked, and an earlier booking for then is dropped.
   A booking at least 2 hours after the return outlasts the absence, and needs no final warning.
 - While a laptop's last report is 24 hours old or more, a time less than 2 hours off is `too_soon`.
+  Setting the server's clock back adds no such refusal, though the next report may drop the booking.
 - A booking is dropped, and never moved, if its countdown isn't under way within 30 minutes, or if
   it's past the latest time because a more urgent update came or the server's clock was set back.
 - A `booked` answer is refused as `outdated` if its prompt was never sent, or was sent before the
@@ -88,6 +94,22 @@
   booking comes. A sooner time is accepted if the rules above allow it.
 - The suggestion is the first preferred time in `bookable`, or null if there's none. It uses the
   laptop's latest offset. Until preferences are stated, they're 12:30 and 17:30 on any day.
+
+**Emergencies**
+- A restart becomes urgent at the first report that lists an open emergency's update as awaiting a
+  restart, even if prompts are held back, and before that report's answers count. If several match,
+  it takes the oldest. An open request, final warning or countdown carries on.
+- It's then due, unless it was due earlier, and has at most one deferral left. If one is running,
+  that keeps its whole length, and none is left.
+- It becomes urgent only once, and stays so until it ends, even if its emergency is closed or its
+  update leaves the list. The laptop's next restart starts afresh.
+- Besides the usual limits, its latest time is 10 hours after its first booking was made. Moving,
+  cancelling and a long absence don't renew those hours.
+- A booking that's more than 10 hours off when the restart becomes urgent is dropped. One that
+  outlasts that report counts as the first, made then, for the 10 hours but not for the usual 24.
+  One that the report drops, for any reason, doesn't count.
+- Which emergency is oldest, and whether a laptop has reported since one was declared, go by the
+  order in which they were saved, whatever the server's clock said.
 
 **People and limits**
 - Administrators make accounts and set their first passwords. An employee can't be removed while

@@ -12,6 +12,7 @@ import server/private_rows
 import server/saved_state
 import ./access
 import ./accounts
+import ./emergencies
 import ./fleet
 import ./owners
 import ./privacy
@@ -28,6 +29,7 @@ claim never uses private_rows.read_as except [
 
 fn add_routes(edit router: http.Router<Text>) {
   accounts.add_routes(edit router)
+  emergencies.add_routes(edit router)
   fleet.add_routes(edit router)
   owners.add_routes(edit router)
   reports.add_routes(edit router)

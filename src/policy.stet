@@ -31,6 +31,9 @@ pub const countdown_length = 10m
 // that's later.
 pub const booking_allowance = 24h
 
+// This many emergencies can be open at once.
+pub const max_emergencies = 20
+
 // An offered time is at least this far off, so that it's still ahead when the person accepts it.
 pub const time_to_choose = 15m
 

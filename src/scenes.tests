@@ -26,6 +26,11 @@ pub fn enroll(admin: TestClient, name: Str, owner_id: Str) -> Reply {
   admin.post("/admin/laptops", json.object().put("name", name).put("owner", owner_id).finish())
 }
 
+pub fn declare_for(admin: TestClient, update: Str) -> Reply {
+  body = json.object().put("update", update).put("message", "Restart for {update}.").finish()
+  admin.post("/admin/emergencies", body)
+}
+
 // One employee and their laptop. `next` is what the laptop will say next.
 pub data Office {
   admin: TestClient,

@@ -3,6 +3,7 @@
 import server/private_rows { Private }
 import server/saved_state { Tx }
 import server/store
+import ./emergency { Emergency }
 import ./preferences { Preferences, usual }
 import ./promises { is_fair }
 import ./tracker { Tracker }
@@ -29,10 +30,18 @@ pub LaptopIndexes is store.Indexes<Text, Private<Laptop>> {
   }
 }
 
-// Each row is private to an employee, and can only be read through access.stet.
+pub data EmergencyIndexes { update: store.Index<Text> }
+
+pub EmergencyIndexes is store.Indexes<Text, Emergency> {
+  fn add_keys(edit self, _id: Text, open: Emergency) { @update.add_unique(open.update) }
+}
+
+// Laptops and preferences are private to an employee, and can only be read through access.stet.
+// `emergencies` has only the open ones, and their ids put the oldest first.
 pub type State {
   pub laptops: store.Table<Text, Private<Laptop>, store.InMemory, LaptopIndexes> = store.Table(),
   pub preferences: store.Table<Text, Private<Preferences>> = store.Table(),  // by employee
+  pub emergencies: store.Table<Text, Emergency, store.InMemory, EmergencyIndexes> = store.Table(),
 }
 
 pub State is store.Tables
@@ -65,7 +74,8 @@ pub State is saved_state.Stored {
 
   // This runs after every change, whichever route made it. If a rule is broken, nothing is saved.
   fn rules(before: State, after: State, edit tx: Tx) {
-    State { laptops, preferences } = after  // A new table won't compile until it's listed here.
+    // A new table won't compile until it's listed here.
+    State { laptops, preferences, emergencies } = after
 
     owners_are_kept = laptops.all_changes(
       before.laptops,
@@ -109,6 +119,12 @@ pub State is saved_state.Stored {
     keeps_preferences =
       tx.keeps_rule("an employee states only their own preferences", are_their_own)
     proved require keeps_preferences
+
+    are_left_to_admins =
+      emergencies.all_changes(before.emergencies, (_, _, _) => tx.role >= admin_role)
+    keeps_emergencies =
+      tx.keeps_rule("only an administrator declares or closes an emergency", are_left_to_admins)
+    proved require keeps_emergencies
 
     // Only state.tests skips the proof, and package.stet keeps it that way.
     if not tx.skips_proof {

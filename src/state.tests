@@ -3,10 +3,11 @@
 import ./bench { overdue }
 
 // Returns whether the rules let `user_id` make this edit. It starts from a State in which Ann has
-// the laptop "a". Only "root" is an administrator.
+// the laptop "a", and the emergency "e" is open. Only "root" is an administrator.
 fn is_allowed(user_id: Str, make_edit: fn(edit State)) -> Bool {
   var before = State {}
   put_laptop(edit before, "a", "ann")
+  put_emergency(edit before, "e")
   role = if user_id == "root" { admin_role } else { 0 }
   var after = copy before, tx = saved_state.fake_tx(user_id, Moment.epoch(), role)
   make_edit(edit after)
@@ -16,6 +17,10 @@ fn is_allowed(user_id: Str, make_edit: fn(edit State)) -> Bool {
 
 fn put_laptop(edit state: State, id: Str, owner: Str, name: LaptopName = "old name") {
   state.laptops.put(id, Private(owner, Laptop { name, key_id: id, tracker: overdue().tracker }))
+}
+
+fn put_emergency(edit state: State, id: Str) {
+  state.emergencies.put(id, Emergency { update: id, message: "Now.", declared_at: Moment.epoch() })
 }
 
 test "only an administrator adds, removes or reassigns a laptop" {
@@ -54,4 +59,11 @@ test "an employee states only their own preferences" {
   (id, owner) = (each("ann", "bo"), each("ann", "bo"))
   expect is_allowed("ann", state => state.preferences.put(id, Private(owner, usual())))
     == (id == "ann" and owner == "ann")
+}
+
+test "only an administrator declares or closes an emergency" {
+  for (user_id, allowed) in [("root", true), ("ann", false), ("key:a", false)] {
+    expect is_allowed(user_id, state => put_emergency(edit state, "f")) == allowed
+    expect is_allowed(user_id, state => state.emergencies.remove("e")) == allowed
+  }
 }

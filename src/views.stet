@@ -1,6 +1,7 @@
 // What clients are shown. These types are apart from the stored ones, so that a field that's added
 // to a row isn't sent by accident.
 import json { Json }
+import ./emergency { Emergency }
 import ./overdue { Holdup }
 import ./policy { Severity }
 import ./preferences { Preferences }
@@ -218,4 +219,11 @@ pub fn for_admin(id: Str, owner: Str, laptop: Laptop, now: Moment) -> FleetLapto
     restart: restart_view(tracker, now),
     overdue_because: overdue.holdup(tracker, now),
   }
+}
+
+pub data EmergencyView { id: Text, update: Text, message: Text, declared_at: Moment }
+pub EmergencyView is Json
+
+pub fn emergency_view(id: Str, open: Emergency) -> EmergencyView {
+  EmergencyView { id, update: open.update, message: open.message, declared_at: open.declared_at }
 }

@@ -1,0 +1,84 @@
+import tasks
+import server/scenarios { move_clock, power_loss, start }
+import ./scenes { declare_for, set_up_office, signed_in, with_server }
+
+with scenarios
+
+test "an emergency is saved until it's closed, and its update can then have another" {
+  with_server(() => {
+    admin = signed_in("root")
+    declared = declare_for(admin, "k")
+    expect declared.status() == 201 and declared.text_at("update") == "k"
+    expect declared.text_at("message") == "Restart for k."
+    expect declared.text_at("declared_at").starts_with("2027-03-01T09:")
+
+    power_loss()
+    start([])
+    expect admin.get("/admin/emergencies").json_at("items") == "[{declared.body}]"
+    second = declare_for(admin, "k")
+    expect second.status() == 409 and second.text_at("error") == "already_declared"
+
+    path = "/admin/emergencies/{declared.text_at("id")}"
+    expect admin.delete(path).status() == 204
+    expect admin.delete(path).status() == 404
+    expect admin.get("/admin/emergencies").int_at("items.size") == 0
+    expect declare_for(admin, "k").text_at("id") != declared.text_at("id")
+  })
+}
+
+test "an emergency's update and message each have 1 to 200 bytes" {
+  with_server(() => {
+    (admin, longest) = (signed_in("root"), "é".repeat(100))
+    for (update, message, status) in [
+      ("", "m", 400),
+      ("k", "", 400),
+      (longest + "k", "m", 400),
+      ("k", longest + "m", 400),
+      (longest, longest, 201),
+    ] {
+      body = json.object().put("update", update).put("message", message).finish()
+      expect admin.post("/admin/emergencies", body).status() == status
+    }
+  })
+}
+
+test "twenty can be open, and they're listed oldest first, even if the clock goes back" {
+  with_server(() => {
+    admin = signed_in("root")
+    for i in 0..20 {
+      expect declare_for(admin, "u{i}").status() == 201
+      move_clock(-1s)
+    }
+
+    extra = declare_for(admin, "k")
+    expect extra.status() == 409 and extra.text_at("error") == "too_many"
+    expect declare_for(admin, "u3").text_at("error") == "already_declared"
+
+    first = admin.get("/admin/emergencies?limit=19")
+    for i in 0..19 { expect first.text_at("items.{i}.update") == "u{i}" }
+    rest = admin.get("/admin/emergencies?from={first.text_at("next")}")
+    expect rest.text_at("items.0.update") == "u19" and rest.json_at("next") == "null"
+
+    _ = admin.delete("/admin/emergencies/{rest.text_at("items.0.id")}")
+    expect declare_for(admin, "k").status() == 201
+  })
+}
+
+test "of three who declare the same emergency at once, one succeeds" {
+  with_server(() => {
+    admin = signed_in("root")
+    replies = simulate(only: [], () => tasks.map_index(3, _ => declare_for(admin, "k")))
+    expect replies.map(reply => reply.status()).sorted() == [201, 409, 409]
+    expect admin.get("/admin/emergencies").int_at("items.size") == 1
+  })
+}
+
+test "an employee can't use the routes for emergencies" {
+  with_server(() => {
+    office = set_up_office("ann")
+    path = "/admin/emergencies/{declare_for(office.admin, "k").text_at("id")}"
+    expect declare_for(office.owner, "j").status() == 403
+    expect office.owner.get("/admin/emergencies").status() == 403
+    expect office.owner.delete(path).status() == 403
+  })
+}

@@ -1,4 +1,5 @@
 // A laptop on a test bench, which reports to a Tracker with no server in between.
+import ./emergency { Emergency }
 import ./policy { Severity }
 import ./preferences { usual }
 import ./prompt { Level }
@@ -10,7 +11,7 @@ import ./views { Directions }
 pub const start = Moment.from_seconds(1_803_891_600)  // Monday 2027-03-01, 09:00 UTC
 
 // `report` is what the laptop will say next.
-pub data Bench { now: Moment, report: Report, tracker: Tracker }
+pub data Bench { now: Moment, report: Report, tracker: Tracker, emergencies: List<Emergency> = [] }
 
 pub fn Bench.new() -> Bench {
   report = Report {
@@ -28,12 +29,16 @@ pub fn Bench.new() -> Bench {
 // Lets some time pass in silence, and then reports.
 pub fn Bench.report_after(edit self, silence: Duration) {
   @now += silence
-  _ = @tracker.take_report(@report, @now)
+  _ = @tracker.take_report(@report, @emergencies, @now)
   @report.answers = []
 }
 
 pub fn Bench.install(edit self, id: Label, severity: Severity) {
   @report.updates += [Update { id, severity, installed_in_boot: @report.boot }]
+}
+
+pub fn Bench.declare(edit self, update: Label) {
+  @emergencies.push(Emergency { update, message: "Restart for {update}.", declared_at: @now })
 }
 
 pub fn Bench.pending(self) -> Restart { @tracker.pending else panic("no restart is pending") }

@@ -1,5 +1,6 @@
 import tasks
 import server/scenarios { move_clock, power_loss, start }
+import ./report { Update }
 import ./scenes { declare_for, set_up_office, signed_in, with_server }
 
 with scenarios
@@ -80,5 +81,46 @@ test "an employee can't use the routes for emergencies" {
     expect declare_for(office.owner, "j").status() == 403
     expect office.owner.get("/admin/emergencies").status() == 403
     expect office.owner.delete(path).status() == 403
+  })
+}
+
+test "a restart becomes urgent at the next report, and stays so whatever becomes of the emergency" {
+  with_server(() => {
+    var ann = set_up_office("ann"), bo = set_up_office("bo")
+    calm = ann.report().json_at("restart")
+    id = declare_for(ann.admin, "kernel").text_at("id")
+    expect ann.owner.get(ann.path()).json_at("restart") == calm
+    expect ann.admin.get("/admin/overdue").int_at("items.size") == 0
+
+    hurried = ann.report()
+    expect hurried.text_at("prompt.level") == "request"
+    expect hurried.text_at("restart.emergency.update") == "kernel"
+    expect hurried.text_at("restart.emergency.message") == "Restart for kernel."
+    expect hurried.text_at("restart.emergency.since") == hurried.text_at("restart.due_at")
+
+    _ = ann.admin.delete("/admin/emergencies/{id}")
+    power_loss()
+    start([])
+    urgency = hurried.json_at("restart.emergency")
+    expect ann.report().int_at("restart.deferrals_left") == 1
+    expect ann.owner.get(ann.path()).json_at("restart.emergency") == urgency
+    expect ann.admin.get("/admin/overdue").json_at("items.0.restart.emergency") == urgency
+
+    late = bo.report()
+    expect late.json_at("restart.emergency") == "null"
+      and late.int_at("restart.deferrals_left") == 3
+    expect late.text_at("restart.due_at").starts_with("2027-03-03T09:")
+  })
+}
+
+test "of two emergencies that a first report matches, it gets the older" {
+  (older, newer) = each(("kernel", "browser"), ("browser", "kernel"))
+  with_server(() => {
+    var office = set_up_office("ann")
+    office.next.updates += [
+      Update { id: "browser", severity: :routine, installed_in_boot: "first" },
+    ]
+    for update in [older, newer] { _ = declare_for(office.admin, update) }
+    expect office.report().text_at("restart.emergency.update") == older
   })
 }

@@ -23,6 +23,9 @@ pub const time_to_answer = 1h
 pub const max_deferrals = 3
 pub const deferral_length = 4h
 
+// An urgent restart has at most this many deferrals left, counting one that's already running.
+pub const urgent_deferrals = 1
+
 // With no deferrals left, a final warning is displayed for this long, and then a countdown.
 pub const warning_period = 2h
 pub const countdown_length = 10m

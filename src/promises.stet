@@ -1,5 +1,6 @@
 // What employees are promised, in terms that tracker.stet's claims use. Nothing here runs. The spec
 // functions only read fields, so that a slip in the code can't change them too.
+import ./emergency { Emergency }
 import ./policy { max_deferrals, warning_period }
 import ./prompt { Prompt }
 import ./report { Answer, Report }
@@ -9,6 +10,10 @@ import ./tracker { Tracker }
 pub spec fn open_prompt(tracker: Tracker) -> Prompt? { tracker.pending?.prompt }
 
 pub spec fn deferrals_used(tracker: Tracker) -> Int { tracker.pending?.deferrals_used else 0 }
+
+pub spec fn deferrals_allowed(restart: Restart) -> Int {
+  restart.urgency?.max_deferrals else max_deferrals
+}
 
 pub spec fn booking(tracker: Tracker) -> Moment? { tracker.pending?.booked_for }
 
@@ -98,11 +103,15 @@ spec fn may_be_asked(restart: Restart, now: Moment) -> Bool {
 }
 
 pub spec fn may_be_deferred(restart: Restart, now: Moment) -> Bool {
-  may_be_asked(restart, now) and now >= restart.due and restart.deferrals_used < max_deferrals
+  may_be_asked(restart, now)
+    and now >= restart.due
+    and restart.deferrals_used < deferrals_allowed(restart)
 }
 
 spec fn has_had_every_chance(restart: Restart, now: Moment) -> Bool {
-  may_be_asked(restart, now) and now >= restart.due and restart.deferrals_used == max_deferrals
+  may_be_asked(restart, now)
+    and now >= restart.due
+    and restart.deferrals_used == deferrals_allowed(restart)
 }
 
 // A prompt's time only grows by the gap between two close reports, at both of which the person
@@ -162,12 +171,15 @@ pub spec fn honors_deferrals(was: Restart, next: Restart, now: Moment) -> Bool {
 }
 
 // The deadline is the earliest of the one that was there and those that the updates would get now.
+// An urgent restart gets no grace at all.
 pub spec fn has_earliest_deadline(was: Restart?, next: Restart, now: Moment) -> Bool {
   is_given = was?.due == next.due
+    or (next.urgency is not none and next.due == now)
     or any update in next.updates { next.due == now + update.severity.grace }
 
   is_given
     and next.due <= (was?.due else next.due)
+    and (next.urgency is none or next.due <= now)
     and every update in next.updates { next.due <= now + update.severity.grace }
 }
 
@@ -296,6 +308,7 @@ pub fn no_booking_is_doomed(
   edit tracker: Tracker,
   at: Moment,
   report: Report,
+  emergencies: [Emergency],
   now: Moment,
 ) -> ProofOnly<Bool> fails nothing {
   claim result
@@ -307,6 +320,6 @@ pub fn no_booking_is_doomed(
 
   tracker.book(at, now) catch _ { return proof_only(true) }
   due = tracker.pending?.due
-  _ = tracker.take_report(report, now)
+  _ = tracker.take_report(report, emergencies, now)
   proof_only(tracker.pending?.booked_for == at or tracker.pending?.due != due)
 }

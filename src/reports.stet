@@ -7,6 +7,7 @@ import server/rules
 import server/saved_state { Tx }
 import server/verbs { Verbs }
 import ./access
+import ./emergency { Emergency }
 import ./report { Report }
 import ./restart { Refusal }
 import ./state { database, Laptop, State }
@@ -39,7 +40,7 @@ pub fn save_report(edit state: State, tx: Tx, caller: SignedIn<Text>, report: Re
 
   // The laptop's tracker takes the report once. That one is saved, and the reply is made from it.
   claim if succeeds and sender is some(id) and (old state).saved_laptop(id) is some(was) {
-    (tracker, refusal) = after_report(was.tracker, report, tx.now)
+    (tracker, refusal) = after_report(was.tracker, report, (old state).open_emergencies(), tx.now)
 
     state.saved_laptop(id) == Laptop { ..was, last_sequence: report.sequence, tracker }
       and state.laptops.differs_only_at(old state.laptops, id)
@@ -61,9 +62,13 @@ pub fn save_report(edit state: State, tx: Tx, caller: SignedIn<Text>, report: Re
     fail error.conflict("The sequence has to be above {laptop.last_sequence}.", code: "stale")
   }
 
+  emergencies = state.open_emergencies()
   var tracker = laptop.tracker else Tracker(report, tx.now)
-  booking_refused = tracker.take_report(report, tx.now)
-  prove identical((tracker, booking_refused), after_report(laptop.tracker, report, tx.now))
+  booking_refused = tracker.take_report(report, emergencies, tx.now)
+  prove identical(
+    (tracker, booking_refused),
+    after_report(laptop.tracker, report, emergencies, tx.now),
+  )
   reply = views.for_laptop(tracker, reporter.preferences, booking_refused)
 
   laptop.last_sequence = report.sequence
@@ -73,8 +78,13 @@ pub fn save_report(edit state: State, tx: Tx, caller: SignedIn<Text>, report: Re
 }
 
 // This is only for the claim above, which can't call a method that edits.
-fn after_report(saved: Tracker?, report: Report, now: Moment) -> (Tracker, Refusal?) {
+fn after_report(
+  saved: Tracker?,
+  report: Report,
+  emergencies: [Emergency],
+  now: Moment,
+) -> (Tracker, Refusal?) {
   var tracker = saved else Tracker(report, now)
-  refusal = tracker.take_report(report, now)
+  refusal = tracker.take_report(report, emergencies, now)
   (tracker, refusal)
 }

@@ -1,7 +1,8 @@
 // The one restart that a laptop needs, however many updates are waiting for it.
+import ./emergency { Emergency, Message }
 import ./policy
 import ./prompt { Level, Prompt }
-import ./report { Outcome, Update }
+import ./report { Label, Outcome, Update }
 
 pub type Deferrals = Int where 0 <= it <= policy.max_deferrals
 
@@ -19,6 +20,10 @@ pub table Refusal   | message: Literal {
   restarting        | "The laptop has already been told to restart."
 }
 
+// What an emergency has made of a restart. It has its own copy of the `update` and the `message`,
+// since it outlasts the emergency. `max_deferrals` counts those that were used before `since` too.
+pub data Urgency { update: Label, message: Message, since: Moment, max_deferrals: Deferrals }
+
 // The laptop is overdue from `due` on. `prompt` is the one that's open. It's sent with every reply
 // until it closes, so nothing is lost with a reply. While `updates` is empty, `unlisted_since` is
 // when it became so.
@@ -32,6 +37,7 @@ pub data Restart {
   first_booked_at: Moment? = none,
   prompt: Prompt? = none,
   unlisted_since: Moment? = none,
+  urgency: Urgency? = none,
 }
 
 // Returns the earliest deadline that any of these updates would get if it were new.
@@ -54,7 +60,19 @@ pub fn fold_in(take pending: Restart?, take updates: List<Update>, now: Moment) 
   Restart { ..was, updates, unlisted_since: since }
 }
 
-pub fn Restart.deferrals_left(self) -> Int { policy.max_deferrals - @deferrals_used }
+// This happens only once, so that a run of emergencies can't take away the last deferral.
+pub fn Restart.make_urgent(edit self, cause: Emergency, now: Moment) {
+  require @urgency is none
+
+  finished = if @is_deferred(now) { @deferrals_used - 1 } else { @deferrals_used }
+  max_deferrals = min(finished + policy.urgent_deferrals, policy.max_deferrals)
+  @urgency = Urgency { update: cause.update, message: cause.message, since: now, max_deferrals }
+  @due = min(@due, now)
+}
+
+pub fn Restart.deferrals_left(self) -> Int {
+  (@urgency?.max_deferrals else policy.max_deferrals) - @deferrals_used
+}
 
 pub fn Restart.is_deferred(self, now: Moment) -> Bool {
   @deferred_until is some(until) and now < until
@@ -71,7 +89,7 @@ pub fn Restart.deferral_refusal(self, now: Moment) -> Refusal? {
 
 // This closes the open prompt, so that it can't use up another one.
 pub fn Restart.spend_deferral(edit self, now: Moment) {
-  require @deferrals_used < policy.max_deferrals
+  require @deferrals_left() > 0
 
   @deferrals_used += 1
   @deferred_until = now + policy.deferral_length
@@ -163,10 +181,12 @@ pub fn Restart.start_over(edit self, now: Moment) {
 }
 
 // Takes a deferral or a first booking that seems to have been made in the future as made now. The
-// owner acts between reports, so the laptop needn't have seen the server's clock go back.
+// owner acts between reports, so the laptop needn't have seen the server's clock go back. An urgent
+// restart stays overdue.
 pub fn Restart.allow_for_clock_set_back(edit self, now: Moment) {
   @deferred_until = @deferred_until.map(until => min(until, now + policy.deferral_length))
   @first_booked_at = @first_booked_at.map(at => min(at, now))
+  if @urgency is not none { @due = min(@due, now) }
 }
 
 fn Restart.is_warned(self) -> Bool {

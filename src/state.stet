@@ -46,6 +46,9 @@ pub type State {
 
 pub State is store.Tables
 
+// The oldest comes first.
+pub fn State.open_emergencies(self) -> List<Emergency> { @emergencies.all().values() }
+
 // Only claims can call these two, so they can't show anyone a row.
 pub spec fn State.saved_laptop(self, id: Str) -> Laptop? {
   stored = try @laptops.row(id)

@@ -2,6 +2,7 @@
 // always passed in.
 import time
 import server/store
+import ./emergency { Emergency }
 import ./policy
 import ./promises {
   asks_to_book, booking, carried_over, counts_only_real_time, counts_time_unseen, deferrals_used,
@@ -115,7 +116,13 @@ pub fn Tracker.earliest_booking(self, now: Moment) -> Moment {
 }
 
 // If the report has a booking that can't be made, this returns why. The rest of it still counts.
-pub fn Tracker.take_report(edit self, report: Report, now: Moment) -> Refusal? {
+// `emergencies` has the open ones, oldest first.
+pub fn Tracker.take_report(
+  edit self,
+  report: Report,
+  emergencies: [Emergency],
+  now: Moment,
+) -> Refusal? {
   claim @last.at == now and @last.boot == report.boot and @last.is_presenting == report.presenting
   claim counts_only_real_time(old self, report, self)
 
@@ -208,7 +215,7 @@ pub fn Tracker.take_report(edit self, report: Report, now: Moment) -> Refusal? {
       and not is_counting_down(self)
   }
 
-  // A restart's deadline never moves later, and only an update's grace period brings it closer.
+  // A restart's deadline never moves later, and only a grace period or urgency brings it closer.
   claim if @pending is some(next) {
     has_earliest_deadline(carried_over(old self, report), next, now)
   }
@@ -288,6 +295,9 @@ pub fn Tracker.take_report(edit self, report: Report, now: Moment) -> Refusal? {
   if is_back { restart.start_over(now) }
   restart.renew_if_forgotten(gap)
   restart.allow_for_clock_set_back(now)
+  if restart.urgency is none and emergency.first_for(emergencies, restart.updates) is some(cause) {
+    restart.make_urgent(cause, now)
+  }
 
   // A booking counts even if its prompt was closed while the person was choosing a time.
   var refusal: Refusal? = none

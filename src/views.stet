@@ -5,7 +5,7 @@ import ./emergency { Emergency }
 import ./overdue { Holdup }
 import ./policy { Severity }
 import ./preferences { Preferences }
-import ./promises { is_fair, is_within_limits }
+import ./promises { deferrals_allowed, is_fair, is_within_limits }
 import ./prompt { Level, Prompt }
 import ./report { LocalTime }
 import ./restart { Refusal }
@@ -17,6 +17,8 @@ pub data UpdateView { id: Text, severity: Severity }
 // The times that are offered for a booking, including both ends.
 pub data Bookable { from: Moment, until: Moment }
 
+pub data UrgencyView { update: Text, message: Text, since: Moment }
+
 pub data RestartView {
   updates: List<UpdateView>,
   due_at: Moment,
@@ -24,6 +26,7 @@ pub data RestartView {
   deferred_until: Moment?,
   booked_for: Moment?,
   bookable: Bookable?,
+  emergency: UrgencyView?,
 }
 
 pub RestartView is Json { writes_null = true }
@@ -60,9 +63,12 @@ spec fn describes_restart(shown: RestartView?, tracker: Tracker, now: Moment) ->
   is_deferred = restart.deferred_until is some(until) and now < until
 
   view.due_at == restart.due
-    and view.deferrals_left == policy.max_deferrals - restart.deferrals_used
+    and view.deferrals_left == deferrals_allowed(restart) - restart.deferrals_used
     and view.deferred_until == (if is_deferred { restart.deferred_until } else { none })
     and view.booked_for == restart.booked_for
+    and view.emergency?.update == restart.urgency?.update
+    and view.emergency?.message == restart.urgency?.message
+    and view.emergency?.since == restart.urgency?.since
     and every at: Moment {
       (view.bookable is some(times) and times.from <= at <= times.until)
         == is_worth_offering(at, tracker, now)
@@ -80,6 +86,9 @@ fn restart_view(tracker: Tracker, now: Moment) -> RestartView? {
     deferred_until: if restart.is_deferred(now) { restart.deferred_until } else { none },
     booked_for: restart.booked_for,
     bookable: bookable(tracker, now),
+    emergency: restart.urgency.map(urgency => {
+      UrgencyView { update: urgency.update, message: urgency.message, since: urgency.since }
+    }),
   }
 }
 

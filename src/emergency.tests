@@ -1,0 +1,192 @@
+// What an emergency does to one laptop's restart.
+import ./bench { Bench, about_to_restart, out_of_deferrals, overdue, start }
+import ./policy { Severity }
+import ./report { Update }
+import ./views { PromptView, RestartView, UrgencyView }
+
+const day = 24h
+
+// Each of these is at 09:00.
+const tuesday = start + day
+const wednesday = start + 2 * day
+const friday = start + 4 * day
+
+fn Bench.shown(self) -> RestartView { @directions().restart else panic("no restart is pending") }
+
+// Reports as often as it's asked to, and at once when it has displayed a new prompt.
+fn Bench.ignore_prompts_until(edit self, end: Moment) {
+  while @now < end {
+    is_new = @tracker.instruction() is :show(prompt) and not prompt.is_running
+    @answer(:displayed)
+    @report_after(if is_new { 0s } else { @directions().report_again_in_seconds * 1s })
+  }
+
+  expect @now == end
+}
+
+// A laptop that has made its first report on Monday, with the update "k" installed.
+fn with_update(severity: Severity) -> Bench {
+  var laptop = Bench()
+  laptop.install("k", severity)
+  laptop.report_after(0s)
+  laptop
+}
+
+// Carries on until this time, whose report is the first since an emergency was declared for "k".
+fn Bench.hurry_at(edit self, at: Moment) {
+  @ignore_prompts_until(at - 5m)
+  @declare("k")
+  @ignore_prompts_until(at)
+}
+
+fn Bench.expect_restart_on_tuesday(edit self) {
+  expect @showing() == :request and @seconds_left() == 3_600
+  expect @shown().due_at == tuesday and @shown().deferrals_left == 1
+  @ignore_prompts_until(tuesday + 1h)
+  expect @shown().deferred_until == tuesday + 5h and @shown().deferrals_left == 0
+  @ignore_prompts_until(tuesday + 5h)
+  expect @showing() == :final_warning and @seconds_left() == 7_200
+  @ignore_prompts_until(tuesday + 7h)
+  expect @showing() == :countdown and @seconds_left() == 600
+  @ignore_prompts_until(tuesday + 7h + 10m - 30s)
+  expect @showing() == :countdown
+  @ignore_prompts_until(tuesday + 7h + 10m)
+  expect @tracker.instruction() is :restart
+  expect @shown().emergency
+    == UrgencyView { update: "k", message: "Restart for k.", since: tuesday }
+}
+
+test "an urgent restart that's ignored comes within the working day, and the next starts afresh" {
+  var laptop = with_update(:routine)
+  laptop.hurry_at(tuesday)
+  laptop.expect_restart_on_tuesday()
+
+  laptop.report.boot = "second"
+  laptop.install("browser", :routine)
+  laptop.report_after(1m)
+  expect laptop.shown().due_at == laptop.now + 14 * day
+  expect laptop.shown().deferrals_left == 3 and laptop.shown().emergency is none
+}
+
+test "a restart keeps its oldest emergency, even once that's closed and its update is unlisted" {
+  var laptop = Bench()
+  for update in ["j", "k"] { laptop.install(update, :routine) }
+  laptop.ignore_prompts_until(tuesday - 5m)
+  for update in ["unlisted", "k", "j"] { laptop.declare(update) }
+  laptop.report_after(5m)
+
+  laptop.emergencies.retain(open => open.update != "k")
+  laptop.report.updates.retain(update => update.id != "k")
+  laptop.expect_restart_on_tuesday()
+}
+
+test "a deferral that's running keeps its whole length, and is the last" {
+  var laptop = with_update(:critical)
+  laptop.ignore_prompts_until(wednesday)
+  laptop.tracker.defer(wednesday)
+  laptop.hurry_at(wednesday + 30m)
+  expect laptop.tracker.instruction() == :postpone(:deferred)
+  expect laptop.shown().deferred_until == wednesday + 4h
+  expect laptop.shown().deferrals_left == 0 and laptop.shown().due_at == wednesday
+
+  laptop.ignore_prompts_until(wednesday + 4h)
+  expect laptop.showing() == :final_warning and laptop.seconds_left() == 7_200
+  expect laptop.tracker.defer(laptop.now) fails :no_deferrals_left
+}
+
+test "a deferral that has just ended leaves one more" {
+  var laptop = overdue()
+  laptop.tracker.defer(laptop.now)
+  laptop.declare("kernel")
+  laptop.report_after(4h)
+  expect laptop.showing() == :request and laptop.shown().deferrals_left == 1
+}
+
+// Its request has been displayed for 25 minutes, and its next report will make it urgent.
+fn asked_on_wednesday() -> Bench {
+  var laptop = with_update(:critical)
+  laptop.ignore_prompts_until(wednesday + 25m)
+  laptop.declare("k")
+  laptop
+}
+
+test "an open request carries on" {
+  var laptop = asked_on_wednesday()
+  number = laptop.tracker.latest_prompt
+  laptop.ignore_prompts_until(wednesday + 30m)
+  expect laptop.directions().prompt == PromptView { number, level: :request, seconds_left: 1_800 }
+  expect laptop.shown().deferrals_left == 1
+}
+
+test "deferring in the report that makes a restart urgent spends its last deferral" {
+  var laptop = asked_on_wednesday()
+  laptop.answer(:deferred)
+  laptop.report_after(5m)
+  expect laptop.shown().deferred_until == wednesday + 4h + 30m
+  expect laptop.shown().deferrals_left == 0
+}
+
+test "an open final warning or countdown carries on, and no deferral is given back" {
+  var calm = if each(true, false) { out_of_deferrals() } else { about_to_restart() }
+  var hurried = copy calm
+  hurried.declare("kernel")
+  expect hurried.time_to_restart() == calm.time_to_restart()
+  expect hurried.shown().emergency is not none and hurried.shown().deferrals_left == 0
+}
+
+test "a restart becomes urgent during a presentation, and unseen prompts still cost nothing" {
+  var laptop = with_update(:routine)
+  laptop.report.presenting = true
+  laptop.hurry_at(tuesday)
+  expect laptop.tracker.instruction() == :postpone(:presenting)
+  expect laptop.shown().due_at == tuesday and laptop.shown().deferrals_left == 1
+
+  laptop.report.presenting = false
+  laptop.run_for(7 * day, :not_displayed)
+  expect laptop.showing() == :request and laptop.seconds_left() == 3_600
+  expect laptop.shown().deferrals_left == 1
+}
+
+test "a silent laptop's restart is due when it comes back" {
+  var laptop = with_update(:routine)
+  laptop.declare("k")
+  laptop.report_after(friday - start)
+  expect laptop.showing() == :request and laptop.shown().due_at == friday
+}
+
+test "only the exact update, installed in this boot, makes a restart urgent" {
+  var laptop = Bench()
+  laptop.declare("k")
+  laptop.install("K", :routine)
+  installed_in_boot: Label? = if each(true, false) { "earlier" } else { none }
+  laptop.report.updates += [Update { id: "k", severity: :routine, installed_in_boot }]
+  laptop.report_after(0s)
+  expect laptop.shown().emergency is none and laptop.shown().due_at == start + 14 * day
+
+  laptop.report.updates[1].installed_in_boot = laptop.report.boot
+  laptop.report_after(5m)
+  expect laptop.shown().emergency?.since == laptop.now
+}
+
+test "an urgent restart stays so while no update is listed, until a day of that ends it" {
+  var laptop = with_update(:routine)
+  laptop.hurry_at(tuesday)
+  laptop.emergencies = []
+  laptop.report.updates = []
+  laptop.report_after(5m)
+  laptop.report_after(day - 1s)
+  expect laptop.shown().emergency?.since == tuesday and laptop.shown().deferrals_left == 1
+
+  laptop.report_after(1s)
+  laptop.install("k", :routine)
+  laptop.report_after(5m)
+  expect laptop.shown().emergency is none and laptop.shown().deferrals_left == 3
+}
+
+test "a restart that became urgent while the clock was a year fast stays overdue" {
+  var laptop = with_update(:routine)
+  laptop.declare("k")
+  laptop.report_after(365 * day)
+  laptop.report_after(5m - 365 * day)
+  expect laptop.showing() == :request and laptop.shown().due_at == start + 5m
+}

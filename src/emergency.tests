@@ -1,8 +1,8 @@
 // What an emergency does to one laptop's restart.
 import ./bench { Bench, about_to_restart, out_of_deferrals, overdue, start }
 import ./policy { Severity }
-import ./report { Update }
-import ./views { PromptView, RestartView, UrgencyView }
+import ./report { Answer, Update }
+import ./views { Bookable, PromptView, RestartView, UrgencyView }
 
 const day = 24h
 
@@ -59,6 +59,8 @@ fn Bench.expect_restart_on_tuesday(edit self) {
 test "an urgent restart that's ignored comes within the working day, and the next starts afresh" {
   var laptop = with_update(:routine)
   laptop.hurry_at(tuesday)
+  expect laptop.shown().bookable == Bookable { from: tuesday + 15m, until: tuesday + 10h }
+  expect laptop.directions().suggested_time?.at == tuesday + 3h + 30m
   laptop.expect_restart_on_tuesday()
 
   laptop.report.boot = "second"
@@ -152,6 +154,7 @@ test "a silent laptop's restart is due when it comes back" {
   laptop.declare("k")
   laptop.report_after(friday - start)
   expect laptop.showing() == :request and laptop.shown().due_at == friday
+  expect laptop.shown().bookable == Bookable { from: friday + 2h, until: friday + 10h }
 }
 
 test "only the exact update, installed in this boot, makes a restart urgent" {
@@ -189,4 +192,89 @@ test "a restart that became urgent while the clock was a year fast stays overdue
   laptop.report_after(365 * day)
   laptop.report_after(5m - 365 * day)
   expect laptop.showing() == :request and laptop.shown().due_at == start + 5m
+}
+
+test "a booking that's ten hours off stands, and counts as made when the restart became urgent" {
+  var laptop = with_update(:routine)
+  laptop.tracker.book(tuesday + 10h, start)
+  laptop.hurry_at(tuesday)
+  laptop.ignore_prompts_until(tuesday + 3h)
+  expect laptop.shown().booked_for == tuesday + 10h
+  expect laptop.shown().bookable?.until == tuesday + 10h
+}
+
+test "a later booking is dropped, and the next one's ten hours aren't renewed by a long absence" {
+  var laptop = with_update(:routine)
+  laptop.tracker.book(tuesday + 10h + 1s, start)
+  laptop.hurry_at(tuesday)
+  expect laptop.showing() == :request and laptop.shown().booked_for is none
+
+  laptop.ignore_prompts_until(tuesday + 30m)
+  expect laptop.book_in(10h + 1s) fails :too_late
+  laptop.book_in(10h)
+
+  laptop.report_after(2 * day - 30m)
+  expect laptop.showing() == :request and laptop.shown().deferrals_left == 1
+  expect laptop.shown().booked_for is none and laptop.shown().bookable is none
+  expect laptop.directions().suggested_time is none
+}
+
+test "moving or cancelling an urgent restart's booking doesn't renew its ten hours" {
+  var laptop = with_update(:routine)
+  laptop.hurry_at(tuesday)
+  laptop.book_in(5h)
+  laptop.now += 1h
+  laptop.book_in(5h)
+  laptop.tracker.cancel_booking()
+  laptop.report_after(1h)
+  expect laptop.book_in(8h + 1s) fails :too_late
+  laptop.book_in(8h)
+}
+
+test "the ten hours apply to an answer in the report that makes the restart urgent" {
+  var laptop = asked_on_wednesday()
+  laptop.answer(:booked, at: wednesday + 10h + 30m + 1s)
+  expect laptop.tracker.take_report(laptop.report, laptop.emergencies, wednesday + 30m) == :too_late
+}
+
+test "a laptop that sends a booking again is told if an emergency has dropped it" {
+  var laptop = with_update(:routine)
+  laptop.report.answers = [Answer { prompt: 1, outcome: :booked, at: friday }]
+  expect laptop.tracker.take_report(laptop.report, [], start) is none
+  laptop.declare("k")
+  expect laptop.tracker.take_report(laptop.report, laptop.emergencies, start + 5m) == :outdated
+}
+
+test "a booking that a return drops doesn't count as an urgent restart's first" {
+  var laptop = with_update(:routine)
+  laptop.tracker.book(friday + 1h, start)
+  laptop.declare("k")
+  laptop.report_after(friday - start)
+  laptop.report_after(1h)
+  expect laptop.shown().booked_for is none and laptop.shown().bookable?.until == friday + 11h
+}
+
+test "an emergency never allows a later time than there would have been" {
+  var laptop = overdue()
+  laptop.book_in(23h)
+  laptop.declare("kernel")
+  laptop.report_after(20h)
+  expect laptop.shown().bookable?.until == laptop.now + 4h
+}
+
+test "a booked countdown carries on" {
+  var laptop = with_update(:routine)
+  laptop.tracker.book(tuesday, start)
+  laptop.ignore_prompts_until(tuesday + 4m)
+  laptop.declare("k")
+  expect laptop.time_to_restart() == 6m
+}
+
+test "ten hours that began while the clock was a year fast count from the next report" {
+  var laptop = with_update(:routine)
+  laptop.hurry_at(tuesday)
+  laptop.tracker.book(tuesday + 365 * day + 2h, tuesday + 365 * day)
+  laptop.report_after(5m)
+  laptop.report_after(1h)
+  expect laptop.shown().booked_for is none and laptop.shown().bookable?.until == tuesday + 10h + 5m
 }

@@ -34,6 +34,9 @@ pub const countdown_length = 10m
 // that's later.
 pub const booking_allowance = 24h
 
+// An urgent restart also can't be booked for more than this long after it was first booked.
+pub const urgent_booking_allowance = 10h
+
 // This many emergencies can be open at once.
 pub const max_emergencies = 20
 

@@ -256,7 +256,9 @@ pub spec fn may_drop_booking(at: Moment, before: Tracker, report: Report, after:
 }
 
 spec fn last_bookable_time(restart: Restart, now: Moment) -> Moment {
-  max(restart.due, restart.first_booked_at else now) + policy.booking_allowance
+  usual = max(restart.due, restart.first_booked_at else now) + policy.booking_allowance
+  hurried = (restart.urgency?.first_booked_at else now) + policy.urgent_booking_allowance
+  if restart.urgency is not none and hurried < usual { hurried } else { usual }
 }
 
 // Says whether this time is within the limits on bookings.
@@ -303,7 +305,8 @@ pub proof fn a_deferral_is_never_disturbed(tracker: Tracker) {
 }
 
 // A booking that's accepted survives if the laptop reports just then, with no answers and the same
-// deadline. This leaves out a server whose clock has been set back.
+// deadline. This leaves out a server whose clock has been set back, and a booking that's too far
+// off for a restart which that report makes urgent.
 pub fn no_booking_is_doomed(
   edit tracker: Tracker,
   at: Moment,
@@ -313,13 +316,20 @@ pub fn no_booking_is_doomed(
 ) -> ProofOnly<Bool> fails nothing {
   claim result
 
-  is_set_back = now < tracker.last.at or now < (tracker.pending?.first_booked_at else now)
+  is_set_back = now < tracker.last.at
+    or now < (tracker.pending?.first_booked_at else now)
+    or now < (tracker.pending?.urgency?.first_booked_at else now)
   is_end_of_time = (now + warning_period) - now < warning_period  // Moments stop in the year 20237.
   has_news = report.boot != tracker.last.boot or not report.answers.is_empty()
   if is_set_back or is_end_of_time or has_news { return proof_only(true) }
 
   tracker.book(at, now) catch _ { return proof_only(true) }
   due = tracker.pending?.due
+  was_urgent = tracker.pending?.urgency is not none
   _ = tracker.take_report(report, emergencies, now)
-  proof_only(tracker.pending?.booked_for == at or tracker.pending?.due != due)
+  is_overtaken = not was_urgent
+    and tracker.pending?.urgency is not none
+    and at > now + policy.urgent_booking_allowance
+
+  proof_only(tracker.pending?.booked_for == at or tracker.pending?.due != due or is_overtaken)
 }

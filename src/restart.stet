@@ -22,7 +22,14 @@ pub table Refusal   | message: Literal {
 
 // What an emergency has made of a restart. It has its own copy of the `update` and the `message`,
 // since it outlasts the emergency. `max_deferrals` counts those that were used before `since` too.
-pub data Urgency { update: Label, message: Message, since: Moment, max_deferrals: Deferrals }
+// Unlike the restart's own, this `first_booked_at` outlasts a long absence.
+pub data Urgency {
+  update: Label,
+  message: Message,
+  since: Moment,
+  max_deferrals: Deferrals,
+  first_booked_at: Moment? = none,
+}
 
 // The laptop is overdue from `due` on. `prompt` is the one that's open. It's sent with every reply
 // until it closes, so nothing is lost with a reply. While `updates` is empty, `unlisted_since` is
@@ -99,7 +106,9 @@ pub fn Restart.spend_deferral(edit self, now: Moment) {
 // The first booking fixes this limit, so moving a booking again and again can't put the restart off
 // for ever.
 pub fn Restart.latest_booking(self, now: Moment) -> Moment {
-  max(@due, @first_booked_at else now) + policy.booking_allowance
+  usual = max(@due, @first_booked_at else now) + policy.booking_allowance
+  urgency = @urgency else return usual
+  min(usual, (urgency.first_booked_at else now) + policy.urgent_booking_allowance)
 }
 
 pub fn Restart.booking_refusal(self, at: Moment, earliest: Moment, now: Moment) -> Refusal? {
@@ -112,6 +121,13 @@ pub fn Restart.book(edit self, at: Moment, now: Moment) {
   @booked_for = at
   @first_booked_at = @first_booked_at else now
   @prompt = none
+  @note_urgent_booking(now)
+}
+
+// If an urgent restart is booked, and hadn't been since it became urgent, that counts as made now.
+pub fn Restart.note_urgent_booking(edit self, now: Moment) {
+  edit urgency = @urgency else return
+  if @booked_for is not none { urgency.first_booked_at = urgency.first_booked_at else now }
 }
 
 // Prompts start again without waiting a day, so the person finds out that there's no booking now.
@@ -121,8 +137,8 @@ pub fn Restart.drop_booking(edit self) {
   @prompt = none
 }
 
-// Drops a booking that was missed, or that a more urgent update or a change of clock has put out of
-// bounds. It's never moved, since the person didn't agree to another time.
+// Drops a booking that was missed, or that a more urgent update, an emergency or a change of clock
+// has put out of bounds. It's never moved, since the person didn't agree to another time.
 pub fn Restart.review_booking(edit self, now: Moment) {
   at = @booked_for else return
   is_under_way = @prompt is some(prompt) and prompt.elapsed > 0s
@@ -186,7 +202,10 @@ pub fn Restart.start_over(edit self, now: Moment) {
 pub fn Restart.allow_for_clock_set_back(edit self, now: Moment) {
   @deferred_until = @deferred_until.map(until => min(until, now + policy.deferral_length))
   @first_booked_at = @first_booked_at.map(at => min(at, now))
-  if @urgency is not none { @due = min(@due, now) }
+
+  edit urgency = @urgency else return
+  urgency.first_booked_at = urgency.first_booked_at.map(at => min(at, now))
+  @due = min(@due, now)
 }
 
 fn Restart.is_warned(self) -> Bool {

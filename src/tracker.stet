@@ -316,6 +316,7 @@ pub fn Tracker.take_report(
   }
 
   restart.review_booking(now)
+  restart.note_urgent_booking(now)
 
   // Any other booking is too old to act on, though it may be the one that stands, sent again.
   if chosen is none and report.newest_booking() is some(at) and restart.booked_for != at {

@@ -4,6 +4,7 @@ import json { Json }
 import server/api_keys
 import server/auth
 import server/http { Created, Reply, Request, Response, Staff }
+import server/members { Member, Members }
 import server/private_rows { Private }
 import server/verbs { Verbs }
 import ./access
@@ -49,11 +50,17 @@ fn replace_key(admin: Staff<Text>, request: Request, id: Str) -> Response {
   })
 }
 
+// Accounts can't be read at the same moment as laptops, so they're read just before. An owner is
+// missing only if they were hired and given their laptop in between.
+fn owner_of(stored: Private<Laptop>, people: Members) -> Member {
+  people.get(stored.owner) else fail error.unavailable("a laptop's owner has only just been added")
+}
+
 fn list_laptops(admin: Staff<Text>, request: Request, wanted: Wanted) -> Page<FleetLaptop> {
-  now = Clock.now()
+  (now, people) = (Clock.now(), database.members())
   database.read(request, state => {
     page = state.laptops.all().page(wanted.from, wanted.limit, (id, stored) => {
-      views.for_admin(id, stored.owner, access.read_as_admin(admin, stored), now)
+      views.for_admin(id, owner_of(stored, people), access.read_as_admin(admin, stored), now)
     })
 
     Page { items: page.items, next: page.next }
@@ -62,11 +69,11 @@ fn list_laptops(admin: Staff<Text>, request: Request, wanted: Wanted) -> Page<Fl
 
 // The longest overdue come first.
 fn list_overdue(admin: Staff<Text>, request: Request, wanted: Wanted) -> Page<FleetLaptop> {
-  now = Clock.now()
+  (now, people) = (Clock.now(), database.members())
   database.read(request, state => {
     rows = state.laptops.all_by(it => it.due).through(now)
     page = rows.page(wanted.from, wanted.limit, (id, stored) => {
-      views.for_admin(id, stored.owner, access.read_as_admin(admin, stored), now)
+      views.for_admin(id, owner_of(stored, people), access.read_as_admin(admin, stored), now)
     })
 
     Page { items: page.items, next: page.next }

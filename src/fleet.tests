@@ -1,3 +1,4 @@
+import tasks
 import server/scenarios { anonymous, day, wait }
 import ./scenes { enroll, hire, set_up_office, signed_in, with_server }
 
@@ -18,7 +19,9 @@ test "an administrator sees every laptop, and an employee only their own" {
     admin = signed_in("root")
     anns = enroll(admin, "ann's x1", hire(admin, "ann")).text_at("id")
     bos = enroll(admin, "bo's x1", hire(admin, "bo")).text_at("id")
-    expect admin.get("/admin/laptops").int_at("items.size") == 2
+    all = admin.get("/admin/laptops")
+    expect all.int_at("items.size") == 2
+    expect all.text_at("items.0.owner_name") == "ann" and all.text_at("items.1.owner_name") == "bo"
 
     ann = signed_in("ann")
     expect ann.get("/laptops").int_at("items.size") == 1
@@ -66,10 +69,33 @@ test "the overdue list has the longest overdue first, says why, and loses a lapt
 
     rest = ann.admin.get("/admin/overdue?from={first.text_at("next")}")
     expect rest.int_at("items.size") == 1 and rest.text_at("items.0.owner") == bo.owner_id
+    expect rest.text_at("items.0.owner_name") == "bo"
     expect rest.text_at("items.0.overdue_because") == "presenting"
 
     ann.next.boot = "second"
     _ = ann.report()
     expect ann.admin.get("/admin/overdue").text_at("items.0.id") == bo.id
+  })
+}
+
+test "a list names each owner while employees come and go" {
+  with_server(() => {
+    office = set_up_office("ann")
+    _ = simulate(only: [], () => tasks.map_index(3, i => match i {
+      0 => enroll(office.admin, "bo's laptop", hire(office.admin, "bo"))
+      1 => {
+        _ = office.admin.delete("/admin{office.path()}")
+        office.admin.delete("/admin/employees/{office.owner_id}")
+      }
+      else => {
+        list = office.admin.get("/admin/laptops")
+        for at in 0..list.int_at("items.size") {
+          expect list.text_at("items.{at}.name")
+            == list.text_at("items.{at}.owner_name") + "'s laptop"
+        }
+
+        list
+      }
+    }))
   })
 }

@@ -1,6 +1,7 @@
 // What clients are shown. These types are apart from the stored ones, so that a field that's added
 // to a row isn't sent by accident.
 import json { Json }
+import server/members { Member }
 import ./emergency { Emergency }
 import ./overdue { Holdup }
 import ./policy { Severity }
@@ -209,6 +210,7 @@ pub data FleetLaptop {
   id: Text,
   name: Text,
   owner: Text,
+  owner_name: Text,
   last_seen_at: Moment? = none,
   restart: RestartView? = none,
   overdue_because: Holdup? = none,
@@ -216,14 +218,13 @@ pub data FleetLaptop {
 
 pub FleetLaptop is Json { writes_null = true }
 
-pub fn for_admin(id: Str, owner: Str, laptop: Laptop, now: Moment) -> FleetLaptop {
+pub fn for_admin(id: Str, owner: Member, laptop: Laptop, now: Moment) -> FleetLaptop {
   claim if laptop.tracker is some(tracker) { describes_restart(result.restart, tracker, now) }
 
-  tracker = laptop.tracker else return FleetLaptop { id, name: laptop.name, owner }
+  unheard = FleetLaptop { id, name: laptop.name, owner: owner.id, owner_name: owner.name }
+  tracker = laptop.tracker else return unheard
   FleetLaptop {
-    id,
-    name: laptop.name,
-    owner,
+    ..unheard,
     last_seen_at: tracker.last.at,
     restart: restart_view(tracker, now),
     overdue_because: overdue.holdup(tracker, now),

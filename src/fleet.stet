@@ -1,6 +1,8 @@
 // The routes by which administrators look after the company's laptops.
 import error
+import format
 import json { Json }
+import system
 import server/api_keys
 import server/auth
 import server/http { Created, Reply, Request, Response, Staff }
@@ -8,14 +10,16 @@ import server/members { Member, Members }
 import server/private_rows { Private }
 import server/verbs { Verbs }
 import ./access
+import ./exposure
 import ./paging { Page, Wanted }
 import ./state { database, Laptop, LaptopName }
-import ./views { FleetLaptop }
+import ./views { ExposedLaptop, FleetLaptop }
 
 pub fn add_routes(edit router: http.Router<Text>) {
   router.write("POST /admin/laptops", add_laptop)
   router.read("GET /admin/laptops", list_laptops)
   router.read("GET /admin/overdue", list_overdue)
+  router.read("GET /admin/emergencies/:id/laptops", list_exposed)
   router.write("DELETE /admin/laptops/:id", remove_laptop)
   router.write("POST /admin/laptops/:id/key", replace_key)
 }
@@ -74,6 +78,29 @@ fn list_overdue(admin: Staff<Text>, request: Request, wanted: Wanted) -> Page<Fl
     rows = state.laptops.all_by(it => it.due).through(now)
     page = rows.page(wanted.from, wanted.limit, (id, stored) => {
       views.for_admin(id, owner_of(stored, people), access.read_as_admin(admin, stored), now)
+    })
+
+    Page { items: page.items, next: page.next }
+  })
+}
+
+fn list_exposed(
+  admin: Staff<Text>,
+  request: Request,
+  id: Str,
+  wanted: Wanted,
+) -> Page<ExposedLaptop> {
+  (now, people) = (Clock.now(), database.members())
+  database.read(request, state => {
+    if not state.emergencies.has(id) { fail error.not_found() }
+
+    // With the usual `max_bytes`, laptops that have many updates would make a page short.
+    rows = state.laptops.all()
+    page = rows.page(wanted.from, wanted.limit, max_bytes: system.no_limit, (laptop_id, stored) => {
+      laptop = access.read_as_admin(admin, stored)
+      status = try exposure.status_for(laptop.exposures, id)
+      view = views.for_admin(laptop_id, owner_of(stored, people), laptop, now)
+      ExposedLaptop { laptop: format.Flat(view), status }
     })
 
     Page { items: page.items, next: page.next }

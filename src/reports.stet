@@ -8,6 +8,7 @@ import server/saved_state { Tx }
 import server/verbs { Verbs }
 import ./access
 import ./emergency { Emergency }
+import ./exposure { Exposure }
 import ./report { Report }
 import ./restart { Refusal }
 import ./state { database, Laptop, State }
@@ -41,8 +42,9 @@ pub fn save_report(edit state: State, tx: Tx, caller: SignedIn<Text>, report: Re
   // The laptop's tracker takes the report once. That one is saved, and the reply is made from it.
   claim if succeeds and sender is some(id) and (old state).saved_laptop(id) is some(was) {
     (tracker, refusal) = after_report(was.tracker, report, (old state).open_emergencies(), tx.now)
+    exposures = exposures_in(report, old state)
 
-    state.saved_laptop(id) == Laptop { ..was, last_sequence: report.sequence, tracker }
+    state.saved_laptop(id) == Laptop { ..was, last_sequence: report.sequence, tracker, exposures }
       and state.laptops.differs_only_at(old state.laptops, id)
       and state.laptops.row(id)?.owner is some(owner)
       and identical(
@@ -73,11 +75,18 @@ pub fn save_report(edit state: State, tx: Tx, caller: SignedIn<Text>, report: Re
 
   laptop.last_sequence = report.sequence
   laptop.tracker = tracker
+  laptop.exposures = exposures_in(report, state)
   state.laptops.put(reporter.id, Private(reporter.owner, reporter.laptop))
   http.json_of(200, reply)
 }
 
-// This is only for the claim above, which can't call a method that edits.
+fn exposures_in(report: Report, state: State) -> List<Exposure> {
+  state.emergencies.all().to_list().map(((emergency_id, open)) => {
+    Exposure { emergency_id, status: exposure.status_in(report, open.update) }
+  })
+}
+
+// This is only for save_report's claim, which can't call a method that edits.
 fn after_report(
   saved: Tracker?,
   report: Report,

@@ -4,6 +4,7 @@ import server/private_rows { Private }
 import server/saved_state { Tx }
 import server/store
 import ./emergency { Emergency }
+import ./exposure { Exposure }
 import ./preferences { Preferences, usual }
 import ./promises { is_fair }
 import ./tracker { Tracker }
@@ -14,8 +15,14 @@ pub const admin_role = 1
 pub type LaptopName = Text where 1 <= it.size <= 200
 
 // `key_id` names the laptop's API key, and isn't a secret. `tracker` is none until the laptop's
-// first report.
-pub data Laptop { name: LaptopName, key_id: Text, last_sequence: Int = 0, tracker: Tracker? = none }
+// first report. `exposures` has one for each emergency that was open at its last.
+pub data Laptop {
+  name: LaptopName,
+  key_id: Text,
+  last_sequence: Int = 0,
+  tracker: Tracker? = none,
+  exposures: List<Exposure> = [],
+}
 
 // Says whether this is the id of a caller who signed in with the laptop's key.
 pub fn Laptop.has_key(self, caller_id: Str) -> Bool { caller_id == "key:{@key_id}" }

@@ -1,8 +1,10 @@
 // What clients are shown. These types are apart from the stored ones, so that a field that's added
 // to a row isn't sent by accident.
+import format
 import json { Json }
 import server/members { Member }
 import ./emergency { Emergency }
+import ./exposure { Status }
 import ./overdue { Holdup }
 import ./policy { Severity }
 import ./preferences { Preferences }
@@ -230,6 +232,9 @@ pub fn for_admin(id: Str, owner: Member, laptop: Laptop, now: Moment) -> FleetLa
     overdue_because: overdue.holdup(tracker, now),
   }
 }
+
+pub data ExposedLaptop { laptop: format.Flat<FleetLaptop>, status: Status }
+pub ExposedLaptop is Json
 
 pub data EmergencyView { id: Text, update: Text, message: Text, declared_at: Moment }
 pub EmergencyView is Json

@@ -1,0 +1,100 @@
+import server/scenarios { as_user, day, move_clock, power_loss, start }
+import ./report { Label, Update }
+import ./scenes { Office, declare_for, enroll, set_up_office, with_server }
+
+with scenarios
+
+fn listed(id: Label, installed_in_boot: Label?) -> Update {
+  Update { id, severity: :routine, installed_in_boot }
+}
+
+// Gives the same owner another laptop, which is in the boot "first" and will list this update.
+fn Office.another(self, name: Str, update: Update) -> Office {
+  enrolled = enroll(@admin, name, @owner_id)
+  Office {
+    ..self,
+    laptop: as_user(name).with_login(enrolled, token_at: "key"),
+    id: enrolled.text_at("id"),
+    next: Report { ..@next, updates: [update] },
+  }
+}
+
+// Declares an emergency, and returns its path.
+fn Office.declare(self, update: Str) -> Text {
+  "/admin/emergencies/{declare_for(@admin, update).text_at("id")}"
+}
+
+fn Office.exposed(self, path: Str, query: Str = "") -> List<Text> {
+  page = @admin.get("{path}/laptops{query}")
+  List.filled_by(page.int_at("items.size"), i => {
+    expect page.text_at("items.{i}.owner_name") == "ann"
+    "{page.text_at("items.{i}.name")} {page.text_at("items.{i}.status")}"
+  })
+}
+
+test "an emergency lists the laptops that are still exposed, in full pages" {
+  with_server(() => {
+    ann = set_up_office("ann")
+    _ = ann.admin.delete("/admin{ann.path()}")
+    _ = ann.another("A", listed("k", "first"))
+    var e = ann.another("E", listed("k", "earlier")), b = ann.another("B", listed("k", "first"))
+    var c = ann.another("C", listed("k", "first")), d = ann.another("D", listed("k", none))
+    var f = ann.another("F", listed("K", "first"))
+    _ = b.report()
+    move_clock(day)
+    path = ann.declare("k")
+    expect c.report().text_at("restart.emergency.update") == "k"
+    expect d.report().json_at("restart") == "null" and e.report().json_at("restart") == "null"
+    expect f.report().json_at("restart.emergency") == "null"
+
+    power_loss()
+    start([])
+    expect ann.exposed(path, "?limit=3")
+      == ["A not_heard_from", "B not_heard_from", "C awaiting_restart"]
+    first = ann.admin.get("{path}/laptops?limit=3")
+    expect first.json_at("items.0.restart") == "null"
+    expect first.json_at("items.1.restart.emergency") == "null"
+    expect first.text_at("items.2.restart.emergency.update") == "k"
+    expect ann.exposed(path, "?limit=3&from={first.text_at("next")}") == ["D installing"]
+    expect ann.admin.get("{path}/laptops?limit=4").json_at("next") == "null"
+
+    c.next.boot = "second"
+    _ = c.report()
+    d.next.updates = [listed("k", "first")]
+    expect d.report().text_at("restart.emergency.update") == "k"
+    expect ann.exposed(path) == ["A not_heard_from", "B not_heard_from", "D awaiting_restart"]
+
+    expect ann.owner.get("{path}/laptops").status() == 403
+    _ = ann.admin.delete(path)
+    expect ann.admin.get("{path}/laptops").status() == 404
+  })
+}
+
+test "a laptop is heard from only by a report after the declaration, whatever the clock says" {
+  jump = each(0s, -1h, 1h)
+  with_server(() => {
+    var office = set_up_office("ann")
+    closed = office.declare("kernel")
+    _ = office.report()
+    _ = office.admin.delete(closed)
+
+    move_clock(jump)
+    path = office.declare("kernel")
+    expect office.exposed(path) == ["ann's laptop not_heard_from"]
+    move_clock(-jump)
+    _ = office.report()
+    expect office.exposed(path) == ["ann's laptop awaiting_restart"]
+  })
+}
+
+test "each emergency has its own status, and an update that's listed twice gets the first" {
+  with_server(() => {
+    var office = set_up_office("ann")
+    (k, j, unlisted) = (office.declare("k"), office.declare("j"), office.declare("i"))
+    office.next.updates = [listed("k", none), listed("j", none), listed("k", "first")]
+    _ = office.report()
+    expect office.exposed(k) == ["ann's laptop awaiting_restart"]
+    expect office.exposed(j) == ["ann's laptop installing"]
+    expect office.exposed(unlisted).is_empty()
+  })
+}

@@ -124,3 +124,18 @@ test "of two emergencies that a first report matches, it gets the older" {
     expect office.report().text_at("restart.emergency.update") == older
   })
 }
+
+test "a report and a declaration at the same time agree on which came first" {
+  laptop_turn = each(0..2)
+  with_server(() => {
+    office = set_up_office("ann")
+    replies = simulate(only: [], () => tasks.map_index(2, i => {
+      if i == laptop_turn { office.send_next() } else { declare_for(office.admin, "kernel") }
+    }))
+
+    is_urgent = replies[laptop_turn].json_at("restart.emergency") != "null"
+    id = replies[1 - laptop_turn].text_at("id")
+    status = office.admin.get("/admin/emergencies/{id}/laptops").text_at("items.0.status")
+    expect status == if is_urgent { "awaiting_restart" } else { "not_heard_from" }
+  })
+}

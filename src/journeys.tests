@@ -27,12 +27,18 @@ type Step =
   | defer
   | book(Stretch)
   | cancel
+  | declare(is_for_it: Bool)
+  | close_emergencies
+
+// `deferrals_used` leaves out one that was still running at `since`.
+data Urgent { since: Moment, deferrals_used: Int, first_booked_at: Moment? = none }
 
 // - `seen_at` is when the person last saw a prompt.
 // - `asked_for` and `warned_for` are how long they've seen this request and a final warning, since
 //   they last went a day without seeing anything.
 // - `counted_for` is how long a countdown has been on without a break.
 // - `unlisted_at` is when the laptop stopped listing any update that awaits a restart.
+// - `urgent` is what has happened since the laptop listed an emergency's update.
 data Witness {
   laptop: Bench,
   back_at: Moment,
@@ -42,6 +48,7 @@ data Witness {
   warned_for: Duration = 0s,
   counted_for: Duration = 0s,
   unlisted_at: Moment? = none,
+  urgent: Urgent? = none,
 }
 
 fn Witness.deferrals_used(self) -> Int { @laptop.tracker.pending?.deferrals_used else 0 }
@@ -56,6 +63,15 @@ fn Witness.report(edit self, gap: Duration, outcome: Outcome) {
   is_listed = @laptop.report.updates.any(update => update.installed_in_boot == @laptop.report.boot)
   @unlisted_at = if is_listed { none } else { @unlisted_at else @laptop.now }
   if pending is some(was) { @check_carries_on(was) }
+  if @urgent is none and is_listed and @laptop.emergencies.any(open => open.update == "an update") {
+    was_deferred = pending?.deferred_until is some(until) and @laptop.now < until
+    @urgent = Urgent {
+      since: @laptop.now,
+      deferrals_used: if was_deferred { used - 1 } else { used },
+    }
+  }
+
+  @check_urgency()
 
   is_free = is_listed and not @laptop.report.presenting and @laptop.report.battery.percent >= 20
   is_seen = is_free and gap <= 1m and outcome is not :not_displayed
@@ -90,17 +106,39 @@ fn Witness.report(edit self, gap: Duration, outcome: Outcome) {
   }
 }
 
-fn Witness.check_carries_on(self, was: Restart) {
+fn Witness.check_carries_on(edit self, was: Restart) {
   is_withdrawn = @unlisted_at is some(at) and @laptop.now - at >= 24h
   expect (@laptop.tracker.instruction() is :nothing) == is_withdrawn
+  if is_withdrawn { @urgent = none }
   if @laptop.tracker.pending is some(next) {
     expect next.due <= was.due and next.deferrals_used >= was.deferrals_used
   }
 }
 
+fn Witness.deferrals_allowed(self) -> Int {
+  if @urgent is some(urgent) { min(urgent.deferrals_used + 1, 3) } else { 3 }
+}
+
+fn Witness.check_urgency(edit self) {
+  restart = @laptop.tracker.pending else return
+  expect restart.urgency?.since == @urgent?.since
+  expect restart.deferrals_left() == @deferrals_allowed() - restart.deferrals_used
+
+  edit urgent = @urgent else return
+  expect restart.due <= urgent.since
+  if restart.booked_for is some(at) {
+    first = urgent.first_booked_at else @laptop.now
+    urgent.first_booked_at = first
+    expect at <= first + 10h
+  }
+}
+
 fn Witness.check_prompt(self, level: Level) {
   if level is :countdown | :booked_countdown { expect @laptop.now - @back_at >= 2h }
-  if level is :countdown { expect @warned_for >= 2h and @deferrals_used() == 3 }
+  if level is :countdown {
+    expect @warned_for >= 2h and @deferrals_used() == @deferrals_allowed()
+  }
+
   if level is :booked_countdown {
     expect @agreed_to is some(at) and at <= @laptop.now <= at + 30m + min(@counted_for, 10m)
   }
@@ -112,6 +150,7 @@ fn Witness.reboot(edit self) {
   expect @laptop.tracker.instruction() is :nothing
   @agreed_to = none
   @warned_for = 0s
+  @urgent = none
 }
 
 // The owner's requests may be refused, which tracker.tests covers.
@@ -131,11 +170,14 @@ fn Witness.take_step(edit self, step: Step) {
     :book(stretch) => {
       @laptop.book_in(stretch.time) catch _ { return }
       @agreed_to = @laptop.now + stretch.time
+      @check_urgency()
     }
     :cancel => {
       @laptop.tracker.cancel_booking() catch _ { return }
       @agreed_to = none
     }
+    :declare(is_for_it) => @laptop.declare(if is_for_it { "an update" } else { "another" })
+    :close_emergencies => @laptop.emergencies = []
   }
 }
 

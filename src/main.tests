@@ -2,11 +2,13 @@
 import json
 import server/access_test { Customer }
 import server/request_search
-import server/scenarios { day, move_clock, wait }
+import server/scenarios { as_user, day, move_clock, wait }
 import ./policy { Severity }
 import ./relay
-import ./report { Answer, Update }
-import ./scenes { Office, admin_settings, enroll, set_up_office, signed_in, with_server }
+import ./report { Answer, Report, Update }
+import ./scenes {
+  Office, admin_settings, declare_for, enroll, set_up_office, signed_in, with_server,
+}
 
 with scenarios
 
@@ -35,7 +37,14 @@ fn set_up_busy_office(name: Str) -> Office {
 
   // The tests copy this request. Otherwise they'd replace the key that `office.laptop` is using.
   spare_id = enroll(office.admin, "{name}'s spare", office.owner_id).text_at("id")
-  _ = office.admin.post("/admin/laptops/{spare_id}/key", "")
+  spare_key = office.admin.post("/admin/laptops/{spare_id}/key", "")
+
+  // Only the spare's restart is urgent, but the tests can copy its report.
+  hotfix = Update { id: "{name}'s hotfix", severity: :routine, installed_in_boot: "first" }
+  _ = declare_for(office.admin, hotfix.id)
+  spare = as_user("{name}'s spare").with_login(spare_key, token_at: "key")
+  hurried = spare.post("/reports", json.encode(Report { ..office.next, updates: [hotfix] }))
+  expect hurried.text_at("restart.emergency.update") == hotfix.id
 
   password = "{name} password"
   change = json.object().put("old_password", password).put("password", password).finish()

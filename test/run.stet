@@ -10,6 +10,8 @@ data Login is Json { name: Text, password: Text }
 data Session is Json { id: Text, token: Text }
 data NewLaptop is Json { name: Text, owner: Text }
 data Enrolled is Json { key: Text }
+data NewEmergency is Json { update: Text, message: Text }
+data Declared is Json { id: Text }
 
 data Update is Json { id: Text, severity: Text, installed_in_boot: Text? }
 data Answer is Json { prompt: Int, outcome: Text }
@@ -22,6 +24,7 @@ data Page is Json { items: List<Laptop>, next: Text? }
 const longest_text = 200
 const most_updates = 500
 const most_answers = 50
+const most_emergencies = 20
 const largest_page = 200
 
 // Starts the server, and waits until it says that it's ready.
@@ -83,12 +86,20 @@ fn main() {
   session = api.post_json<Session>("/login", json.encode(login))
   api.auth = web.bearer_from_secret(copy session.token, url)
 
+  // Only the newest is for an update in the report, and that's the last one there.
+  var emergency_id = ""
+  for i in reverse 0..most_emergencies {
+    update = (most_updates - 1 + i).zero_pad(longest_text)
+    body = json.encode(NewEmergency { update, message: "m".repeat(longest_text) })
+    emergency_id = api.post_json<Declared>("/admin/emergencies", body).id
+  }
+
   report = largest_report()
   new = NewLaptop { name: "n".repeat(longest_text), owner: session.id }
   for _ in 0..largest_page {
     key = api.post_json<Enrolled>("/admin/laptops", json.encode(new)).key
     laptop = web.Client { site: web.site(url), auth: web.bearer_from_secret(copy key, url) }
-    if laptop.post_json<Directions>("/reports", report).action != "show" { panic("no reminder") }
+    if laptop.post_json<Directions>("/reports", report).action != "show" { panic("no prompt") }
   }
 
   // The reports are really on the disk.
@@ -96,6 +107,12 @@ fn main() {
   server = start()
   for is_admin in [true, false] {
     if count_updates(api, is_admin) != largest_page * most_updates { panic("updates were lost") }
+  }
+
+  get_large = web.Request { max_body: 64 << 20 }
+  exposed = api.request("/admin/emergencies/{emergency_id}/laptops?limit={largest_page}", get_large)
+  if json.decode<Page>(exposed.body).items.size != largest_page {
+    panic("a page of exposed laptops is short")
   }
 
   if exec.stop(server, :term, 10s) is not :exited(0) { panic("the server didn't stop cleanly") }

@@ -4,7 +4,7 @@ import ./emergency { Emergency }
 import ./policy { max_deferrals, warning_period }
 import ./prompt { Prompt }
 import ./report { Answer, Report }
-import ./restart { Refusal, Restart }
+import ./restart { Refusal, Restart, Urgency }
 import ./tracker { Tracker }
 
 pub spec fn open_prompt(tracker: Tracker) -> Prompt? { tracker.pending?.prompt }
@@ -18,6 +18,8 @@ pub spec fn deferrals_allowed(restart: Restart) -> Int {
 pub spec fn booking(tracker: Tracker) -> Moment? { tracker.pending?.booked_for }
 
 pub spec fn first_booked_at(tracker: Tracker) -> Moment? { tracker.pending?.first_booked_at }
+
+pub spec fn urgency_of(tracker: Tracker) -> Urgency? { tracker.pending?.urgency }
 
 pub spec fn is_counting_down(tracker: Tracker) -> Bool {
   open_prompt(tracker) is some(prompt) and prompt.level is :countdown | :booked_countdown
@@ -43,6 +45,13 @@ pub spec fn carried_over(before: Tracker, report: Report) -> Restart? {
 // Says whether the report lists no update that awaits a restart.
 pub spec fn lists_none(report: Report) -> Bool {
   every update in report.updates { update.installed_in_boot != report.boot }
+}
+
+// Says whether the report lists this emergency's update as awaiting a restart.
+pub spec fn lists_update_of(open: Emergency, report: Report) -> Bool {
+  any update in report.updates {
+    update.id == open.update and update.installed_in_boot == report.boot
+  }
 }
 
 // Says whether there's a restart that has to stay even if this report lists none.
@@ -75,7 +84,8 @@ pub spec fn is_fair(tracker: Tracker) -> Bool {
   if now < tracker.returned_at or tracker.settled_prompt > tracker.latest_prompt { return false }
   restart = tracker.pending else return true
   if restart.booked_for is some(at) and at < tracker.returned_at + warning_period { return false }
-  if restart.deferrals_used > 0 and restart.deferred_until is none { return false }
+  if (restart.deferrals_used > 0) != (restart.deferred_until is not none) { return false }
+  if not has_fair_urgency(restart, now) { return false }
   prompt = restart.prompt else return true
   if prompt.number != tracker.latest_prompt or prompt.number == tracker.settled_prompt {
     return false
@@ -96,6 +106,18 @@ pub spec fn is_fair(tracker: Tracker) -> Bool {
     :booked_countdown =>
       restart.booked_for is some(at) and 0s <= now - at - prompt.elapsed <= policy.booking_window
   }
+}
+
+// An urgent restart is overdue. It has at least one deferral in all, and at most one to come.
+spec fn has_fair_urgency(restart: Restart, now: Moment) -> Bool {
+  urgency = restart.urgency else return true
+
+  restart.due <= now
+    and urgency.max_deferrals >= 1
+    and 0 <= urgency.max_deferrals - restart.deferrals_used <= 1
+    and if restart.booked_for is some(at) {
+      urgency.first_booked_at is some(first) and at <= first + policy.urgent_booking_allowance
+    }
 }
 
 spec fn may_be_asked(restart: Restart, now: Moment) -> Bool {
@@ -183,6 +205,31 @@ pub spec fn has_earliest_deadline(was: Restart?, next: Restart, now: Moment) -> 
     and every update in next.updates { next.due <= now + update.severity.grace }
 }
 
+// Says whether the urgency names the first of the emergencies whose update the report lists.
+pub spec fn is_for_oldest(urgency: Urgency, emergencies: [Emergency], report: Report) -> Bool {
+  any i in 0..emergencies.size {
+    urgency.update == emergencies[i].update
+      and urgency.message == emergencies[i].message
+      and lists_update_of(emergencies[i], report)
+      and every older in 0..i { not lists_update_of(emergencies[older], report) }
+  }
+}
+
+// Returns how many deferrals a restart has left as it becomes urgent, before any answer counts.
+pub spec fn deferrals_kept(was: Restart?, now: Moment) -> Int {
+  if was?.deferred_until is some(until) and now < until { return 0 }
+  if was?.deferrals_used == max_deferrals { 0 } else { 1 }
+}
+
+// This leaves out the first booking, which is the only part that may change.
+pub spec fn has_same_urgency(before: Tracker, after: Tracker) -> Bool {
+  (was, next) = (urgency_of(before), urgency_of(after))
+  next?.update == was?.update
+    and next?.message == was?.message
+    and next?.since == was?.since
+    and next?.max_deferrals == was?.max_deferrals
+}
+
 // Nothing that the owner does changes what the laptop said, or the deadline that came of it.
 pub spec fn keeps_what_was_reported(before: Tracker, after: Tracker) -> Bool {
   after.last == before.last
@@ -191,6 +238,7 @@ pub spec fn keeps_what_was_reported(before: Tracker, after: Tracker) -> Bool {
     and after.pending?.updates == before.pending?.updates
     and after.pending?.unlisted_since == before.pending?.unlisted_since
     and after.pending?.due == before.pending?.due
+    and has_same_urgency(before, after)
 }
 
 pub spec fn has_same_deferrals(before: Tracker, after: Tracker) -> Bool {
@@ -292,6 +340,40 @@ pub proof fn no_restart_comes_as_a_surprise(tracker: Tracker) {
       has_had_every_chance(restart, tracker.last.at)
     }
   }
+}
+
+// However many emergencies come. The final warning and the countdown are covered above and in
+// `take_report`, whose claims make no exception for an urgent restart.
+pub proof fn nobody_is_forced_without_a_deferral(tracker: Tracker) {
+  require is_fair(tracker)
+
+  claim if open_prompt(tracker) is some(prompt) and prompt.level is :final_warning | :countdown {
+    deferrals_used(tracker) >= 1
+      and tracker.pending?.deferred_until is some(until)
+      and until <= tracker.last.at
+  }
+}
+
+// A report has just the same effect with no emergencies open, unless it lists the update of one and
+// its restart isn't urgent yet.
+pub fn other_emergencies_change_nothing(
+  edit tracker: Tracker,
+  report: Report,
+  emergencies: [Emergency],
+  now: Moment,
+) -> ProofOnly<Bool> fails nothing {
+  claim result
+    or (carried_over(old tracker, report)?.urgency is none
+      and any open in emergencies { lists_update_of(open, report) })
+
+  prove if emergency.first_for(emergencies, report.awaiting_restart()) is not none {
+    any open in emergencies { lists_update_of(open, report) }
+  }
+
+  var calm = copy tracker
+  refusal = tracker.take_report(report, emergencies, now)
+  calm_refusal = calm.take_report(report, [], now)
+  proof_only(refusal == calm_refusal and tracker == calm)
 }
 
 // Someone who has paid for some quiet gets it, unless they go on to book a time inside it.

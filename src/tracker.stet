@@ -5,12 +5,12 @@ import server/store
 import ./emergency { Emergency }
 import ./policy
 import ./promises {
-  asks_to_book, booking, carried_over, counts_only_real_time, counts_time_unseen, deferrals_used,
-  first_booked_at, has_been_displayed_for, has_earliest_deadline, has_same_deferrals,
-  honors_deferrals, is_back_from_absence, is_booked_or_replaced, is_counting_down, is_fair,
-  is_fair_refusal, is_forgotten, is_within_limits, keeps_what_was_reported, lists_none,
-  may_be_deferred, may_drop_booking, open_prompt, outlasts_empty_list, says_deferred,
-  says_displayed,
+  asks_to_book, booking, carried_over, counts_only_real_time, counts_time_unseen, deferrals_kept,
+  deferrals_used, first_booked_at, has_been_displayed_for, has_earliest_deadline,
+  has_same_deferrals, has_same_urgency, honors_deferrals, is_back_from_absence,
+  is_booked_or_replaced, is_counting_down, is_fair, is_fair_refusal, is_for_oldest, is_forgotten,
+  is_within_limits, keeps_what_was_reported, lists_none, lists_update_of, may_be_deferred,
+  may_drop_booking, open_prompt, outlasts_empty_list, says_deferred, says_displayed, urgency_of,
 }
 import ./prompt { Prompt }
 import ./report { Battery, Label, Report }
@@ -220,6 +220,31 @@ pub fn Tracker.take_report(
     has_earliest_deadline(carried_over(old self, report), next, now)
   }
 
+  // A restart becomes urgent just when an emergency's update awaits it, and then stays as it is.
+  claim if carried_over(old self, report)?.urgency is none {
+    (urgency_of(self) is not none) == any open in emergencies { lists_update_of(open, report) }
+  } else {
+    @pending is none or has_same_urgency(old self, self)
+  }
+
+  claim if carried_over(old self, report)?.urgency is none and urgency_of(self) is some(urgency) {
+    urgency.since == now and is_for_oldest(urgency, emergencies, report)
+  }
+
+  claim if carried_over(old self, report)?.urgency is none and urgency_of(self) is some(urgency) {
+    was = carried_over(old self, report)
+    urgency.max_deferrals == (was?.deferrals_used else 0) + deferrals_kept(was, now)
+  }
+
+  // Nothing renews an urgent restart's hours. They begin with a booking that outlasts a report.
+  claim if urgency_of(self) is some(urgency) {
+    if carried_over(old self, report)?.urgency?.first_booked_at is some(first) {
+      urgency.first_booked_at == min(first, now)
+    } else {
+      urgency.first_booked_at == if booking(self) is none { none } else { some(now) }
+    }
+  }
+
   // A booking is the one that was there, or one that this report asked for.
   claim if booking(self) is some(at) and booking(old self) != at {
     is_within_limits(at, self, now)
@@ -360,6 +385,7 @@ pub fn Tracker.defer(edit self, now: Moment) {
   }
 
   claim booking(self) == booking(old self) and first_booked_at(self) == first_booked_at(old self)
+  claim urgency_of(self) == urgency_of(old self)
   claim @settled_prompt == old @settled_prompt and keeps_what_was_reported(old self, self)
 
   edit restart = @pending else fail Refusal.no_restart_needed
@@ -375,6 +401,10 @@ pub fn Tracker.book(edit self, at: Moment, now: Moment) {
   claim if succeeds { booking(self) == at and open_prompt(self) is none }
   claim if succeeds {
     first_booked_at(self) == (first_booked_at(old self) else now)
+  }
+
+  claim if succeeds and urgency_of(old self) is some(was) {
+    urgency_of(self)?.first_booked_at == (was.first_booked_at else now)
   }
 
   claim if succeeds { @settled_prompt == @latest_prompt }
@@ -394,6 +424,7 @@ pub fn Tracker.cancel_booking(edit self) {
   claim if succeeds { booking(self) is none and open_prompt(self) is none }
   claim if succeeds { @settled_prompt == @latest_prompt }
   claim first_booked_at(self) == first_booked_at(old self)
+  claim urgency_of(self) == urgency_of(old self)
   claim has_same_deferrals(old self, self) and keeps_what_was_reported(old self, self)
 
   if @instruction() is :restart { fail Refusal.restarting }

@@ -21,6 +21,26 @@ hours of that the restart is called off. After 24 hours without a report, the wa
 again. After 24 hours without seeing a prompt, a person gets their whole request or final warning
 again. These numbers are in src/policy.stet, and NOTES.md has the finer rules.
 
+## Emergencies
+
+When a flaw is being exploited, an administrator can declare an emergency for its update's exact id.
+Up to 20 can be open, one for each update. A restart becomes urgent at the first report that lists
+such an update as awaiting it. It's then due, has at most one deferral left, and can't be booked for
+more than 10 hours after its first booking. So if every prompt is displayed and ignored, it comes in
+7 hours and 10 minutes. It stays urgent until it ends, even if the emergency is closed.
+
+`GET /admin/emergencies/:id/laptops` lists the laptops that are still exposed, each with the first
+`status` that applies:
+
+| `status` | The laptop |
+|-|-|
+| `not_heard_from` | Hasn't reported since the emergency was declared, or has never reported |
+| `awaiting_restart` | Listed the update in its last report as awaiting a restart |
+| `installing` | Listed it there as still installing |
+
+Other laptops are left out. **A laptop that doesn't list the update may never have received it,** so
+an empty list doesn't show that every laptop is safe.
+
 ## Running it
 
     stet build
@@ -65,10 +85,13 @@ the time that's suggested:
 | | `POST /admin/laptops/:id/key`, `DELETE /admin/laptops/:id` | |
 | | `GET` or `POST /admin/employees` | `name`, `password` |
 | | `PUT /admin/employees/:id/password`, `DELETE /admin/employees/:id` | `password` |
+| | `GET` or `POST /admin/emergencies` | `update`, and a `message` for employees, each of 1 to 200 bytes |
+| | `GET /admin/emergencies/:id/laptops`, `DELETE /admin/emergencies/:id` | |
 
 A list has `items` and `next`, and takes `?limit=` and `?from=NEXT`. A refusal has an `error` code
-and a `message`. In an administrator's lists, `overdue_because` is `offline`, `presenting`,
-`low_battery`, `no_installed_updates`, `booked`, `deferred`, `not_asked_yet`,
+and a `message`. Declaring an emergency can get 409 `already_declared` or `too_many`. In an
+administrator's lists, each laptop has its `owner_name`, and `overdue_because` is `offline`,
+`presenting`, `low_battery`, `no_installed_updates`, `booked`, `deferred`, `not_asked_yet`,
 `prompt_not_displayed`, `awaiting_answer`, `in_warning_period`, `counting_down` or
 `told_to_restart`.
 
@@ -93,9 +116,10 @@ It sends a report like the one above, does what the reply's `action` says, and r
 | `restart` | Restarts now. It never restarts on its own timer, so it reports when a countdown reaches zero |
 
 `seconds_left` is how much longer the prompt's time has to run, rounded up. The reply's `restart`
-has the updates, the deadline, the deferrals, the booking and the times that are `bookable`. If a
-`booked` answer's time isn't booked, `booking_refused` says why: `too_soon`, `too_late`, `outdated`
-or `no_restart_needed`.
+has the updates, the deadline, the deferrals, the booking and the times that are `bookable`. Its
+`emergency` is null, or for an urgent restart has the `update`, the `message` and `since`, the time
+of the report that made it urgent. If a `booked` answer's time isn't booked, `booking_refused` says
+why: `too_soon`, `too_late`, `outdated` or `no_restart_needed`.
 
 Laptops report only an offset from UTC, so a `suggested_time` is an hour out if a change to or from
 summer time comes between the last report and that time.
@@ -103,7 +127,7 @@ summer time comes between the last report and that time.
 ## What's proved, and what isn't
 
 **Proved of the code that decides** (src/tracker.stet and src/promises.stet), for any reports,
-bookings and deferrals, in any order:
+bookings, deferrals and emergencies, in any order:
 
 - A report uses up a deferral only if it says that the open request was displayed, and that was
   deferred or ignored for its hour. It never uses more than one.
@@ -114,7 +138,8 @@ bookings and deferrals, in any order:
   the server's clock is set back, at most one whole length remains.
 - After any report, a booking is at most 24 hours after the deadline, or after that report if that's
   later, whatever the server's clock has done.
-- The deadline is the earliest that the updates' grace periods give, and nothing else moves it.
+- The deadline is the earliest that the updates' grace periods give, except that an urgent restart
+  is due no later than its latest report. Nothing else moves it.
 - After a long absence or a first report, no countdown runs until the whole warning period has
   passed. One that wasn't booked also waits for a final warning to be displayed for that long again.
 - Once a request, a final warning or an unbooked countdown has gone unseen for 24 hours, none of its
@@ -128,9 +153,18 @@ bookings and deferrals, in any order:
   only for the reasons in NOTES.md, or because they called it off. Unless a report's reply has a
   refusal, each time that it asked for is booked, or replaced by a newer answer's.
 - A booking that the owner makes survives a report at that moment with the same boot and deadline
-  and no answers, unless the server's clock was set back. A later return can still drop it.
+  and no answers, unless the server's clock was set back, or that report makes the restart urgent
+  and the time is more than 10 hours off. A later return can still drop it.
 - A laptop is told to restart only after a whole countdown. That begins within 30 minutes after a
-  booked time, or else once the laptop is overdue and every deferral has been used and has ended.
+  booked time, or else once the laptop is overdue and every deferral that it's allowed has been used
+  and has ended.
+- A restart becomes urgent just when a report lists an open emergency's update as awaiting it. Any
+  other report has the same effect on the restart as if no emergency were open.
+- An urgent restart keeps its `emergency` until it ends, and no later one changes anything about it.
+- However many emergencies come, a restart that wasn't booked follows at least one whole deferral, a
+  whole final warning and a whole countdown.
+- Once a restart is urgent, at most one deferral begins, and none if one was running. Its booked
+  time is never more than 10 hours after its first booking, and nothing renews those hours.
 
 **Proved of what's saved and sent** (src/state.stet, src/reports.stet, src/owners.stet and
 src/views.stet):
@@ -141,12 +175,12 @@ src/views.stet):
   the rules allow. Each saves just what the deciding code made of it, changes no other laptop, and
   is answered from what was saved.
 - The reply says to restart, or has a prompt, just when that code decided so. Its `seconds_left`,
-  deadline, deferrals and booking are right. `bookable` has exactly the times that the owner could
-  book throughout the next 15 minutes, unless a report or a booking comes first, and a suggested
-  time is one of them.
+  deadline, deferrals, booking and `emergency` are right. `bookable` has exactly the times that the
+  owner could book throughout the next 15 minutes, unless a report or a booking comes first, and a
+  suggested time is one of them.
 - On every route, only a laptop's owner or its key changes its restart, and only an administrator
-  adds, removes or reassigns a laptop. Employees state only their own preferences. These are also
-  checked on every write.
+  adds, removes or reassigns a laptop, or declares or closes an emergency. Employees state only
+  their own preferences. These are also checked on every write.
 
 **Proved of who sees what** (src/privacy.stet and src/owners.stet):
 
@@ -174,4 +208,8 @@ themselves or a new route.
 - That a prompt's time does run, that one whose time is given back keeps its number, that a booked
   countdown starts and may finish after its 30 minutes, and that ignoring everything ends in a
   restart.
+- Declaring, listing and closing emergencies, and that a report is given all of the open ones,
+  oldest first. It's proved to take the first of those that matches.
+- That an open prompt carries on when its restart becomes urgent, which laptops are listed as
+  exposed and why, and `owner_name`.
 - Requests that arrive together, and recovery from crashes and disk faults.

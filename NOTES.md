@@ -1,10 +1,13 @@
 # Notes
 
 ## Open questions
-- **What should setting the server's clock back do to an urgent restart?** The ticket doesn't say.
-  If its deadline or its first booking then seems to be in the future, I take it to be at the next
-  report, as with other saved times. So it stays overdue, and a booking that's then more than 10
-  hours off is dropped. `since` doesn't change.
+- **Should a laptop's new owner get deferrals and warnings of their own?** The ticket keeps only the
+  restart's updates, deadline and `emergency`. Rules 5 and 12 are promises to a person, so I give
+  the new owner their own deferrals and final warning, and drop the old owner's booking. The
+  deadline stays, but the forced restart can come later than it would have.
+- **Should the new owner of an urgent restart get 10 hours of their own to book in?** The ticket
+  says that they can book, but rule 13 counts from the restart's first booking. I keep the rule, so
+  once the old owner's 10 hours are over, the new owner can defer but can't book.
 
 ## What must always hold
 1. A prompt that I never saw never costs me a deferral.
@@ -30,6 +33,9 @@
     whole countdown before a restart that I didn't book.
 13. Once my restart is urgent, I can begin at most one deferral, and its booked time is never more
     than 10 hours after its first booking was made.
+14. A handover never moves a restart's deadline later, or stops it being urgent.
+15. Once my laptop is someone else's, my account can't see it or change it, unless as an
+    administrator.
 
 ## Other rules
 **Deadlines**
@@ -78,7 +84,7 @@
 - Booking is free, and stops any prompt or countdown. If it's cancelled or lapses, a final warning
   starts from the beginning.
 - The latest time is 24 hours after the deadline, or after the first booking was made if that's
-  later. Moving or cancelling a booking doesn't extend that, but a long absence does.
+  later. Moving or cancelling a booking doesn't extend that, but a long absence or a handover does.
 - No time in the 2 hours after a return can be booked, and an earlier booking for then is dropped.
   A booking at least 2 hours after the return outlasts the absence, and needs no final warning.
 - While a laptop's last report is 24 hours old or more, a time less than 2 hours off is `too_soon`.
@@ -104,16 +110,29 @@
 - It becomes urgent only once, and stays so until it ends, even if its emergency is closed or its
   update leaves the list. The laptop's next restart starts afresh.
 - Besides the usual limits, its latest time is 10 hours after its first booking was made. Moving,
-  cancelling and a long absence don't renew those hours.
+  cancelling, a long absence and a handover don't renew those hours.
 - A booking that's more than 10 hours off when the restart becomes urgent is dropped. One that
   outlasts that report counts as the first, made then, for the 10 hours but not for the usual 24.
   One that the report drops, for any reason, doesn't count.
 - Which emergency is oldest, and whether a laptop has reported since one was declared, go by the
   order in which they were saved, whatever the server's clock said.
+- If the server's clock is set back to before an urgent restart's deadline or first booking, that's
+  taken to be at the next report. So it stays overdue, and a booking that's then more than 10 hours
+  off is dropped. `since` doesn't change.
+
+**Handovers**
+- A handover drops the booking and closes the open prompt, even a countdown that has finished. An
+  answer to an earlier prompt costs no deferral, and a `booked` one is refused as `outdated`.
+- Each owner has their own deferrals: 3, or 1 if the restart is urgent. One that's running doesn't
+  cover the next owner.
+- Someone who gets a laptop back during the same restart has the deferrals that they left, and the
+  rest of one that's still running. If it has become urgent, they have at most one, as usual.
+- A deferral, booking or cancellation that's repeated under its `idempotency-key` gets 404 once the
+  laptop is no longer the caller's, whether it was handed over or removed.
 
 **People and limits**
 - Administrators make accounts and set their first passwords. An employee can't be removed while
-  they have a laptop. To give a laptop to someone else, remove it and enroll it again.
+  they have a laptop.
 - The log shows which administrator issued a password or a key.
 - A laptop's new key ends its old one and starts its `sequence` again. Its pending restart stays.
 - A report may have 500 updates and 50 answers, one for each prompt, in at most 1 MiB. A laptop's

@@ -22,7 +22,7 @@ pub table Refusal   | message: Literal {
 
 // What an emergency has made of a restart. It has its own copy of the `update` and the `message`,
 // since it outlasts the emergency. `max_deferrals` counts those that were used before `since` too.
-// Unlike the restart's own, this `first_booked_at` outlasts a long absence.
+// Unlike the restart's own, this `first_booked_at` outlasts a long absence or a handover.
 pub data Urgency {
   update: Label,
   message: Message,
@@ -31,9 +31,13 @@ pub data Urgency {
   first_booked_at: Moment? = none,
 }
 
+// The deferrals that someone had used when they handed the laptop on. `until` is the end of the
+// latest, and `is_all` says that they had none left.
+pub data Spent { count: Deferrals, until: Moment, is_all: Bool } where count > 0
+
 // The laptop is overdue from `due` on. `prompt` is the one that's open. It's sent with every reply
 // until it closes, so nothing is lost with a reply. While `updates` is empty, `unlisted_since` is
-// when it became so.
+// when it became so. The deferrals are the present owner's, and `spent_by` has earlier owners'.
 pub data Restart {
   updates: List<Update>,
   due: Moment,
@@ -45,6 +49,7 @@ pub data Restart {
   prompt: Prompt? = none,
   unlisted_since: Moment? = none,
   urgency: Urgency? = none,
+  spent_by: Map<Text, Spent> = Map(),
 }
 
 // Returns the earliest deadline that any of these updates would get if it were new.
@@ -71,10 +76,31 @@ pub fn fold_in(take pending: Restart?, take updates: List<Update>, now: Moment) 
 pub fn Restart.make_urgent(edit self, cause: Emergency, now: Moment) {
   require @urgency is none
 
-  finished = if @is_deferred(now) { @deferrals_used - 1 } else { @deferrals_used }
-  max_deferrals = min(finished + policy.urgent_deferrals, policy.max_deferrals)
+  max_deferrals = @urgent_max_deferrals(now)
   @urgency = Urgency { update: cause.update, message: cause.message, since: now, max_deferrals }
   @due = min(@due, now)
+}
+
+fn Restart.urgent_max_deferrals(self, now: Moment) -> Int {
+  finished = if @is_deferred(now) { @deferrals_used - 1 } else { @deferrals_used }
+  min(finished + policy.urgent_deferrals, policy.max_deferrals)
+}
+
+// Nothing that one owner saw, chose or spent counts for the next. Their deferrals are remembered,
+// or handing an urgent restart there and back would give them another.
+pub fn Restart.hand_over(edit self, from: Str, to: Str, now: Moment) {
+  @drop_booking()
+  @first_booked_at = none
+  if @deferred_until is some(until) {
+    @spent_by[from] = Spent { count: @deferrals_used, until, is_all: @deferrals_left() == 0 }
+  }
+
+  spent = @spent_by.get(to)
+  @deferrals_used = spent?.count else 0
+  @deferred_until = spent?.until
+
+  allowed = if spent?.is_all == true { @deferrals_used } else { @urgent_max_deferrals(now) }
+  if edit @urgency is some(urgency) { urgency.max_deferrals = allowed }
 }
 
 pub fn Restart.deferrals_left(self) -> Int {

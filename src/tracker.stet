@@ -433,3 +433,10 @@ pub fn Tracker.cancel_booking(edit self) {
   restart.drop_booking()
   @settled_prompt = @latest_prompt
 }
+
+// Passes the restart from one employee to another. `from` and `to` are their ids.
+pub fn Tracker.hand_over(edit self, from: Str, to: Str, now: Moment) {
+  edit restart = @pending else return
+  restart.hand_over(from, to, now)
+  @settled_prompt = @latest_prompt
+}

@@ -12,7 +12,7 @@ import server/verbs { Verbs }
 import ./access
 import ./exposure
 import ./paging { Page, Wanted }
-import ./state { database, Laptop, LaptopName }
+import ./state { database, Laptop, LaptopName, State }
 import ./views { ExposedLaptop, FleetLaptop }
 
 pub fn add_routes(edit router: http.Router<Text>) {
@@ -22,6 +22,7 @@ pub fn add_routes(edit router: http.Router<Text>) {
   router.read("GET /admin/emergencies/:id/laptops", list_exposed)
   router.write("DELETE /admin/laptops/:id", remove_laptop)
   router.write("POST /admin/laptops/:id/key", replace_key)
+  router.write("PUT /admin/laptops/:id/owner", hand_over)
 }
 
 // `owner` is an employee's id.
@@ -52,6 +53,35 @@ fn replace_key(admin: Staff<Text>, request: Request, id: Str) -> Response {
     state.laptops.put(id, Private(stored.owner, laptop))
     Created(Enrolled { id }).respond().with_token("key", token)
   })
+}
+
+data NewOwner is Json { owner: Text }
+
+// The body is read later, so that an unknown laptop gets 404 whatever is in it.
+fn hand_over(admin: Staff<Text>, request: Request, id: Str, new: http.Later<NewOwner>) -> Response {
+  database.write(request, admin, (state, tx) => {
+    if not state.laptops.has(id) { fail error.not_found() }
+    owner = error.check_field("owner", tx.members.get(new.read().owner), "must be an employee's id")
+    save_handover(edit state, admin, id, owner, tx.now)
+  })
+}
+
+// Makes the laptop this employee's, unless it is already, and replies with the laptop.
+pub fn save_handover(
+  edit state: State,
+  admin: Staff<Text>,
+  id: Str,
+  owner: Member,
+  now: Moment,
+) -> Response {
+  stored = error.found(state.laptops.get(id))
+  var laptop = access.read_as_admin(admin, stored)
+  if stored.owner != owner.id {
+    laptop = laptop.handed_over(stored.owner, owner.id, now)
+    state.laptops.put(id, Private(owner.id, laptop))
+  }
+
+  http.json_of(200, views.for_admin(id, owner, laptop, now))
 }
 
 // Accounts can't be read at the same moment as laptops, so they're read just before. An owner is

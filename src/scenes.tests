@@ -60,6 +60,10 @@ pub fn set_up_office(name: Str) -> Office {
 
 pub fn Office.path(self) -> Text { "/laptops/{@id}" }
 
+pub fn Office.hand_to(self, owner_id: Str) -> Reply {
+  @admin.put("/admin{@path()}/owner", json.object().put("owner", owner_id).finish())
+}
+
 pub fn Office.send_next(self) -> Reply { @laptop.post("/reports", json.encode(@next)) }
 
 pub fn Office.report(edit self) -> Reply {

@@ -27,6 +27,13 @@ pub data Laptop {
 // Says whether this is the id of a caller who signed in with the laptop's key.
 pub fn Laptop.has_key(self, caller_id: Str) -> Bool { caller_id == "key:{@key_id}" }
 
+// Returns the laptop as its new owner gets it. `from` and `to` are employees' ids.
+pub fn Laptop.handed_over(self, from: Str, to: Str, now: Moment) -> Laptop {
+  var laptop = copy self
+  if edit laptop.tracker is some(tracker) { tracker.hand_over(from, to, now) }
+  laptop
+}
+
 // `due` has only the laptops that need a restart.
 pub data LaptopIndexes { owner: store.Index<Text>, due: store.Index<Moment> }
 
@@ -108,18 +115,34 @@ pub State is saved_state.Stored {
     )
     proved require keeps_others_out
 
-    // The tracker has the booking and the deferrals, so this rule binds administrators too.
+    // The tracker has the booking and the deferrals, so this rule binds administrators too. The
+    // next rule covers a change of owner.
     trackers_are_left_alone = laptops.all_changes(before.laptops, (_, was, now) => {
       stored = now else return true
       next = stored.read(private_rows.read_as(stored.owner))
       earlier = was else return next?.tracker is none
       laptop = earlier.read(private_rows.read_as(earlier.owner)) else return false
-      earlier.owner == tx.user_id or laptop.has_key(tx.user_id) or next?.tracker == laptop.tracker
+      earlier.owner != stored.owner
+        or earlier.owner == tx.user_id
+        or laptop.has_key(tx.user_id)
+        or next?.tracker == laptop.tracker
     })
 
     keeps_trackers =
       tx.keeps_rule("only its owner or its key changes a laptop's restart", trackers_are_left_alone)
     proved require keeps_trackers
+
+    are_handed_over = laptops.all_changes(before.laptops, (_, was, now) => {
+      earlier = was else return true
+      stored = now else return true
+      if earlier.owner == stored.owner { return true }
+      laptop = earlier.read(private_rows.read_as(earlier.owner)) else return false
+      stored.read(private_rows.read_as(stored.owner))
+        == laptop.handed_over(earlier.owner, stored.owner, tx.now)
+    })
+
+    keeps_handovers = tx.keeps_rule("a laptop changes owner only by a handover", are_handed_over)
+    proved require keeps_handovers
 
     are_their_own = preferences.all_changes(before.preferences, (id, _, now) => match now {
       some(stored) => id == tx.user_id and stored.owner == id

@@ -19,6 +19,11 @@ fn put_laptop(edit state: State, id: Str, owner: Str, name: LaptopName = "old na
   state.laptops.put(id, Private(owner, Laptop { name, key_id: id, tracker: overdue().tracker }))
 }
 
+fn handed_to_bo() -> Laptop {
+  laptop = Laptop { name: "old name", key_id: "a", tracker: overdue().tracker }
+  laptop.handed_over("ann", "bo", Moment.epoch())
+}
+
 fn put_emergency(edit state: State, id: Str) {
   state.emergencies.put(id, Emergency { update: id, message: "Now.", declared_at: Moment.epoch() })
 }
@@ -30,7 +35,20 @@ test "only an administrator adds, removes or reassigns a laptop" {
   expect is_allowed("root", state => state.laptops.put("b", new))
   expect is_allowed("root", state => state.laptops.remove("a"))
   expect not is_allowed("ann", state => state.laptops.remove("a"))
-  expect not is_allowed("ann", state => put_laptop(edit state, "a", "bo"))
+  expect not is_allowed("ann", state => state.laptops.put("a", Private("bo", handed_to_bo())))
+  expect is_allowed("root", state => state.laptops.put("a", Private("bo", handed_to_bo())))
+}
+
+test "a laptop changes owner only by a handover" {
+  expect not is_allowed("root", state => put_laptop(edit state, "a", "bo"))
+  for laptop in [
+    Laptop { ..handed_to_bo(), tracker: none },
+    Laptop { ..handed_to_bo(), key_id: "b" },
+  ] {
+    expect not is_allowed("root", state => state.laptops.put("a", Private("bo", laptop)))
+  }
+
+  expect not is_allowed("root", state => state.laptops.put("a", Private("ann", handed_to_bo())))
 }
 
 test "only its owner, its key or an administrator changes a laptop" {

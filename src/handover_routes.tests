@@ -196,3 +196,20 @@ test "a handover is saved, and so are the deferrals that the old owner used" {
     expect x1.hand_to(bob.id).int_at("restart.deferrals_left") == 2
   })
 }
+
+test "the old owner can't see the laptop by repeating a request" {
+  with_server(() => {
+    (x1, bob) = about_to_hand_over()
+    ann = x1.owner.with_header("idempotency-key", "same")
+    booked = ann.put("{x1.path()}/booking", tuesday_at_four)
+    expect booked.status() == 200
+    expect ann.put("{x1.path()}/booking", tuesday_at_four).body == booked.body
+
+    _ = x1.hand_to(bob.id)
+    expect ann.put("{x1.path()}/booking", tuesday_at_four).status() == 404
+
+    // Nor can she tell whether it still exists.
+    _ = x1.admin.delete("/admin{x1.path()}")
+    expect ann.put("{x1.path()}/booking", tuesday_at_four).status() == 404
+  })
+}

@@ -97,6 +97,8 @@ fn cancel_booking(caller: SignedIn<Text>, request: Request, id: Str) -> Response
 pub type Choice = defer | book(Moment) | cancel_booking
 
 fn change_restart(caller: SignedIn<Text>, request: Request, id: Str, choice: Choice) -> Response {
+  // A repeated request skips the write and gets its first reply, even after a handover.
+  _ = access.own_laptop(database.state(), caller, id)
   database.write(request, caller, (state, tx) => {
     // The store's rules are about `tx.user_id`, and their proofs can't tell that it's the caller.
     if tx.user_id != caller.id { panic("a route's change is made for its caller") }

@@ -1,6 +1,8 @@
 // Handing a laptop to another employee, through the real server.
+import tasks
 import server/scenarios { Reply, TestClient, kill, move_clock, power_loss, start }
 import ./bench
+import ./report { Answer }
 import ./scenes { Office, declare_for, enroll, hire, set_up_office, signed_in, with_server }
 
 with scenarios
@@ -211,5 +213,44 @@ test "the old owner can't see the laptop by repeating a request" {
     // Nor can she tell whether it still exists.
     _ = x1.admin.delete("/admin{x1.path()}")
     expect ann.put("{x1.path()}/booking", tuesday_at_four).status() == 404
+  })
+}
+
+test "a booking by the old owner at the same time as the handover never stands" {
+  admin_turn = each(0..3)
+  with_server(() => {
+    var x1 = set_up_office("ann")
+    bob_id = hire(x1.admin, "bob")
+    prompt = x1.report().int_at("prompt.number")
+    x1.next.answers = [Answer { prompt, outcome: :booked, at: nine + 5h }]
+    replies = simulate(only: [], () => tasks.map_index(3, i => match (i + 3 - admin_turn) % 3 {
+      0 => x1.hand_to(bob_id)
+      1 => x1.send_next()
+      else => x1.owner.put("{x1.path()}/booking", tuesday_at_four)
+    }))
+
+    expect replies[admin_turn].status() == 200 and replies[(admin_turn + 1) % 3].status() == 200
+    saved = x1.admin.get("/admin/laptops")
+    expect saved.text_at("items.0.owner") == bob_id
+    expect saved.json_at("items.0.restart.booked_for") == "null"
+  })
+}
+
+test "of a handover and the new owner's removal at the same time, just one succeeds" {
+  handover_turn = each(0..2)
+  with_server(() => {
+    x1 = set_up_office("ann")
+    bob_id = hire(x1.admin, "bob")
+    replies = simulate(only: [], () => tasks.map_index(2, i => {
+      if i == handover_turn {
+        x1.hand_to(bob_id)
+      } else {
+        x1.admin.delete("/admin/employees/{bob_id}")
+      }
+    }))
+
+    statuses = (replies[handover_turn].status(), replies[1 - handover_turn].status())
+    owner = x1.admin.get("/admin/laptops").text_at("items.0.owner_name")
+    expect statuses == if owner == "bob" { (200, 409) } else { (400, 204) }
   })
 }

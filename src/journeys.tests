@@ -29,9 +29,15 @@ type Step =
   | cancel
   | declare(is_for_it: Bool)
   | close_emergencies
+  | hand_over
 
-// `deferrals_used` leaves out one that was still running at `since`.
+// `deferrals_used` is the owner's when it first became urgent for them, and leaves out one that was
+// still running then.
 data Urgent { since: Moment, deferrals_used: Int, first_booked_at: Moment? = none }
+
+// The laptop goes back and forth between two people, and this is the one who doesn't have it. Their
+// `urgent_from` is their `Urgent.deferrals_used`, if they've had it while it was urgent.
+data Other { deferrals_used: Int = 0, deferred_until: Moment? = none, urgent_from: Int? = none }
 
 // - `seen_at` is when the person last saw a prompt.
 // - `asked_for` and `warned_for` are how long they've seen this request and a final warning, since
@@ -49,6 +55,8 @@ data Witness {
   counted_for: Duration = 0s,
   unlisted_at: Moment? = none,
   urgent: Urgent? = none,
+  is_anns: Bool = true,
+  other: Other = Other {},
 }
 
 fn Witness.deferrals_used(self) -> Int { @laptop.tracker.pending?.deferrals_used else 0 }
@@ -109,7 +117,7 @@ fn Witness.report(edit self, gap: Duration, outcome: Outcome) {
 fn Witness.check_carries_on(edit self, was: Restart) {
   is_withdrawn = @unlisted_at is some(at) and @laptop.now - at >= 24h
   expect (@laptop.tracker.instruction() is :nothing) == is_withdrawn
-  if is_withdrawn { @urgent = none }
+  if is_withdrawn { @forget_restart() }
   if @laptop.tracker.pending is some(next) {
     expect next.due <= was.due and next.deferrals_used >= was.deferrals_used
   }
@@ -150,7 +158,41 @@ fn Witness.reboot(edit self) {
   expect @laptop.tracker.instruction() is :nothing
   @agreed_to = none
   @warned_for = 0s
+  @forget_restart()
+}
+
+fn Witness.forget_restart(edit self) {
   @urgent = none
+  @other = Other {}
+}
+
+// The new owner has agreed to nothing and seen nothing, and has only their own deferrals.
+fn Witness.hand_over(edit self) {
+  was = copy @laptop.tracker.pending
+  (from, to) = if @is_anns { ("ann", "bob") } else { ("bob", "ann") }
+  @laptop.tracker.hand_over(from, to, @laptop.now)
+  @is_anns = not @is_anns
+  @agreed_to = none
+  @asked_for = 0s
+  @warned_for = 0s
+  @counted_for = 0s
+
+  leaver = Other {
+    deferrals_used: was?.deferrals_used else 0,
+    deferred_until: was?.deferred_until,
+    urgent_from: @urgent?.deferrals_used,
+  }
+
+  owner = replace(edit @other, leaver)
+  expect @laptop.tracker.pending?.due == was?.due and @deferrals_used() == owner.deferrals_used
+  expect @laptop.tracker.pending?.deferred_until == owner.deferred_until
+  if edit @urgent is some(urgent) {
+    is_deferred = owner.deferred_until is some(until) and @laptop.now < until
+    finished = if is_deferred { owner.deferrals_used - 1 } else { owner.deferrals_used }
+    urgent.deferrals_used = owner.urgent_from else finished
+  }
+
+  @check_urgency()
 }
 
 // The owner's requests may be refused, which tracker.tests covers.
@@ -178,6 +220,7 @@ fn Witness.take_step(edit self, step: Step) {
     }
     :declare(is_for_it) => @laptop.declare(if is_for_it { "an update" } else { "another" })
     :close_emergencies => @laptop.emergencies = []
+    :hand_over => @hand_over()
   }
 }
 

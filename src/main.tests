@@ -7,7 +7,7 @@ import ./policy { Severity }
 import ./relay
 import ./report { Answer, Report, Update }
 import ./scenes {
-  Office, admin_settings, declare_for, enroll, set_up_office, signed_in, with_server,
+  Office, admin_settings, declare_for, enroll, hire, set_up_office, signed_in, with_server,
 }
 
 with scenarios
@@ -45,6 +45,12 @@ fn set_up_busy_office(name: Str) -> Office {
   spare = as_user("{name}'s spare").with_login(spare_key, token_at: "key")
   hurried = spare.post("/reports", json.encode(Report { ..office.next, updates: [hotfix] }))
   expect hurried.text_at("restart.emergency.update") == hotfix.id
+
+  // The spare goes to a colleague and back, with a deferral spent.
+  expect office.owner.post("/laptops/{spare_id}/deferrals", "").status() == 200
+  for owner_id in [hire(office.admin, "{name}2"), office.owner_id] {
+    expect Office { ..office, id: spare_id }.hand_to(owner_id).status() == 200
+  }
 
   password = "{name} password"
   change = json.object().put("old_password", password).put("password", password).finish()

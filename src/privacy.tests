@@ -46,6 +46,16 @@ test "an outsider can't tell that Ann's laptop has reported, or that she has def
   })
 }
 
+test "an outsider can't tell that Ann's laptop has been handed over" {
+  set_time_limit(120s)
+  two_worlds.run(with_server, worlds => {
+    (ann, outsiders) = set_up()
+    cy_id = hire(ann.admin, "cy")
+    _ = worlds.secretly(owner: ann.owner, outsiders, () => ann.hand_to(cy_id))
+    worlds.also_get(["/laptops?limit=1", ann.path()])
+  })
+}
+
 test "not even an administrator can tell that Ann has stated her preferences" {
   set_time_limit(120s)
   two_worlds.run(with_server, worlds => {

@@ -9,7 +9,9 @@ import web
 data Login is Json { name: Text, password: Text }
 data Session is Json { id: Text, token: Text }
 data NewLaptop is Json { name: Text, owner: Text }
-data Enrolled is Json { key: Text }
+data Enrolled is Json { id: Text, key: Text }
+data Employee is Json { id: Text }
+data NewOwner is Json { owner: Text }
 data NewEmergency is Json { update: Text, message: Text }
 data Declared is Json { id: Text }
 
@@ -95,14 +97,18 @@ fn main() {
   }
 
   report = largest_report()
-  new = NewLaptop { name: "n".repeat(longest_text), owner: session.id }
+  ann = api.post_json<Employee>("/admin/employees", json.encode(Login { ..login, name: "ann" }))
+  new = NewLaptop { name: "n".repeat(longest_text), owner: ann.id }
+  handover = web.Request { method: "PUT", body: :json(json.encode(NewOwner { owner: session.id })) }
   for _ in 0..largest_page {
-    key = api.post_json<Enrolled>("/admin/laptops", json.encode(new)).key
+    Enrolled { id, key } = api.post_json<Enrolled>("/admin/laptops", json.encode(new))
     laptop = web.Client { site: web.site(url), auth: web.bearer_from_secret(copy key, url) }
     if laptop.post_json<Directions>("/reports", report).action != "show" { panic("no prompt") }
+    handed = json.decode<Laptop>(api.request("/admin/laptops/{id}/owner", handover).body)
+    if handed.restart.updates.size != most_updates { panic("a handover lost updates") }
   }
 
-  // The reports are really on the disk.
+  // The reports and the handovers are really on the disk.
   _ = exec.stop(server, :kill, 0s)
   server = start()
   for is_admin in [true, false] {

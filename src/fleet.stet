@@ -74,6 +74,21 @@ pub fn save_handover(
   owner: Member,
   now: Moment,
 ) -> Response {
+  claim succeeds == ((old state).laptops.row(id) is not none)
+  claim if (old state).laptops.row(id)?.owner == owner.id { identical(state, old state) }
+
+  // The laptop is handed over once. That's saved, and the reply is made from it.
+  claim if succeeds
+      and (old state).laptops.row(id)?.owner is some(from)
+      and (old state).saved_laptop(id) is some(was) {
+    handed = if from == owner.id { was } else { was.handed_over(from, owner.id, now) }
+
+    state.laptops.row(id)?.owner == owner.id
+      and state.saved_laptop(id) == handed
+      and state.laptops.differs_only_at(old state.laptops, id)
+      and identical(result, http.json_of(200, views.for_admin(id, owner, handed, now)))
+  }
+
   stored = error.found(state.laptops.get(id))
   var laptop = access.read_as_admin(admin, stored)
   if stored.owner != owner.id {

@@ -2,9 +2,11 @@
 // proof asks, changes a hidden row, and asks again. Nothing calls this code.
 import error
 import server/api_keys
-import server/http { Response, SignedIn }
+import server/http { Response, SignedIn, Staff }
+import server/members { Member }
 import server/private_rows { Private }
 import server/saved_state { Tx }
+import ./fleet
 import ./owners { Choice }
 import ./preferences { Preferences }
 import ./report { Report }
@@ -71,6 +73,25 @@ pub fn an_employee_learns_nothing_of_others(
   make_change(edit state, change)
   after = outcome_for_employee(state, caller, asked, now)
   proof_only(identical(before, after))
+}
+
+// Once a laptop has been handed to someone else, an employee can neither read it nor change it.
+pub fn an_old_owner_is_refused(
+  edit state: State,
+  admin: Staff<Text>,
+  id: Str,
+  new_owner: Member,
+  caller: SignedIn<Text>,
+  choice: Choice,
+  now: Moment,
+  later: Moment,
+) -> ProofOnly<Bool> fails nothing {
+  claim result or caller.id == new_owner.id
+
+  _ = fleet.save_handover(edit state, admin, id, new_owner, now) catch _ { return proof_only(true) }
+  reading = outcome_for_employee(state, caller, :laptop(id), later)
+  choosing = outcome_for_employee(state, caller, :choice(id, choice), later)
+  proof_only(reading is :refused(_) and choosing is :refused(_))
 }
 
 fn outcome_for_laptop(state: State, tx: Tx, caller: SignedIn<Text>, report: Report) -> Outcome {

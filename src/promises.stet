@@ -230,7 +230,8 @@ pub spec fn has_same_urgency(before: Tracker, after: Tracker) -> Bool {
     and next?.max_deferrals == was?.max_deferrals
 }
 
-// Nothing that the owner does changes what the laptop said, or the deadline that came of it.
+// Nothing that the owner does changes what the laptop said, or the deadline that came of it, or
+// what earlier owners spent.
 pub spec fn keeps_what_was_reported(before: Tracker, after: Tracker) -> Bool {
   after.last == before.last
     and after.returned_at == before.returned_at
@@ -238,7 +239,37 @@ pub spec fn keeps_what_was_reported(before: Tracker, after: Tracker) -> Bool {
     and after.pending?.updates == before.pending?.updates
     and after.pending?.unlisted_since == before.pending?.unlisted_since
     and after.pending?.due == before.pending?.due
+    and identical(after.pending?.spent_by, before.pending?.spent_by)
     and has_same_urgency(before, after)
+}
+
+// Says whether this employee has the deferrals that they left, or has used none if it's their first
+// turn with this restart. If it's urgent, someone who left none gets none, and others at most one.
+pub spec fn has_own_deferrals(employee: Str, was: Restart, next: Restart, now: Moment) -> Bool {
+  spent = was.spent_by.get(employee)
+  is_last_running = spent is some(it) and now < it.until
+  kept = if spent?.is_all == true or is_last_running or spent?.count == max_deferrals {
+    0
+  } else {
+    1
+  }
+
+  next.deferrals_used == (spent?.count else 0)
+    and next.deferred_until == spent?.until
+    and (next.urgency is none or deferrals_allowed(next) == next.deferrals_used + kept)
+}
+
+// Says whether what this employee has used is remembered, along with what everyone else had.
+pub spec fn remembers_deferrals(employee: Str, was: Restart, next: Restart) -> Bool {
+  until = was.deferred_until else return identical(next.spent_by, was.spent_by)
+
+  next.spent_by.get(employee) is some(spent)
+    and spent.count == was.deferrals_used
+    and spent.until == until
+    and spent.is_all == (was.deferrals_used == deferrals_allowed(was))
+    and every other: Text {
+      other == employee or next.spent_by.get(other) == was.spent_by.get(other)
+    }
 }
 
 pub spec fn has_same_deferrals(before: Tracker, after: Tracker) -> Bool {
@@ -414,4 +445,21 @@ pub fn no_booking_is_doomed(
     and at > now + policy.urgent_booking_allowance
 
   proof_only(tracker.pending?.booked_for == at or tracker.pending?.due != due or is_overtaken)
+}
+
+// Handing a laptop there and back never wins its owner another deferral.
+pub fn a_round_trip_gives_no_deferral_back(
+  edit tracker: Tracker,
+  owner: Str,
+  other: Str,
+  now: Moment,
+  later: Moment,
+) -> ProofOnly<Bool> fails nothing {
+  claim result or owner == other or not is_fair(old tracker)
+
+  left = tracker.pending?.deferrals_left() else 0
+  tracker.hand_over(owner, other, now)
+  _ = tracker.defer(now) catch _ {}
+  tracker.hand_over(other, owner, later)
+  proof_only((tracker.pending?.deferrals_left() else 0) <= left)
 }

@@ -44,7 +44,10 @@ pub fn save_report(edit state: State, tx: Tx, caller: SignedIn<Text>, report: Re
     (tracker, refusal) = after_report(was.tracker, report, (old state).open_emergencies(), tx.now)
     exposures = exposures_in(report, old state)
 
-    state.saved_laptop(id) == Laptop { ..was, last_sequence: report.sequence, tracker, exposures }
+    identical(
+      state.saved_laptop(id),
+      some(Laptop { ..was, last_sequence: report.sequence, tracker, exposures }),
+    )
       and state.laptops.differs_only_at(old state.laptops, id)
       and state.laptops.row(id)?.owner is some(owner)
       and identical(
@@ -76,7 +79,10 @@ pub fn save_report(edit state: State, tx: Tx, caller: SignedIn<Text>, report: Re
   laptop.last_sequence = report.sequence
   laptop.tracker = tracker
   laptop.exposures = exposures_in(report, state)
+  spec saved = reporter
   state.laptops.put(reporter.id, Private(reporter.owner, reporter.laptop))
+  prove identical(state.saved_laptop(saved.id), some(saved.laptop))
+  prove identical(state.saved_preferences(saved.owner), saved.preferences)
   http.json_of(200, reply)
 }
 

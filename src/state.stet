@@ -29,6 +29,15 @@ pub fn Laptop.has_key(self, caller_id: Str) -> Bool { caller_id == "key:{@key_id
 
 // Returns the laptop as its new owner gets it. `from` and `to` are employees' ids.
 pub fn Laptop.handed_over(self, from: Str, to: Str, now: Moment) -> Laptop {
+  claim result == Laptop { ..self, tracker: result.tracker }
+
+  // It never moves a restart's deadline, or stops it being urgent.
+  claim result.tracker?.pending?.due == @tracker?.pending?.due
+  claim result.tracker?.pending?.urgency?.since == @tracker?.pending?.urgency?.since
+
+  // Nor does it leave the new owner with someone else's booking or prompt.
+  claim result.tracker?.pending?.booked_for is none and result.tracker?.pending?.prompt is none
+
   var laptop = copy self
   if edit laptop.tracker is some(tracker) { tracker.hand_over(from, to, now) }
   laptop

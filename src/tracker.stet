@@ -6,11 +6,12 @@ import ./emergency { Emergency }
 import ./policy
 import ./promises {
   asks_to_book, booking, carried_over, counts_only_real_time, counts_time_unseen, deferrals_kept,
-  deferrals_used, first_booked_at, has_been_displayed_for, has_earliest_deadline,
+  deferrals_used, first_booked_at, has_been_displayed_for, has_earliest_deadline, has_own_deferrals,
   has_same_deferrals, has_same_urgency, honors_deferrals, is_back_from_absence,
   is_booked_or_replaced, is_counting_down, is_fair, is_fair_refusal, is_for_oldest, is_forgotten,
   is_within_limits, keeps_what_was_reported, lists_none, lists_update_of, may_be_deferred,
-  may_drop_booking, open_prompt, outlasts_empty_list, says_deferred, says_displayed, urgency_of,
+  may_drop_booking, open_prompt, outlasts_empty_list, remembers_deferrals, says_deferred,
+  says_displayed, urgency_of,
 }
 import ./prompt { Prompt }
 import ./report { Battery, Label, Report }
@@ -155,6 +156,15 @@ pub fn Tracker.take_report(
 
   claim if is_fair(old self) and deferrals_used(self) > deferrals_used(old self) {
     old @pending is some(was) and may_be_deferred(was, now) and booking(self) is none
+  }
+
+  // What earlier owners spent is remembered for just as long as the restart lasts.
+  claim if @pending is some(next) {
+    if carried_over(old self, report) is some(was) {
+      identical(next.spent_by, was.spent_by)
+    } else {
+      next.spent_by.is_empty()
+    }
   }
 
   // Someone who defers the open request gets their deferral, unless they also booked.
@@ -436,6 +446,25 @@ pub fn Tracker.cancel_booking(edit self) {
 
 // Passes the restart from one employee to another. `from` and `to` are their ids.
 pub fn Tracker.hand_over(edit self, from: Str, to: Str, now: Moment) {
+  // The deadline doesn't move, and an urgent restart stays so, with the same hours for booking.
+  claim @pending?.due == old @pending?.due and @pending?.updates == old @pending?.updates
+  claim urgency_of(self)?.update == urgency_of(old self)?.update
+    and urgency_of(self)?.message == urgency_of(old self)?.message
+    and urgency_of(self)?.since == urgency_of(old self)?.since
+    and urgency_of(self)?.first_booked_at == urgency_of(old self)?.first_booked_at
+
+  claim @last == old @last
+    and @returned_at == old @returned_at
+    and @latest_prompt == old @latest_prompt
+  claim @pending?.unlisted_since == old @pending?.unlisted_since
+
+  // The new owner isn't held to anything that the old one saw, chose or spent.
+  claim booking(self) is none and first_booked_at(self) is none and open_prompt(self) is none
+  claim @pending is none or @settled_prompt == @latest_prompt
+  claim if from != to and old @pending is some(was) and @pending is some(next) {
+    has_own_deferrals(to, was, next, now) and remembers_deferrals(from, was, next)
+  }
+
   edit restart = @pending else return
   restart.hand_over(from, to, now)
   @settled_prompt = @latest_prompt

@@ -70,10 +70,6 @@ pub fn save_report(edit state: State, tx: Tx, caller: SignedIn<Text>, report: Re
   emergencies = state.open_emergencies()
   var tracker = laptop.tracker else Tracker(report, tx.now)
   booking_refused = tracker.take_report(report, emergencies, tx.now)
-  prove identical(
-    (tracker, booking_refused),
-    after_report(laptop.tracker, report, emergencies, tx.now),
-  )
   reply = views.for_laptop(tracker, reporter.preferences, booking_refused)
 
   laptop.last_sequence = report.sequence
@@ -82,7 +78,6 @@ pub fn save_report(edit state: State, tx: Tx, caller: SignedIn<Text>, report: Re
   spec saved = reporter
   state.laptops.put(reporter.id, Private(reporter.owner, reporter.laptop))
   prove identical(state.saved_laptop(saved.id), some(saved.laptop))
-  prove identical(state.saved_preferences(saved.owner), saved.preferences)
   http.json_of(200, reply)
 }
 

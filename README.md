@@ -41,6 +41,17 @@ more than 10 hours after its first booking. So if every prompt is displayed and 
 Other laptops are left out. **A laptop that doesn't list the update may never have received it,** so
 an empty list doesn't show that every laptop is safe.
 
+## Handing a laptop over
+
+`PUT /admin/laptops/:id/owner` gives a laptop to another employee, and replies with it as
+`GET /admin/laptops` shows it. It keeps its id, name, key and `sequence`, and its restart keeps its
+updates, deadline and `emergency`. Naming the present owner changes nothing.
+
+**The new owner isn't held to what the old one saw, chose or spent.** The booking is dropped, the
+open prompt is closed, and they have their own deferrals and final warning. So a laptop that was
+about to be restarted stays overdue, and is asked again. Someone who gets a laptop back has only the
+deferrals that they left, and an urgent restart's 10 hours for booking aren't renewed.
+
 ## Running it
 
     stet build
@@ -83,6 +94,7 @@ the time that's suggested:
 | An administrator | `GET /admin/overdue` | |
 | | `GET` or `POST /admin/laptops` | `name`, `owner`. The reply has the laptop's `key`, just once |
 | | `POST /admin/laptops/:id/key`, `DELETE /admin/laptops/:id` | |
+| | `PUT /admin/laptops/:id/owner` | `owner`, an employee's id |
 | | `GET` or `POST /admin/employees` | `name`, `password` |
 | | `PUT /admin/employees/:id/password`, `DELETE /admin/employees/:id` | `password` |
 | | `GET` or `POST /admin/emergencies` | `update`, and a `message` for employees, each of 1 to 200 bytes |
@@ -127,15 +139,15 @@ summer time comes between the last report and that time.
 ## What's proved, and what isn't
 
 **Proved of the code that decides** (src/tracker.stet and src/promises.stet), for any reports,
-bookings, deferrals and emergencies, in any order:
+bookings, deferrals, emergencies and handovers, in any order:
 
 - A report uses up a deferral only if it says that the open request was displayed, and that was
   deferred or ignored for its hour. It never uses more than one.
 - A prompt that the laptop is told to show is the one whose time is counted, and that time doesn't
   run while the laptop is told to show nothing.
 - Each deferral buys its whole length, and nothing is shown in that time unless the owner books a
-  restart inside it. While the restart is needed, none is given back or cut short, except that if
-  the server's clock is set back, at most one whole length remains.
+  restart inside it or the laptop is someone else's. While the restart is needed, none is given back
+  or cut short, except that if the server's clock is set back, at most one whole length remains.
 - After any report, a booking is at most 24 hours after the deadline, or after that report if that's
   later, whatever the server's clock has done.
 - The deadline is the earliest that the updates' grace periods give, except that an urgent restart
@@ -163,11 +175,14 @@ bookings, deferrals and emergencies, in any order:
 - An urgent restart keeps its `emergency` until it ends, and no later one changes anything about it.
 - However many emergencies come, a restart that wasn't booked follows at least one whole deferral, a
   whole final warning and a whole countdown.
-- Once a restart is urgent, at most one deferral begins, and none if one was running. Its booked
-  time is never more than 10 hours after its first booking, and nothing renews those hours.
+- Once a restart is urgent, each owner begins at most one deferral, and none if one of theirs was
+  running when they first had it urgent. Its booked time is never more than 10 hours after its first
+  booking, and nothing renews those hours.
+- A handover keeps the restart's updates, deadline and `emergency`, and leaves no booking or open
+  prompt. The new owner has used only the deferrals that they themselves spent on that restart.
 
-**Proved of what's saved and sent** (src/state.stet, src/reports.stet, src/owners.stet and
-src/views.stet):
+**Proved of what's saved and sent** (src/state.stet, src/reports.stet, src/owners.stet,
+src/fleet.stet and src/views.stet):
 
 - No route saves a laptop in a state that those rules forbid, such as counting down with no booking
   and a deferral left. `is_fair` in src/promises.stet has the conditions.
@@ -178,9 +193,12 @@ src/views.stet):
   deadline, deferrals, booking and `emergency` are right. `bookable` has exactly the times that the
   owner could book throughout the next 15 minutes, unless a report or a booking comes first, and a
   suggested time is one of them.
-- On every route, only a laptop's owner or its key changes its restart, and only an administrator
-  adds, removes or reassigns a laptop, or declares or closes an emergency. Employees state only
-  their own preferences. These are also checked on every write.
+- Handing over a known laptop gives it the new owner, keeps its name, key and `sequence`, changes no
+  other laptop, and is answered from what was saved. Naming the present owner changes nothing.
+- On every route, a laptop changes owner only by such a handover, and otherwise only its owner or
+  its key changes its restart. Only an administrator adds, removes or reassigns a laptop, or
+  declares or closes an emergency. Employees state only their own preferences. These are also
+  checked on every write.
 
 **Proved of who sees what** (src/privacy.stet and src/owners.stet):
 
@@ -188,12 +206,15 @@ src/views.stet):
   refusal doesn't depend on anyone else's laptop or preferences, or on whether those exist.
 - The reply to a report doesn't depend on any other laptop, or any preferences but its owner's.
 - Each item in `GET /laptops` is one of the caller's own laptops.
+- After a handover, anyone but the new owner is refused when they read that laptop as an employee,
+  or defer, book or cancel.
 
 **Where the proofs stop.** They take the laptop's word, so one that reports a new `boot`, or lists
 no update for a day, gets a new deadline and deferrals. They take whoever has a password or a key to
 be its owner, and trust administrators to issue both, so nothing keeps one from acting as an
-employee or a laptop. They take their numbers from src/policy.stet, and start from an empty store,
-so they don't cover rows that were saved under other numbers. They trust the library to sign callers
+employee or a laptop. An old owner who copied a laptop's key can act as that laptop until it's given
+a new one. The proofs take their numbers from src/policy.stet, and start from an empty store, so
+they don't cover rows that were saved under other numbers. They trust the library to sign callers
 in, store rows, and read and write JSON. They say nothing of timing, or of a request that panics.
 The proofs about replies cover the functions that today's handlers call, and not the handlers
 themselves or a new route.
@@ -212,4 +233,6 @@ themselves or a new route.
   oldest first. It's proved to take the first of those that matches.
 - That an open prompt carries on when its restart becomes urgent, which laptops are listed as
   exposed and why, and `owner_name`.
+- That a handover's `owner` has to be an employee, that the laptop keeps its place in lists, and
+  that its old owner is refused when they repeat a request under its `idempotency-key`.
 - Requests that arrive together, and recovery from crashes and disk faults.

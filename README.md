@@ -139,53 +139,72 @@ summer time comes between the last report and that time.
 ## What's proved, and what isn't
 
 **Proved of the code that decides** (src/tracker.stet and src/promises.stet), for any reports,
-bookings, deferrals, emergencies and handovers, in any order:
+bookings, deferrals, emergencies and handovers, in any order.
 
+Prompts and deferrals:
+
+- Only the prompt that the laptop is told to show has its time counted, and only between two close
+  reports that both say it's displayed. A booked countdown needn't be displayed.
 - A report uses up a deferral only if it says that the open request was displayed, and that was
-  deferred or ignored for its hour. It never uses more than one.
-- A prompt that the laptop is told to show is the one whose time is counted, and that time doesn't
-  run while the laptop is told to show nothing.
-- Each deferral buys its whole length, and nothing is shown in that time unless the owner books a
-  restart inside it or the laptop is someone else's. While the restart is needed, none is given back
-  or cut short, except that if the server's clock is set back, at most one whole length remains.
-- After any report, a booking is at most 24 hours after the deadline, or after that report if that's
-  later, whatever the server's clock has done.
-- The deadline is the earliest that the updates' grace periods give, except that an urgent restart
-  is due no later than its latest report. Nothing else moves it.
+  deferred or ignored for its hour. It never uses more than one. An emergency can still lower the
+  number that are left, whatever was displayed.
+- A deferral lasts its whole length, and nothing is shown in that time unless the owner books a
+  restart inside it or the laptop is handed over. If the server's clock is set back, at most one
+  whole length remains.
+- An owner never gets a deferral back during the same restart.
+
+Warnings and restarts:
+
+- A laptop is told to restart only after a whole countdown. That begins within 30 minutes after a
+  booked time, or else once the laptop is overdue and every deferral that its owner is allowed has
+  been used and has ended.
+- However many emergencies come, a restart that wasn't booked follows at least one whole deferral, a
+  whole final warning and a whole countdown.
 - After a long absence or a first report, no countdown runs until the whole warning period has
   passed. One that wasn't booked also waits for a final warning to be displayed for that long again.
 - Once a request, a final warning or an unbooked countdown has gone unseen for 24 hours, none of its
   time counts, and no unbooked countdown runs until a whole final warning has been displayed.
 - A laptop that reports a presentation, or lists no update awaiting a restart, is told to show
   nothing, begins no countdown and isn't told to restart.
-- A restart stops being needed only at a new boot, or once reports have listed no such update for
-  24 hours without a break.
+
+Updates and deadlines:
+
+- At each report, the deadline becomes the earliest of the one that it had and those that its
+  updates would get if they were new, which for an urgent restart is at once. Nothing else moves it.
+  So **a report while the server's clock is slow can bring the deadline forward for good.**
+- A restart stops being needed only at a new boot, or once reports have listed no update awaiting it
+  for 24 hours without a break.
 - A restart clears every update that was installed before it, and none that was installed after.
-- A booking is always a time that the owner or their laptop asked for. It's refused or dropped
-  only for the reasons in NOTES.md, or because they called it off. Unless a report's reply has a
-  refusal, each time that it asked for is booked, or replaced by a newer answer's.
-- A booking that the owner makes survives a report at that moment with the same boot and deadline
-  and no answers, unless the server's clock was set back, or that report makes the restart urgent
-  and the time is more than 10 hours off. A later return can still drop it.
-- A laptop is told to restart only after a whole countdown. That begins within 30 minutes after a
-  booked time, or else once the laptop is overdue and every deferral that it's allowed has been used
-  and has ended.
+
+Bookings:
+
+- A booking is always a time that the owner or their laptop asked for. It's refused or dropped only
+  for the reasons in NOTES.md, or because they called it off.
+- If a report asks for a booking, that time is booked or the reply has a refusal. Of several in one
+  report, the newest counts.
+- After any report, a booking is at most 24 hours after the deadline, or after that report if that's
+  later, whatever the server's clock has done.
+- A booking that the owner has just made isn't dropped by a report at that same moment, unless the
+  report has a new boot, an earlier deadline or an answer, or makes the restart urgent with the time
+  more than 10 hours off, or the server's clock was set back. A later report can still drop it.
+
+Emergencies and handovers:
+
 - A restart becomes urgent just when a report lists an open emergency's update as awaiting it. Any
   other report has the same effect on the restart as if no emergency were open.
-- An urgent restart keeps its `emergency` until it ends, and no later one changes anything about it.
-- However many emergencies come, a restart that wasn't booked follows at least one whole deferral, a
-  whole final warning and a whole countdown.
-- Once a restart is urgent, each owner begins at most one deferral, and none if one of theirs was
-  running when they first had it urgent. Its booked time is never more than 10 hours after its first
-  booking, and nothing renews those hours.
+- An urgent restart keeps its `emergency` until it ends, and later emergencies don't change it.
+- Once a restart is urgent, each owner begins at most one deferral. One that's already running
+  counts as that one.
+- An urgent restart's booked time is never more than 10 hours after its first booking was made, and
+  nothing renews those hours. A booking from before it became urgent counts as made at that moment.
 - A handover keeps the restart's updates, deadline and `emergency`, and leaves no booking or open
   prompt. The new owner has used only the deferrals that they themselves spent on that restart.
 
 **Proved of what's saved and sent** (src/state.stet, src/reports.stet, src/owners.stet,
 src/fleet.stet and src/views.stet):
 
-- No route saves a laptop in a state that those rules forbid, such as counting down with no booking
-  and a deferral left. `is_fair` in src/promises.stet has the conditions.
+- No route saves a laptop in an unfair state, such as counting down with no booking and a deferral
+  left. `is_fair` in src/promises.stet lists those states.
 - A report with the laptop's key and a new `sequence` is accepted, and so is an owner's request that
   the rules allow. Each saves just what the deciding code made of it, changes no other laptop, and
   is answered from what was saved.
@@ -193,8 +212,10 @@ src/fleet.stet and src/views.stet):
   deadline, deferrals, booking and `emergency` are right. `bookable` has exactly the times that the
   owner could book throughout the next 15 minutes, unless a report or a booking comes first, and a
   suggested time is one of them.
-- Handing over a known laptop gives it the new owner, keeps its name, key and `sequence`, changes no
-  other laptop, and is answered from what was saved. Naming the present owner changes nothing.
+- Handing over a known laptop gives it the new owner, changes no other laptop, and is answered from
+  what was saved. It keeps its name, key, `sequence` and deadline, stays urgent if it was, and has
+  no booking or open prompt. Naming the present owner changes nothing. The rest of what a handover
+  saves, such as each owner's own deferrals, is only tested.
 - On every route, a laptop changes owner only by such a handover, and otherwise only its owner or
   its key changes its restart. Only an administrator adds, removes or reassigns a laptop, or
   declares or closes an emergency. Employees state only their own preferences. These are also
@@ -209,23 +230,29 @@ src/fleet.stet and src/views.stet):
 - After a handover, anyone but the new owner is refused when they read that laptop as an employee,
   or defer, book or cancel.
 
-**Where the proofs stop.** They take the laptop's word, so one that reports a new `boot`, or lists
-no update for a day, gets a new deadline and deferrals. They take whoever has a password or a key to
-be its owner, and trust administrators to issue both, so nothing keeps one from acting as an
-employee or a laptop. An old owner who copied a laptop's key can act as that laptop until it's given
-a new one. The proofs take their numbers from src/policy.stet, and start from an empty store, so
-they don't cover rows that were saved under other numbers. They trust the library to sign callers
-in, store rows, and read and write JSON. They say nothing of timing, or of a request that panics.
-The proofs about replies cover the functions that today's handlers call, and not the handlers
-themselves or a new route.
+**Where the proofs stop:**
+
+- They take the laptop's word. One that reports a new `boot`, or lists no update for a day, gets a
+  new deadline and deferrals.
+- They take whoever has a password or a key to be its owner. Administrators issue both, so nothing
+  keeps one from acting as an employee or a laptop.
+- An old owner who copied a laptop's key can act as that laptop until it's given a new one. They can
+  book its restart, spend the new owner's deferrals and see that person's suggested times.
+- They take their numbers from src/policy.stet, and start from an empty store. So they don't cover
+  laptops that were saved under other numbers, or by an earlier release.
+- They trust the library to sign callers in, store rows, and read and write JSON. They say nothing
+  of how long a request takes, or of one that panics.
+- Those about replies cover the functions that today's handlers call, and not the handlers
+  themselves or a new route.
 
 **Only tested:**
 
 - That each handler passes on the right caller and request, and sends the reply that it's given.
+- That a laptop's old key stops working when it's given a new one.
 - That `GET /laptops` leaves none out and its paging gives nothing away, that only administrators
   can use `/admin`, and that their own accounts can't see anyone else's preferences.
-- The numbers, the battery rule, when reminders come, which time is suggested, a reply's `reason`
-  and list of updates, any `action` but `restart`, and the overdue list.
+- The numbers, the battery rule, when reminders come, which time is suggested, and the overdue list.
+- A reply's `reason`, list of updates and `report_again_in_seconds`, and any `action` but `restart`.
 - That a prompt's time does run, that one whose time is given back keeps its number, that a booked
   countdown starts and may finish after its 30 minutes, and that ignoring everything ends in a
   restart.

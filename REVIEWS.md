@@ -1,5 +1,46 @@
 # Reviews
 
+## 2027-01-07, at 165913a: no bug found
+
+This review looked where the one below didn't.
+
+**Tried on the built server:** README.md's example; odd account names, passwords, preferences and
+report bodies; logging out, resets, and restarts with other `ADMIN_` settings; an administrator's
+repeats under an `idempotency-key`; data saved by four earlier commits (deb99a4, 015a02d, c42d362
+and 3c06e4c), followed by reports and handovers; every laptop list with 60,000 laptops, each read to
+its end in under a second; new keys and removals racing reports; a kill during a stream of
+deferrals, which kept all 3,472 that were acknowledged; and one employee's 100,000 large bookings
+under different idempotency keys, with 1 GB of memory, after which others could still report and
+book. **Tried in simulated time:** a full disk and then a power failure, the order of emergencies
+across a restart with the clock set back, and cases 2 to 6 below.
+
+### For the owner to decide
+None of these breaks a written rule, but each could hurt someone. The worst come first.
+
+1. **Nobody can take away an administrator's access.** A second administrator, added by starting
+   with a new `ADMIN_NAME`, got 403 `outranked` on removing the first and on resetting their
+   password, and the first one's session still worked. Starting with a new `ADMIN_PASSWORD` changed
+   nothing: the old password logged in, and the new one got 401. So someone who has left, or who has
+   stolen the account and changed its password, can go on issuing passwords and keys. README.md and
+   NOTES.md don't say so. Should there be a way to remove an administrator?
+2. **Someone who uses their laptop every other day can put off a restart for ever, for free.** Each
+   working day they booked 23 hours off, worked for 8 hours, and closed the laptop for 40. After 60
+   days overdue for a critical update, they still had all 3 deferrals. Each long absence renews the
+   24 hours for booking. Should that have a limit, as it does in an emergency?
+3. **A laptop that's used only briefly is never restarted, even in an emergency.** One was open for
+   110 minutes every other day, and displayed every prompt. After 60 days its urgent restart still
+   had a whole final warning to run. That follows from rule 2, but it isn't among the cases that
+   NOTES.md gives under "There's no hard stop".
+4. **A laptop can be told to restart in the middle of an install.** The report that finished a
+   countdown listed a new firmware update as still installing, and got `restart`. NOTES.md says that
+   countdowns don't wait, but README.md just says "Restarts now". Should the laptop wait?
+5. **The server's own outage can cost someone their booking, with no way to book again.** Ann spent
+   an urgent restart's deferral at 09:00, and booked 18:50. The server was down from 18:45 to 19:25.
+   The next reply was a final warning, with no booking and a null `bookable`.
+6. **A final warning that was seen yesterday leaves minutes today.** A laptop was closed with 6
+   minutes of its final warning left, and opened 23 hours later. It was told to restart 17 minutes
+   after that. Its owner could still have booked a time.
+
 ## 2027-01-07, at 4b116c7: no bug found
 
 **Tried on the built server:** strangers, other employees and laptops' keys on the wrong routes; odd

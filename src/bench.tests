@@ -37,6 +37,16 @@ pub fn Bench.install(edit self, id: Label, severity: Severity) {
   @report.updates += [Update { id, severity, installed_in_boot: @report.boot }]
 }
 
+pub fn Bench.begin_installing(edit self, id: Label) {
+  @report.updates += [Update { id, severity: :routine, installed_in_boot: none }]
+}
+
+pub fn Bench.finish_installing(edit self) {
+  @report.updates = @report.updates.map(update => {
+    Update { ..update, installed_in_boot: update.installed_in_boot else @report.boot }
+  })
+}
+
 pub fn Bench.declare(edit self, update: Label) {
   @emergencies.push(Emergency { update, message: "Restart for {update}.", declared_at: @now })
 }
@@ -65,6 +75,25 @@ pub fn Bench.run_for(edit self, time: Duration, outcome: Outcome) {
     @answer(outcome)
     @report_after(30s)
   }
+}
+
+// Reports as often as it's asked to, and at once when it has displayed a new prompt.
+pub fn Bench.ignore_prompts_until(edit self, end: Moment) {
+  while @now < end {
+    is_new = @tracker.instruction() is :show(prompt) and not prompt.is_running
+    @answer(:displayed)
+    @report_after(if is_new { 0s } else { @directions().report_again_in_seconds * 1s })
+  }
+
+  expect @now == end
+}
+
+// A laptop that has made its first report on Monday, with the update "k" installed.
+pub fn with_update(severity: Severity) -> Bench {
+  var laptop = Bench()
+  laptop.install("k", severity)
+  laptop.report_after(0s)
+  laptop
 }
 
 // A laptop that has just become overdue, without ever displaying a reminder.

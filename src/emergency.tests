@@ -1,5 +1,5 @@
 // What an emergency does to one laptop's restart.
-import ./bench { Bench, about_to_restart, out_of_deferrals, overdue, start }
+import ./bench { Bench, about_to_restart, out_of_deferrals, overdue, start, with_update }
 import ./policy { Severity }
 import ./report { Answer, Update }
 import ./views { Bookable, PromptView, RestartView, UrgencyView }
@@ -12,25 +12,6 @@ const wednesday = start + 2 * day
 const friday = start + 4 * day
 
 fn Bench.shown(self) -> RestartView { @directions().restart else panic("no restart is pending") }
-
-// Reports as often as it's asked to, and at once when it has displayed a new prompt.
-fn Bench.ignore_prompts_until(edit self, end: Moment) {
-  while @now < end {
-    is_new = @tracker.instruction() is :show(prompt) and not prompt.is_running
-    @answer(:displayed)
-    @report_after(if is_new { 0s } else { @directions().report_again_in_seconds * 1s })
-  }
-
-  expect @now == end
-}
-
-// A laptop that has made its first report on Monday, with the update "k" installed.
-fn with_update(severity: Severity) -> Bench {
-  var laptop = Bench()
-  laptop.install("k", severity)
-  laptop.report_after(0s)
-  laptop
-}
 
 // Carries on until this time, whose report is the first since an emergency was declared for "k".
 fn Bench.hurry_at(edit self, at: Moment) {

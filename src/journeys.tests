@@ -22,6 +22,8 @@ type Step =
   | present(Bool)
   | drain(Bool)
   | install(Severity)
+  | begin_installing
+  | finish_installing
   | unlist
   | reboot
   | defer
@@ -44,6 +46,7 @@ data Other { deferrals_used: Int = 0, deferred_until: Moment? = none, urgent_fro
 //   they last went a day without seeing anything.
 // - `counted_for` is how long a countdown has been on without a break.
 // - `unlisted_at` is when the laptop stopped listing any update that awaits a restart.
+// - `installing_since` is when it began to list any as still installing, without a break.
 // - `urgent` is what has happened since the laptop listed an emergency's update.
 data Witness {
   laptop: Bench,
@@ -54,6 +57,7 @@ data Witness {
   warned_for: Duration = 0s,
   counted_for: Duration = 0s,
   unlisted_at: Moment? = none,
+  installing_since: Moment? = none,
   urgent: Urgent? = none,
   is_anns: Bool = true,
   other: Other = Other {},
@@ -61,12 +65,22 @@ data Witness {
 
 fn Witness.deferrals_used(self) -> Int { @laptop.tracker.pending?.deferrals_used else 0 }
 
+fn Witness.send_report(edit self, gap: Duration) {
+  @laptop.report_after(gap)
+  is_installing = @laptop.report.updates.any(update => update.installed_in_boot is none)
+  @installing_since = if is_installing { @installing_since else @laptop.now } else { none }
+}
+
+fn Witness.is_mid_install(self) -> Bool {
+  @installing_since is some(since) and @laptop.now - since < 24h
+}
+
 fn Witness.report(edit self, gap: Duration, outcome: Outcome) {
   (shown, used) = (@laptop.showing(), @deferrals_used())
   pending = copy @laptop.tracker.pending
   chosen: Moment? = if outcome is :booked { @laptop.now + 3h } else { none }
   @laptop.answer(outcome, chosen)
-  @laptop.report_after(gap)
+  @send_report(gap)
 
   is_listed = @laptop.report.updates.any(update => update.installed_in_boot == @laptop.report.boot)
   @unlisted_at = if is_listed { none } else { @unlisted_at else @laptop.now }
@@ -81,7 +95,9 @@ fn Witness.report(edit self, gap: Duration, outcome: Outcome) {
 
   @check_urgency()
 
-  is_free = is_listed and not @laptop.report.presenting and @laptop.report.battery.percent >= 20
+  is_blocked = not is_listed or @laptop.report.presenting or @laptop.report.battery.percent < 20
+  is_held = @is_mid_install() and (shown == :countdown or shown == :booked_countdown)
+  is_free = not is_blocked and not is_held
   is_seen = is_free and gap <= 1m and outcome is not :not_displayed
   is_counted =
     (shown == :countdown and is_seen) or (shown == :booked_countdown and is_free and gap <= 1m)
@@ -103,13 +119,15 @@ fn Witness.report(edit self, gap: Duration, outcome: Outcome) {
     @asked_for = 0s
   }
 
-  if not is_free {
+  if is_blocked {
     expect @laptop.tracker.instruction() is :nothing | :postpone(_)
   }
 
+  if @laptop.tracker.instruction() == :postpone(:installing) { expect @is_mid_install() }
+
   if @laptop.showing() is some(level) { @check_prompt(level) }
   if @laptop.tracker.instruction() is :restart {
-    expect @counted_for >= 10m
+    expect @counted_for >= 10m and not @is_mid_install()
     @reboot()
   }
 }
@@ -142,7 +160,10 @@ fn Witness.check_urgency(edit self) {
 }
 
 fn Witness.check_prompt(self, level: Level) {
-  if level is :countdown | :booked_countdown { expect @laptop.now - @back_at >= 2h }
+  if level is :countdown | :booked_countdown {
+    expect @laptop.now - @back_at >= 2h and not @is_mid_install()
+  }
+
   if level is :countdown {
     expect @warned_for >= 2h and @deferrals_used() == @deferrals_allowed()
   }
@@ -154,7 +175,7 @@ fn Witness.check_prompt(self, level: Level) {
 
 fn Witness.reboot(edit self) {
   @laptop.report.boot = "{@laptop.now}"
-  @laptop.report_after(1m)
+  @send_report(1m)
   expect @laptop.tracker.instruction() is :nothing
   @agreed_to = none
   @warned_for = 0s
@@ -206,6 +227,10 @@ fn Witness.take_step(edit self, step: Step) {
     :install(severity) => if @laptop.report.updates.size < 500 {
       @laptop.install("an update", severity)
     }
+    :begin_installing => if @laptop.report.updates.size < 500 {
+      @laptop.begin_installing("an update")
+    }
+    :finish_installing => @laptop.finish_installing()
     :unlist => @laptop.report.updates = []
     :reboot => @reboot()
     :defer => @laptop.tracker.defer(@laptop.now) catch _ {}

@@ -36,6 +36,8 @@
 14. A handover never moves a restart's deadline later, or stops it being urgent.
 15. Once my laptop is someone else's, my account can't see it or change it, unless as an
     administrator.
+16. My laptop isn't told to restart while it lists an update as still installing, unless it has
+    listed one for 24 hours without a break.
 
 ## Other rules
 **Deadlines**
@@ -51,24 +53,29 @@
 - That restart ends at a new boot, or at a report that still lists none 24 hours or more after the
   first of an unbroken run of them. Silence neither ends it nor breaks the run.
 - Until the deadline, reminders wait while another update is still installing, so that one restart
-  does for both. Requests and countdowns don't wait.
-- That wait ends 24 hours after the first of an unbroken run of reports that list any update as
-  still installing. Reminders and `reason` are then as if nothing were. Neither silence nor a new
+  does for both. Requests and final warnings don't wait.
+- Countdowns wait too, even if booked or urgent. From the booked time, or once a final warning has
+  run out, the restart is held back just as by a low battery, and `installing` ranks just after
+  `no_installed_updates`.
+- Both waits end 24 hours after the first of an unbroken run of reports that list any update as
+  still installing. Prompts and `reason` are then as if nothing were. Neither silence nor a new
   boot breaks the run, and one whose start wasn't saved counts from the laptop's last report.
 - If the server's clock is set back to before either kind of run began, it counts from the next
   report.
-- An update that never finishes installing is never overdue, and administrators don't see it.
+- An update that never finishes installing is never overdue, and administrators don't see which it
+  is.
 
 **Time that counts**
 - More than 10 minutes between reports counts as sleep, and pauses a prompt's time. So a laptop that
   reports less often than that never reaches a countdown.
 - A countdown goes back to its start after more than 90 seconds between reports, a presentation, a
-  low battery, a report with no update awaiting a restart, or (unless it was booked) a report that
-  it isn't displayed.
+  low battery, a report with no update awaiting a restart, a wait for an install, or (unless it was
+  booked) a report that it isn't displayed.
 - A prompt is seen at a report that says it's displayed while nothing holds it back. At a report 24
   hours or more after that, even one that says `displayed`, a request or a final warning keeps its
   number and gets its whole time back, and an unbooked countdown gives way to a new final warning.
   A choice in that report counts. No deadline, deferral, booking or booking limit changes.
+- Until a countdown has been seen, those 24 hours count from when its final warning last was.
 - If a saved laptop has no record of when its prompt was seen, that counts from its last report.
 - A laptop's first report counts as a return from a long absence. So does one that comes after the
   server's clock was set back. A long absence doesn't give deferrals back.

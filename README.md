@@ -21,6 +21,10 @@ hours of that the restart is called off. After 24 hours without a report, the wa
 again. After 24 hours without seeing a prompt, a person gets their whole request or final warning
 again. These numbers are in src/policy.stet, and NOTES.md has the finer rules.
 
+A countdown, even a booked or urgent one, also waits while an update is still installing. **That
+wait ends once the laptop has listed an install for 24 hours without a break, and it can then be
+restarted during one.**
+
 ## Emergencies
 
 When a flaw is being exploited, an administrator can declare an emergency for its update's exact id.
@@ -103,8 +107,8 @@ the time that's suggested:
 A list has `items` and `next`, and takes `?limit=` and `?from=NEXT`. A refusal has an `error` code
 and a `message`. Declaring an emergency can get 409 `already_declared` or `too_many`. In an
 administrator's lists, each laptop has its `owner_name`, and `overdue_because` is `offline`,
-`presenting`, `low_battery`, `no_installed_updates`, `booked`, `deferred`, `not_asked_yet`,
-`prompt_not_displayed`, `awaiting_answer`, `in_warning_period`, `counting_down` or
+`presenting`, `low_battery`, `no_installed_updates`, `installing`, `booked`, `deferred`,
+`not_asked_yet`, `prompt_not_displayed`, `awaiting_answer`, `in_warning_period`, `counting_down` or
 `told_to_restart`.
 
 ## What a laptop does
@@ -123,7 +127,7 @@ It sends a report like the one above, does what the reply's `action` says, and r
 | `action` | The laptop |
 |-|-|
 | `nothing` | Needs no restart |
-| `postpone` | Shows nothing. `reason` is `presenting`, `low_battery`, `no_installed_updates`, `booked`, `deferred`, `installing` or `reminded` |
+| `postpone` | Shows nothing. `reason` is `presenting`, `low_battery`, `no_installed_updates`, `installing`, `booked`, `deferred` or `reminded` |
 | `show` | Shows `prompt`, which has a `number`, a `level` and `seconds_left`, and offers `suggested_time` |
 | `restart` | Restarts now. It never restarts on its own timer, so it reports when a countdown reaches zero |
 

@@ -1,6 +1,5 @@
 // What an emergency does to one laptop's restart.
 import ./bench { Bench, about_to_restart, out_of_deferrals, overdue, start, with_update }
-import ./policy { Severity }
 import ./report { Answer, Update }
 import ./views { Bookable, PromptView, RestartView, UrgencyView }
 

@@ -1,5 +1,7 @@
 // What an update that's still installing does to a countdown.
-import ./bench { Bench, start, with_update }
+import ./bench { Bench, about_to_restart, out_of_deferrals, overdue, start, with_update }
+import ./overdue as overdue_list { Holdup, holdup }
+import ./report { Answer }
 import ./views { PromptView }
 
 // Each of these is at 00:00.
@@ -7,6 +9,8 @@ const monday = start - 9h
 const tuesday = monday + 24h
 const wednesday = monday + 48h
 const thursday = monday + 72h
+
+fn Bench.why(self) -> Holdup? { holdup(@tracker, @now) }
 
 // Expects a countdown with all of its time left, which then leads to a restart.
 fn Bench.expect_whole_countdown(edit self) {
@@ -27,7 +31,7 @@ test "a countdown that ends during an install waits for it, and starts again" {
   laptop.ignore_prompts_until(thursday + 2h + 10m - 30s)
   laptop.begin_installing("fw")
   laptop.ignore_prompts_until(thursday + 2h + 10m)
-  expect laptop.tracker.instruction() == :postpone(:installing)
+  expect laptop.tracker.instruction() == :postpone(:installing) and laptop.why() == :installing
 
   laptop.ignore_prompts_until(thursday + 2h + 15m)
   laptop.finish_installing()
@@ -94,4 +98,66 @@ test "a booking lapses if an install lasts through its half hour" {
     and laptop.pending().booked_for == booked
   laptop.ignore_prompts_until(booked + 35m)
   expect laptop.pending().booked_for is none and laptop.tracker.latest_prompt == 0
+}
+
+test "an empty list, a low battery and a presentation each outrank an install" {
+  var laptop = about_to_restart()
+  laptop.report.updates = []
+  laptop.begin_installing("fw")
+  laptop.report_after(30s)
+  expect laptop.directions().reason == :no_installed_updates
+  laptop.install("kernel", :critical)
+  laptop.report.battery.percent = 5
+  laptop.report_after(5m)
+  expect laptop.directions().reason == :low_battery
+  laptop.report.presenting = true
+  laptop.report_after(5m)
+  expect laptop.directions().reason == :presenting and laptop.why() == :presenting
+}
+
+test "an overdue laptop that was only waiting to remind hasn't been asked yet" {
+  var laptop = with_update(:critical)
+  laptop.begin_installing("fw")
+  laptop.report_after(48h - 1m)
+  expect laptop.tracker.instruction() == :postpone(:installing)
+  expect holdup(laptop.tracker, laptop.now + 1m) == :not_asked_yet
+}
+
+test "an urgent restart waits for an install too, for a day at most" {
+  var laptop = overdue()
+  laptop.declare("kernel")
+  laptop.begin_installing("fw")
+  laptop.report_after(0s)
+  expect laptop.time_to_restart() == 24h + 30s + 10m
+}
+
+test "an install takes back a restart that the laptop hasn't made yet" {
+  var laptop = about_to_restart()
+  _ = laptop.time_to_restart()
+  laptop.begin_installing("fw")
+  laptop.run_for(30s, :displayed)
+  expect laptop.tracker.instruction() == :postpone(:installing)
+  laptop.finish_installing()
+  laptop.report_after(30s)
+  laptop.expect_whole_countdown()
+}
+
+test "the hours spent waiting for an install count toward a day without seeing a prompt" {
+  var laptop = out_of_deferrals()
+  laptop.begin_installing("fw")
+  laptop.run_for(30s + 2h, :displayed)
+  warning = Answer { prompt: laptop.tracker.latest_prompt, outcome: :displayed }
+  for _ in 0..20 {
+    laptop.report.answers = [warning]
+    laptop.report_after(1h)
+    expect laptop.tracker.instruction() == :postpone(:installing)
+  }
+
+  laptop.finish_installing()
+  laptop.report_after(1h)
+  laptop.report_after(3h - 1s)
+  expect laptop.showing() == :countdown
+  laptop.answer(:displayed)
+  laptop.report_after(1s)
+  expect laptop.showing() == :final_warning and laptop.seconds_left() == 7_200
 }

@@ -8,6 +8,7 @@ pub type Holdup =
   | presenting
   | low_battery
   | no_installed_updates
+  | installing
   | booked
   | deferred
   | not_asked_yet  // It will be, at its next report.
@@ -28,6 +29,7 @@ pub fn holdup(tracker: Tracker, now: Moment) -> Holdup? {
     :postpone(:presenting) => :presenting
     :postpone(:low_battery) => :low_battery
     :postpone(:no_installed_updates) => :no_installed_updates
+    :postpone(:installing) if restart.needs_countdown(tracker.last.at) => :installing
     :postpone(:booked) => :booked
     :postpone(:deferred) => :deferred
     :postpone(:installing | :reminded) => :not_asked_yet

@@ -13,7 +13,7 @@ pub const time_to_relist = 24h
 // Until a laptop is overdue, it shows a reminder this often.
 pub const reminder_interval = 24h
 
-// Reminders wait this long for updates that are still installing.
+// Reminders and countdowns wait this long for updates that are still installing.
 pub const time_to_install = 24h
 
 // A request that's displayed for this long with no answer uses up a deferral.

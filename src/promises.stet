@@ -70,12 +70,42 @@ pub spec fn is_forgotten(before: Tracker, now: Moment) -> Bool {
     and prompt.unseen_for + (now - before.last.at) >= policy.time_to_forget
 }
 
-// Only a report at which a prompt's time runs stops it from being forgotten.
-pub spec fn counts_time_unseen(before: Tracker, after: Tracker) -> Bool {
+// Only a report at which a prompt is seen stops it from being forgotten. A countdown is forgotten
+// when its final warning would have been, however long an install came between them.
+pub spec fn counts_time_unseen(before: Tracker, report: Report, after: Tracker) -> Bool {
   prompt = open_prompt(after) else return true
-  if prompt.is_running or prompt.number > before.latest_prompt { return prompt.unseen_for == 0s }
+  is_new = prompt.number > before.latest_prompt
+  if prompt.is_running or (is_new and prompt.level is not :countdown) {
+    return prompt.unseen_for == 0s
+  }
+
   was = open_prompt(before) else return false
-  prompt.unseen_for == was.unseen_for + (after.last.at - before.last.at)
+  is_warning_over = was.level is :final_warning and (is_new or prompt.elapsed >= warning_period)
+  is_seen = was.elapsed < warning_period or (is_new and says_displayed(report, was))
+  gap = after.last.at - before.last.at
+  prompt.unseen_for == if is_warning_over and is_seen { 0s } else { was.unseen_for + gap }
+}
+
+// Says whether the last report listed an install, and the day that's allowed for that isn't over.
+pub spec fn is_mid_install(tracker: Tracker) -> Bool {
+  tracker.last.is_installing and tracker.last.installing_for < policy.time_to_install
+}
+
+// Says whether a booked time has come, or else a whole final warning has been displayed.
+pub spec fn awaits_countdown(tracker: Tracker) -> Bool {
+  if booking(tracker) is some(at) { return at <= tracker.last.at }
+  prompt = open_prompt(tracker) else return false
+  prompt.level is :countdown
+    or (prompt.level is :final_warning and prompt.elapsed >= warning_period)
+}
+
+spec fn is_countdown_held_back(tracker: Tracker) -> Bool {
+  battery = tracker.last.battery
+
+  tracker.last.is_presenting
+    or (battery.percent < policy.min_battery_percent and not battery.plugged_in)
+    or tracker.pending?.updates.size == 0
+    or is_mid_install(tracker)
 }
 
 // This is true of a new tracker, and every method keeps it true.
@@ -100,7 +130,8 @@ pub spec fn is_fair(tracker: Tracker) -> Bool {
     :request => may_be_deferred(restart, now) and prompt.elapsed < policy.time_to_answer
     :final_warning => has_had_every_chance(restart, now)
       and prompt.elapsed <= time_back
-      and prompt.elapsed < warning_period
+      and (prompt.elapsed < warning_period
+        or (is_countdown_held_back(tracker) and not prompt.is_running))
     :countdown =>
       has_had_every_chance(restart, now) and prompt.elapsed <= time_back - warning_period
     :booked_countdown =>

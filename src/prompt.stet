@@ -15,7 +15,7 @@ pub fn Level.is_countdown(self) -> Bool { self is :countdown | :booked_countdown
 
 // `is_running` says whether the person could see the prompt at the laptop's last report. `elapsed`
 // adds up the time between such reports. `unseen_for` is the time from the latest of them, or else
-// from the prompt's opening, to the last report.
+// from the prompt's opening, to the last report. A countdown carries on its final warning's.
 pub data Prompt {
   number: Int,
   level: Level,

@@ -173,7 +173,7 @@ pub fn Restart.review_booking(edit self, now: Moment) {
 }
 
 // Starts the warning again if the open prompt has gone unseen for too long, by the end of `gap`. A
-// countdown opens just as its final warning is last seen, so its own `unseen_for` covers both.
+// countdown takes over its final warning's `unseen_for`, so that covers both.
 pub fn Restart.renew_if_forgotten(edit self, gap: Duration) {
   edit prompt = @prompt else return
   if prompt.unseen_for + gap < policy.time_to_forget { return }
@@ -208,7 +208,9 @@ pub fn Restart.follow_prompt(
     :request => if is_displayed and (outcome is :deferred or prompt.has_run_out()) {
       @spend_deferral(now)
     }
-    :final_warning | :countdown => {}
+    // One that has run out stays open while an install holds its countdown back.
+    :final_warning => if prompt.has_run_out() { prompt.is_running = false }
+    :countdown => {}
     :booked_countdown => if outcome is :deferred { @drop_booking() }
   }
 }
@@ -237,6 +239,22 @@ pub fn Restart.allow_for_clock_set_back(edit self, now: Moment) {
 fn Restart.is_warned(self) -> Bool {
   prompt = @prompt else return false
   prompt.level is :countdown or (prompt.level is :final_warning and prompt.has_run_out())
+}
+
+// Says whether a countdown should be on now, unless something holds it back.
+pub fn Restart.needs_countdown(self, now: Moment) -> Bool {
+  if @booked_for is some(at) { now >= at } else { @is_warned() }
+}
+
+// An install can put time between a final warning and its countdown, in which nothing is seen.
+pub fn Restart.next_prompt(self, number: Int, level: Level) -> Prompt {
+  unseen_for = if level is :countdown and @prompt is some(warning) {
+    warning.unseen_for
+  } else {
+    0s
+  }
+
+  Prompt { number, level, unseen_for }
 }
 
 // Returns the kind of prompt that should be open now.

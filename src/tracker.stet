@@ -9,9 +9,9 @@ import ./promises {
   deferrals_used, first_booked_at, has_been_displayed_for, has_earliest_deadline, has_own_deferrals,
   has_same_deferrals, has_same_urgency, honors_deferrals, is_back_from_absence,
   is_booked_or_replaced, is_counting_down, is_fair, is_fair_refusal, is_for_oldest, is_forgotten,
-  is_within_limits, keeps_what_was_reported, lists_none, lists_update_of, may_be_deferred,
-  may_drop_booking, open_prompt, outlasts_empty_list, remembers_deferrals, says_deferred,
-  says_displayed, urgency_of,
+  awaits_countdown, is_mid_install, is_within_limits, keeps_what_was_reported, lists_none,
+  lists_update_of, may_be_deferred, may_drop_booking, open_prompt, outlasts_empty_list,
+  remembers_deferrals, says_deferred, says_displayed, urgency_of,
 }
 import ./prompt { Prompt }
 import ./report { Battery, Label, Report }
@@ -59,12 +59,12 @@ pub type Reason =
   | presenting
   | low_battery
   | no_installed_updates
+  | installing
   | booked
   | deferred
-  | installing
   | reminded
 
-// Returns what keeps the person from agreeing to the restart, if anything does.
+// Returns what holds the restart back, if anything does. An install holds back only a countdown.
 fn Contact.obstacle(self, restart: Restart) -> Reason? {
   if @is_presenting { return :presenting }
   if @battery.percent < policy.min_battery_percent and not @battery.plugged_in {
@@ -72,6 +72,7 @@ fn Contact.obstacle(self, restart: Restart) -> Reason? {
   }
 
   if restart.updates.is_empty() { return :no_installed_updates }
+  if @waits_for_install() and restart.needs_countdown(@at) { return :installing }
   none
 }
 
@@ -183,7 +184,7 @@ pub fn Tracker.take_report(
   }
 
   // So does a person who has seen no prompt for a day, even if their laptop kept reporting.
-  claim if is_fair(old self) { counts_time_unseen(old self, self) }
+  claim if is_fair(old self) { counts_time_unseen(old self, report, self) }
   claim if is_fair(old self) and is_forgotten(old self, now) and open_prompt(self) is some(prompt) {
     prompt.level is :booked_countdown or (prompt.level is not :countdown and prompt.elapsed == 0s)
   }
@@ -314,6 +315,7 @@ pub fn Tracker.take_report(
   claim if @pending is some(next) and now >= next.due and @instruction() is :postpone(reason) {
     reason is :presenting | :low_battery | :booked | :deferred
       or (reason is :no_installed_updates and next.updates.is_empty())
+      or (reason is :installing and is_mid_install(self) and awaits_countdown(self))
   }
 
   gap = now - @last.at
@@ -345,8 +347,8 @@ pub fn Tracker.take_report(
     }
   }
 
-  is_free = @last.obstacle(restart) is none
   if restart.prompt?.number is some(number) {
+    is_free = @last.obstacle(restart) is none
     restart.follow_prompt(report.outcome_of(number), is_free, gap, now)
   }
 
@@ -359,9 +361,9 @@ pub fn Tracker.take_report(
   }
 
   needed = restart.level_needed(@last.waits_for_install(), now)
-  if is_free and needed != restart.prompt?.level {
+  if @last.obstacle(restart) is none and needed != restart.prompt?.level {
     if needed is not none { @latest_prompt += 1 }
-    restart.prompt = needed.map(level => Prompt { number: @latest_prompt, level })
+    restart.prompt = needed.map(level => restart.next_prompt(@latest_prompt, level))
   }
 
   @pending = restart

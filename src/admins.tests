@@ -1,6 +1,6 @@
 // How one administrator takes over from another.
 import json
-import server/scenarios { Reply, TestClient, anonymous, start }
+import server/scenarios { Reply, TestClient, anonymous, as_user, start }
 import ./scenes { enroll, login_of, set_up_office, signed_in, with_server }
 
 with scenarios
@@ -48,5 +48,52 @@ test "a later administrator shuts out an earlier one, whose laptops' keys keep w
     start_with_admin("root")
     expect log_in("root").status() == 401 and office.report().status() == 200
     expect office.owner.get(office.path()).status() == 200 and log_in("ann").status() == 200
+  })
+}
+
+type Name = root | kim | lee | max
+
+// `by` and `whom` count round the administrators who are left.
+type Step = start_with(Name) | shut_out(by: u8, whom: u8, is_removal: Bool)
+
+data Admin { name: Name, id: Text, client: TestClient }
+
+fn admin_named(name: Name) -> Admin {
+  login = log_in(name.name)
+  Admin { name, id: login.text_at("id"), client: as_user(name.name).with_login(login) }
+}
+
+test "an administrator shuts out just those who were added before them" (steps: [Step; 12]) {
+  set_time_limit(120s)
+  with_server(() => {
+    var admins: List<Admin> = [admin_named(:root)], used: List<Name> = [:root]
+    for step in steps {
+      match step {
+        :start_with(name) => {
+          start_with_admin(name.name)
+          if not used.has(name) { admins.push(admin_named(name)) }
+          used.push(name)
+          expect (log_in(name.name).status() == 200) == admins.any(admin => admin.name == name)
+        }
+        :shut_out(by, whom, is_removal) => {
+          (actor, at) = (Int(by) % admins.size, Int(whom) % admins.size)
+          (client, target) = (copy admins[actor].client, copy admins[at])
+          reply = if is_removal {
+            remove(client, target.id)
+          } else {
+            reset(client, target.id, "{target.name} password")
+          }
+
+          if at >= actor {
+            expect is_outranked(reply)
+          } else {
+            expect reply.status() == 204 and target.client.get("/admin/laptops").status() == 401
+            if is_removal { _ = admins.remove(at) } else { admins[at] = admin_named(target.name) }
+          }
+        }
+      }
+
+      for admin in admins { expect admin.client.get("/admin/laptops").status() == 200 }
+    }
   })
 }

@@ -38,6 +38,7 @@
     administrator.
 16. My laptop isn't told to restart while it lists an update as still installing, unless it has
     listed one for 24 hours without a break.
+17. No administrator can shut out themselves or a later one, so there's always one left.
 
 ## Other rules
 **Deadlines**
@@ -138,8 +139,10 @@
   laptop is no longer the caller's, whether it was handed over or removed.
 
 **People and limits**
-- Administrators make accounts and set their first passwords. An employee can't be removed while
-  they have a laptop.
+- Administrators make accounts and set their first passwords. Nobody can be removed while they have
+  a laptop, and `has_laptops` comes before `outranked`.
+- Administrators who were saved before their order was kept count as added together, so none of
+  them can shut out another.
 - The log shows which administrator issued a password or a key.
 - A laptop's new key ends its old one and starts its `sequence` again. Its pending restart stays.
 - A report may have 500 updates and 50 answers, one for each prompt, in at most 1 MiB. A laptop's

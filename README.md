@@ -84,6 +84,20 @@ the time that's suggested:
     ann=$(curl -s $url/login --json "$login" | field token)
     send $ann PUT /laptops/$(echo $laptop | field id)/booking '{"at": "'$at'"}'
 
+## Replacing an administrator
+
+An administrator can remove, or reset the password of, any administrator who was added before them.
+Doing either to oneself or to a later one gets 403 `outranked`. To replace one:
+
+1. Start the service with a new `ADMIN_NAME` and `ADMIN_PASSWORD`, and log in with those. A name
+   that's taken, or was ever an administrator's, adds nobody and changes no password.
+2. Find the old administrator's id in `GET /admin/employees`, and reset their password with
+   `PUT /admin/employees/:id/password`. That ends their sessions at once.
+3. Hand over or remove any laptops that they own, and then `DELETE /admin/employees/:id`.
+
+**The passwords and keys that they issued stand until they're replaced.** If you don't trust them,
+reset those employees' passwords and give those laptops new keys. The log shows which they issued.
+
 ## Routes
 
 | Who | Route | Body |

@@ -7,3 +7,5 @@ limits src/main.stet
   // `including` lets an operator link a subfolder to another disk, which they name in MORE_DATA.
   may edit ($DATA or data) including $MORE_DATA
   nobody may use saved_state.Tx.skip_proof
+  // These would let an administrator shut out themselves or a later one.
+  nobody may use members.allowed_by_app, members.as_self, members.delete_account, members.set_role

@@ -2,10 +2,11 @@
 import error
 import server/api_keys
 import server/http { SignedIn, Staff }
+import server/members { Member }
 import server/private_rows { Private }
 import server/saved_state { Tx }
 import ./preferences { Preferences }
-import ./state { Laptop, State }
+import ./state { admin_role, Laptop, State }
 
 // Returns none unless the row is the caller's own.
 pub fn read_as_owner<T: Copy + Owned>(caller: SignedIn<Text>, stored: Private<T>) -> T? {
@@ -28,6 +29,14 @@ pub fn own_preferences(state: State, caller: SignedIn<Text>) -> Preferences {
 // An administrator may see every laptop.
 pub fn read_as_admin(_: Staff<Text>, stored: Private<Laptop>) -> Laptop {
   stored.read(private_rows.read_as(stored.owner)) else panic("a row's owner can read it")
+}
+
+// Staff can remove, or reset the password of, only those whose role is lower than their own. So
+// each new administrator gets a higher one than anyone who's already there.
+pub fn role_for_new_admin(everyone: [Member]) -> Int {
+  claim result >= admin_role and every member in everyone { member.role < result }
+
+  max((everyone.max_by(member => member.role)?.role else 0) + 1, admin_role)
 }
 
 // A laptop that has signed in with its key, and all that it may see.

@@ -1,7 +1,12 @@
 // How one administrator takes over from another.
 import json
+import tasks
+import server/members
+import server/saved_state
 import server/scenarios { Reply, TestClient, anonymous, as_user, start }
-import ./scenes { enroll, login_of, set_up_office, signed_in, with_server }
+import ./main
+import ./state { database }
+import ./scenes { admin_settings, hire, enroll, login_of, set_up_office, signed_in, with_server }
 
 with scenarios
 
@@ -48,6 +53,59 @@ test "a later administrator shuts out an earlier one, whose laptops' keys keep w
     start_with_admin("root")
     expect log_in("root").status() == 401 and office.report().status() == 200
     expect office.owner.get(office.path()).status() == 200 and log_in("ann").status() == 200
+  })
+}
+
+// Earlier releases gave every administrator role 1.
+fn add_admin_as_before() {
+  with saved_state.Store = database.open() {
+    members.add_admin_from_env("ADMIN_NAME", "ADMIN_PASSWORD", database, 1)
+    database.close()
+  }
+}
+
+fn either_build() -> u8 {
+  if Env.get("BUILD") == "old" {
+    add_admin_as_before() catch _ { return 1 }
+  }
+
+  main.main()
+}
+
+test "administrators that an earlier release saved count as added together" {
+  scenarios.run(either_build, settings: admin_settings + ["BUILD=old"], () => {
+    start_with_admin("kim")
+    start(["BUILD=new"])
+    (root_id, kim_id) = (log_in("root").text_at("id"), log_in("kim").text_at("id"))
+    expect is_outranked(remove(signed_in("root"), kim_id))
+    expect is_outranked(remove(signed_in("kim"), root_id))
+
+    start_with_admin("lee")
+    start_with_admin("kim")
+    expect is_outranked(remove(signed_in("kim"), log_in("lee").text_at("id")))
+    for id in [root_id, kim_id] { expect remove(signed_in("lee"), id).status() == 204 }
+  })
+}
+
+test "starting with an employee's name doesn't make them an administrator" {
+  with_server(() => {
+    _ = hire(signed_in("root"), "ann")
+    start_with_admin("ann")
+    expect signed_in("ann").get("/admin/laptops").status() == 403
+  })
+}
+
+test "when every administrator tries to remove every one at once, the latest is left" {
+  with_server(() => {
+    start_with_admin("kim")
+    start_with_admin("lee")
+    admins = [Name.root, :kim, :lee].map(name => admin_named(name))
+    _ = simulate(only: [], () => {
+      tasks.map_index(9, i => remove(admins[i / 3].client, admins[i % 3].id))
+    })
+
+    left = admins[2].client.get("/admin/employees")
+    expect left.int_at("items.size") == 1 and left.text_at("items.0.name") == "lee"
   })
 }
 

@@ -9,7 +9,7 @@ import ./preferences { Preferences, usual }
 import ./promises { is_fair }
 import ./tracker { Tracker }
 
-// An employee's role is 0.
+// An employee's role is 0, and an administrator's is this or higher.
 pub const admin_role = 1
 
 pub type LaptopName = Text where 1 <= it.size <= 200

@@ -98,3 +98,50 @@ test "each emergency has its own status, and an update that's listed twice gets 
     expect office.exposed(unlisted).is_empty()
   })
 }
+
+// The laptop has listed the emergency's update as awaiting a restart, and then sent an empty list.
+// This returns the emergency's path.
+fn Office.list_and_unlist(edit self) -> Text {
+  @next.updates = [listed("k", "first")]
+  _ = @report()
+  move_clock(2m)
+  path = @declare("k")
+  move_clock(3m)
+  _ = @report()
+  move_clock(5m)
+  @next.updates = []
+  _ = @report()
+  path
+}
+
+test "a laptop that stops listing the update stays exposed until it restarts" {
+  with_server(() => {
+    var office = set_up_office("ann")
+    path = office.list_and_unlist()
+    move_clock(21 * day)
+    start([])
+    expect office.exposed(path) == ["ann's laptop awaiting_restart"]
+
+    office.next.updates = [listed("j", "first")]
+    _ = office.report()
+    expect office.exposed(path) == ["ann's laptop awaiting_restart"]
+
+    office.next.boot = "second"
+    office.next.updates = []
+    _ = office.report()
+    expect office.exposed(path).is_empty()
+  })
+}
+
+test "a laptop that goes on listing nothing stays exposed until its restart is called off" {
+  with_server(() => {
+    var office = set_up_office("ann")
+    path = office.list_and_unlist()
+    move_clock(day - 1s)
+    _ = office.report()
+    expect office.exposed(path) == ["ann's laptop awaiting_restart"]
+    move_clock(1s)
+    expect office.report().json_at("restart") == "null"
+    expect office.exposed(path).is_empty()
+  })
+}

@@ -1,6 +1,6 @@
 import server/scenarios { as_user, day, move_clock, power_loss, start }
 import ./report { Label, Update }
-import ./scenes { Office, declare_for, enroll, set_up_office, with_server }
+import ./scenes { Office, declare_for, enroll, hire, set_up_office, with_server }
 
 with scenarios
 
@@ -143,5 +143,67 @@ test "a laptop that goes on listing nothing stays exposed until its restart is c
     move_clock(1s)
     expect office.report().json_at("restart") == "null"
     expect office.exposed(path).is_empty()
+  })
+}
+
+// What a report says of an update. A `cleared` one was installed in an earlier boot.
+type Listing = absent | installing | installed | cleared
+
+// A `turn` reports on the updates "k" and "j", after 13 hours if `is_late`. `redeclare` closes the
+// emergency for "k" and declares another.
+type Step = turn(k: Listing, j: Listing, is_late: Bool) | reboot | redeclare | hand_over
+
+fn updates_for(id: Label, listing: Listing, boot: Label) -> List<Update> {
+  match listing {
+    :absent => []
+    :installing => [listed(id, none)]
+    :installed => [listed(id, boot)]
+    :cleared => [listed(id, "earlier")]
+  }
+}
+
+test "a laptop that was seen to need an emergency's restart is listed until that ends" (
+  steps: [Step; 16],
+) {
+  set_time_limit(120s)
+  with_server(() => {
+    var office = set_up_office("ann"), path = office.declare("k")
+    bob_id = hire(office.admin, "bob")
+
+    // `since` has what each report said of "k", since the declaration and the last restart's end.
+    var since = List<Listing>(), reported_boot = copy office.next.boot
+    for i, step in steps {
+      match step {
+        :turn(k, j, is_late) => {
+          boot = copy office.next.boot
+          office.next.updates = updates_for("k", k, boot) + updates_for("j", j, boot)
+          if is_late { move_clock(13h) }
+          if office.report().json_at("restart") == "null" or boot != reported_boot { since = [] }
+          reported_boot = boot
+          since.push(k)
+        }
+        :reboot => office.next.boot = "boot {i}"
+        :redeclare => {
+          _ = office.admin.delete(path)
+          path = office.declare("k")
+          since = []
+        }
+        :hand_over => for id in [bob_id, office.owner_id] {
+          expect office.hand_to(id).status() == 200
+        }
+      }
+
+      expected: List<Text> = if since.is_empty() {
+        ["ann's laptop not_heard_from"]
+      } else if since.has(:installed) {
+        ["ann's laptop awaiting_restart"]
+      } else if since.last() == :installing {
+        ["ann's laptop installing"]
+      } else {
+        []
+      }
+
+      expect office.exposed(path) == expected
+    }
   })
 }

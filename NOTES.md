@@ -122,6 +122,8 @@
 - A booking that's more than 10 hours off when the restart becomes urgent is dropped. One that
   outlasts that report counts as the first, made then, for the 10 hours but not for the usual 24.
   One that the report drops, for any reason, doesn't count.
+- When the restart of a laptop that's listed as `awaiting_restart` ends, the report that ended it
+  decides its status. A laptop that was saved before earlier reports counted goes by its last one.
 - Which emergency is oldest, and whether a laptop has reported since one was declared, go by the
   order in which they were saved, whatever the server's clock said.
 - If the server's clock is set back to before an urgent restart's deadline or first booking, that's

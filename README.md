@@ -39,8 +39,8 @@ more than 10 hours after its first booking. So if every prompt is displayed and 
 | `status` | The laptop |
 |-|-|
 | `not_heard_from` | Hasn't reported since the emergency was declared, or has never reported |
-| `awaiting_restart` | Listed the update in its last report as awaiting a restart |
-| `installing` | Listed it there as still installing |
+| `awaiting_restart` | Has listed the update as awaiting a restart since then, and that restart hasn't ended, whatever later reports listed |
+| `installing` | Listed it in its last report as still installing |
 
 Other laptops are left out. **A laptop that doesn't list the update may never have received it,** so
 an empty list doesn't show that every laptop is safe.

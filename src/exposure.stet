@@ -3,8 +3,9 @@ import ./report { Report }
 
 pub type Status = not_heard_from | awaiting_restart | installing
 
-// What a laptop's last report said of an emergency that was open then. `status` is none if it
-// didn't list the update as awaiting a restart or as still installing.
+// How a laptop stood at its last report, in an emergency that was open then. Once `status` is
+// `awaiting_restart`, it stays so until that restart ends. Otherwise it's what that report said,
+// and is none if it didn't list the update as awaiting a restart or as still installing.
 pub data Exposure { emergency_id: Text, status: Status? }
 
 // A report may list the same update more than once.

@@ -63,3 +63,60 @@ test "absences that end before the deadline don't use up the one renewal" {
   laptop.open_at(next_thursday)
   expect laptop.book_in(23h) fails :too_late
 }
+
+// Sums of these fall on both sides of a day, and on the deadline itself.
+table Pause | time: Duration {
+  short     | 3h
+  half      | 12h
+  away      | 24h
+  weekend   | 63h
+}
+
+// In a `turn`, time passes, and then the laptop may report, and the owner may book that far off.
+type Step = turn(Pause, reports: Bool, books: Pause?) | cancel | hand_over
+
+// Once the restart is due, the owner's bookings have to fit into two spans of 24 hours. `ends` has
+// the end of each span that they've needed so far.
+fn fit_booking(edit ends: List<Moment>, made_at: Moment, at: Moment) {
+  if ends.all(end => at > end) { ends.push(made_at + day) }
+  expect ends.size <= 2
+}
+
+test "once a restart is due, absences give its owner just one more day to book" (
+  steps: List<Step>,
+) {
+  due = wednesday
+  var laptop = with_update(:critical), ends = List<Moment>()
+  var first_booked_at: Moment? = none, renewals = 0
+  for step in steps {
+    match step {
+      :turn(pause, reports, books) => {
+        laptop.now += pause.time
+        is_back = reports and laptop.now - laptop.tracker.last.at >= day
+        if reports { laptop.report_after(0s) }
+        if is_back and first_booked_at is not none {
+          if laptop.now >= due { renewals += 1 }
+          if renewals <= 1 { first_booked_at = none }
+        }
+
+        at = laptop.now + (books else continue).time
+        is_in_time = at <= max(due, first_booked_at else laptop.now) + day
+        if not is_in_time {
+          expect laptop.tracker.book(at, laptop.now) fails :too_late
+          continue
+        }
+
+        laptop.tracker.book(at, laptop.now)
+        first_booked_at = first_booked_at else laptop.now
+        if laptop.now >= due { fit_booking(edit ends, laptop.now, at) }
+      }
+      :cancel => if laptop.pending().booked_for is not none { laptop.tracker.cancel_booking() }
+      :hand_over => {
+        laptop.tracker.hand_over("one", "another", laptop.now)
+        first_booked_at = none
+        renewals = 0
+        ends = []
+      }
+    }
+  }
+}

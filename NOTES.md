@@ -39,6 +39,7 @@
 16. My laptop isn't told to restart while it lists an update as still installing, unless it has
     listed one for 24 hours without a break.
 17. No administrator can shut out themselves or a later one, so there's always one left.
+18. Once my restart is due, long absences renew my time to book at most once between handovers.
 
 ## Other rules
 **Deadlines**
@@ -92,7 +93,14 @@
 - Booking is free, and stops any prompt or countdown. If it's cancelled or lapses, a final warning
   starts from the beginning.
 - The latest time is 24 hours after the deadline, or after the first booking was made if that's
-  later. Moving or cancelling a booking doesn't extend that, but a long absence or a handover does.
+  later. Moving or cancelling a booking doesn't extend that. A handover renews those hours, and so
+  does a long absence that ends before the deadline.
+- Once the restart is due, only one long absence renews them: the first to end with a booking made
+  since they were last renewed. Later ones leave the limit where it is. A handover allows one again,
+  and a restart that was saved before this was counted hasn't had its one.
+- That goes by whether the restart was due before the report that ends the absence, so a report
+  that makes it urgent doesn't use up the one. If the server's clock is set back to before the
+  deadline, a restart that isn't urgent isn't due.
 - No time in the 2 hours after a return can be booked, and an earlier booking for then is dropped.
   A booking at least 2 hours after the return outlasts the absence, and needs no final warning.
 - While a laptop's last report is 24 hours old or more, a time less than 2 hours off is `too_soon`.

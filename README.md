@@ -25,6 +25,9 @@ A countdown, even a booked or urgent one, also waits while an update is still in
 wait ends once the laptop has listed an install for 24 hours without a break, and it can then be
 restarted during one.**
 
+A restart can be booked for up to 24 hours after its deadline, or after its first booking if that's
+later. Once it's due, only one long absence renews those hours, until the laptop is handed over.
+
 ## Emergencies
 
 When a flaw is being exploited, an administrator can declare an emergency for its update's exact id.

@@ -1,5 +1,6 @@
 // When a long absence renews the 24 hours for booking.
 import ./bench { Bench, start, with_update }
+import ./views { Bookable }
 
 const day = 24h
 
@@ -62,6 +63,37 @@ test "absences that end before the deadline don't use up the one renewal" {
   laptop.book_on_each_of([start, wednesday, friday, sunday, next_tuesday])
   laptop.open_at(next_thursday)
   expect laptop.book_in(23h) fails :too_late
+}
+
+test "a later absence leaves the limit where it is, and keeps a booking that's within it" {
+  var laptop = with_update(:critical)
+  laptop.book_on_each_of([wednesday])
+  laptop.open_at(friday)
+  laptop.tracker.book(friday + 30h, friday + 20h)
+  laptop.report_after(25h)
+  expect laptop.pending().booked_for == friday + 30h
+  expect laptop.directions().restart?.bookable
+    == Bookable { from: friday + 27h, until: friday + 44h }
+}
+
+test "a report that makes a restart urgent ends an absence from before the deadline" {
+  var laptop = with_update(:routine)
+  laptop.book_in(5h)
+  laptop.declare("k")
+  laptop.open_at(wednesday)
+  expect not laptop.pending().has_used_renewal
+  laptop.book_in(10h)
+  laptop.open_at(friday)
+  expect laptop.book_in(2h) fails :too_late
+}
+
+test "the next restart has a renewal of its own" {
+  var laptop = with_update(:critical)
+  laptop.book_on_each_of([wednesday, friday])
+  laptop.report.boot = "second"
+  laptop.install("j", :critical)
+  laptop.open_at(sunday)
+  laptop.book_on_each_of([next_tuesday, next_thursday])
 }
 
 // Sums of these fall on both sides of a day, and on the deadline itself.

@@ -64,6 +64,17 @@ pub spec fn is_back_from_absence(before: Tracker, now: Moment) -> Bool {
   now < before.last.at or now - before.last.at >= policy.long_absence
 }
 
+// Says whether this report ends a long absence with the restart already due, and with a booking
+// made since its hours were last renewed.
+pub spec fn asks_for_renewal(before: Tracker, report: Report, now: Moment) -> Bool {
+  is_back_from_absence(before, now)
+    and carried_over(before, report) is some(was)
+    and (was.due <= now or was.urgency is not none)
+    and was.first_booked_at is not none
+}
+
+pub spec fn has_used_renewal(tracker: Tracker) -> Bool { tracker.pending?.has_used_renewal == true }
+
 // Says whether the open prompt was last seen so long ago that its time no longer counts.
 pub spec fn is_forgotten(before: Tracker, now: Moment) -> Bool {
   open_prompt(before) is some(prompt)
@@ -262,7 +273,7 @@ pub spec fn has_same_urgency(before: Tracker, after: Tracker) -> Bool {
 }
 
 // Nothing that the owner does changes what the laptop said, or the deadline that came of it, or
-// what earlier owners spent.
+// what earlier owners spent, or whether an absence can still renew their hours.
 pub spec fn keeps_what_was_reported(before: Tracker, after: Tracker) -> Bool {
   after.last == before.last
     and after.returned_at == before.returned_at
@@ -271,6 +282,7 @@ pub spec fn keeps_what_was_reported(before: Tracker, after: Tracker) -> Bool {
     and after.pending?.unlisted_since == before.pending?.unlisted_since
     and after.pending?.due == before.pending?.due
     and identical(after.pending?.spent_by, before.pending?.spent_by)
+    and has_used_renewal(after) == has_used_renewal(before)
     and has_same_urgency(before, after)
 }
 

@@ -38,6 +38,8 @@ pub data Spent { count: Deferrals, until: Moment, is_all: Bool } where count > 0
 // The laptop is overdue from `due` on. `prompt` is the one that's open. It's sent with every reply
 // until it closes, so nothing is lost with a reply. While `updates` is empty, `unlisted_since` is
 // when it became so. The deferrals are the present owner's, and `spent_by` has earlier owners'.
+// `has_used_renewal` says that a long absence has renewed this owner's hours for booking since the
+// restart became due.
 pub data Restart {
   updates: List<Update>,
   due: Moment,
@@ -50,6 +52,7 @@ pub data Restart {
   unlisted_since: Moment? = none,
   urgency: Urgency? = none,
   spent_by: Map<Text, Spent> = Map(),
+  has_used_renewal: Bool = false,
 }
 
 // Returns the earliest deadline that any of these updates would get if it were new.
@@ -91,6 +94,7 @@ fn Restart.urgent_max_deferrals(self, now: Moment) -> Int {
 pub fn Restart.hand_over(edit self, from: Str, to: Str, now: Moment) {
   @drop_booking()
   @first_booked_at = none
+  @has_used_renewal = false
   if @deferred_until is some(until) {
     @spent_by[from] = Spent { count: @deferrals_used, until, is_all: @deferrals_left() == 0 }
   }
@@ -220,8 +224,20 @@ pub fn Restart.follow_prompt(
 pub fn Restart.start_over(edit self, now: Moment) {
   @prompt = none
   @reminded_at = none
-  @first_booked_at = none
+  @renew_booking_hours(now)
   if @booked_for is some(at) and at - now < policy.warning_period { @drop_booking() }
+}
+
+// Once the restart is due, this works only once, or someone who's often away could book for ever.
+// An urgent restart is due even if the server's clock has been set back.
+fn Restart.renew_booking_hours(edit self, now: Moment) {
+  if @first_booked_at is none { return }
+  if now >= @due or @urgency is not none {
+    if @has_used_renewal { return }
+    @has_used_renewal = true
+  }
+
+  @first_booked_at = none
 }
 
 // Takes a deferral or a first booking that seems to have been made in the future as made now. The

@@ -5,13 +5,13 @@ import server/store
 import ./emergency { Emergency }
 import ./policy
 import ./promises {
-  asks_to_book, booking, carried_over, counts_only_real_time, counts_time_unseen, deferrals_kept,
-  deferrals_used, first_booked_at, has_been_displayed_for, has_earliest_deadline, has_own_deferrals,
-  has_same_deferrals, has_same_urgency, honors_deferrals, is_back_from_absence,
-  is_booked_or_replaced, is_counting_down, is_fair, is_fair_refusal, is_for_oldest, is_forgotten,
-  awaits_countdown, is_mid_install, is_within_limits, keeps_what_was_reported, lists_none,
-  lists_update_of, may_be_deferred, may_drop_booking, open_prompt, outlasts_empty_list,
-  remembers_deferrals, says_deferred, says_displayed, urgency_of,
+  asks_for_renewal, has_used_renewal, asks_to_book, booking, carried_over, counts_only_real_time,
+  counts_time_unseen, deferrals_kept, deferrals_used, first_booked_at, has_been_displayed_for,
+  has_earliest_deadline, has_own_deferrals, has_same_deferrals, has_same_urgency, honors_deferrals,
+  is_back_from_absence, is_booked_or_replaced, is_counting_down, is_fair, is_fair_refusal,
+  is_for_oldest, is_forgotten, awaits_countdown, is_mid_install, is_within_limits,
+  keeps_what_was_reported, lists_none, lists_update_of, may_be_deferred, may_drop_booking,
+  open_prompt, outlasts_empty_list, remembers_deferrals, says_deferred, says_displayed, urgency_of,
 }
 import ./prompt { Prompt }
 import ./report { Battery, Label, Report }
@@ -292,9 +292,16 @@ pub fn Tracker.take_report(
     }
   }
 
-  // The first booking fixes the latest time, until a long absence. It's never in the future.
+  // The first booking fixes the latest time, until a long absence, of which only one counts once
+  // the restart is due. It's never in the future.
+  spec is_renewal_refused = asks_for_renewal(old self, report, now) and has_used_renewal(old self)
+  claim has_used_renewal(self)
+    == (@pending is not none
+      and (carried_over(old self, report)?.has_used_renewal == true
+        or asks_for_renewal(old self, report, now)))
+
   claim first_booked_at(self)
-    == if is_back_from_absence(old self, now) or @pending is none {
+    == if (is_back_from_absence(old self, now) and not is_renewal_refused) or @pending is none {
       none
     } else if carried_over(old self, report)?.first_booked_at is some(first) {
       some(min(first, now))
@@ -462,6 +469,7 @@ pub fn Tracker.hand_over(edit self, from: Str, to: Str, now: Moment) {
 
   // The new owner isn't held to anything that the old one saw, chose or spent.
   claim booking(self) is none and first_booked_at(self) is none and open_prompt(self) is none
+  claim not has_used_renewal(self)
   claim @pending is none or @settled_prompt == @latest_prompt
   claim if from != to and old @pending is some(was) and @pending is some(next) {
     has_own_deferrals(to, was, next, now) and remembers_deferrals(from, was, next)

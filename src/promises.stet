@@ -97,6 +97,17 @@ pub spec fn counts_time_unseen(before: Tracker, report: Report, after: Tracker) 
   prompt.unseen_for == if is_warning_over and is_seen { 0s } else { was.unseen_for + gap }
 }
 
+// A run of installs is timed from the first report that lists one, until a report lists none. It
+// starts again if the server's clock is set back to before that.
+pub spec fn times_installs(before: Tracker, report: Report, after: Tracker) -> Bool {
+  lists_one = any update in report.updates { update.installed_in_boot is none }
+  so_far = before.last.installing_for + (after.last.at - before.last.at)
+  goes_on = lists_one and before.last.is_installing and so_far > 0s
+
+  after.last.is_installing == lists_one
+    and after.last.installing_for == if goes_on { so_far } else { 0s }
+}
+
 // Says whether the last report listed an install, and the day that's allowed for that isn't over.
 pub spec fn is_mid_install(tracker: Tracker) -> Bool {
   tracker.last.is_installing and tracker.last.installing_for < policy.time_to_install
@@ -377,7 +388,7 @@ pub spec fn may_drop_booking(at: Moment, before: Tracker, report: Report, after:
   is_missed or cuts_into_warning or is_too_late or is_called_off
 }
 
-spec fn last_bookable_time(restart: Restart, now: Moment) -> Moment {
+pub spec fn last_bookable_time(restart: Restart, now: Moment) -> Moment {
   usual = max(restart.due, restart.first_booked_at else now) + policy.booking_allowance
   hurried = (restart.urgency?.first_booked_at else now) + policy.urgent_booking_allowance
   if restart.urgency is not none and hurried < usual { hurried } else { usual }
@@ -398,6 +409,7 @@ pub proof fn no_restart_comes_as_a_surprise(tracker: Tracker) {
 
   claim if tracker.instruction() is :restart {
     not tracker.last.is_presenting
+      and not is_mid_install(tracker)
       and open_prompt(tracker) is some(prompt)
       and is_counting_down(tracker)
       and prompt.elapsed >= policy.countdown_length

@@ -5,13 +5,14 @@ import server/store
 import ./emergency { Emergency }
 import ./policy
 import ./promises {
-  asks_for_renewal, has_used_renewal, asks_to_book, booking, carried_over, counts_only_real_time,
-  counts_time_unseen, deferrals_kept, deferrals_used, first_booked_at, has_been_displayed_for,
-  has_earliest_deadline, has_own_deferrals, has_same_deferrals, has_same_urgency, honors_deferrals,
-  is_back_from_absence, is_booked_or_replaced, is_counting_down, is_fair, is_fair_refusal,
-  is_for_oldest, is_forgotten, awaits_countdown, is_mid_install, is_within_limits,
-  keeps_what_was_reported, lists_none, lists_update_of, may_be_deferred, may_drop_booking,
-  open_prompt, outlasts_empty_list, remembers_deferrals, says_deferred, says_displayed, urgency_of,
+  times_installs, last_bookable_time, asks_for_renewal, has_used_renewal, asks_to_book, booking,
+  carried_over, counts_only_real_time, counts_time_unseen, deferrals_kept, deferrals_used,
+  first_booked_at, has_been_displayed_for, has_earliest_deadline, has_own_deferrals,
+  has_same_deferrals, has_same_urgency, honors_deferrals, is_back_from_absence,
+  is_booked_or_replaced, is_counting_down, is_fair, is_fair_refusal, is_for_oldest, is_forgotten,
+  awaits_countdown, is_mid_install, is_within_limits, keeps_what_was_reported, lists_none,
+  lists_update_of, may_be_deferred, may_drop_booking, open_prompt, outlasts_empty_list,
+  remembers_deferrals, says_deferred, says_displayed, urgency_of,
 }
 import ./prompt { Prompt }
 import ./report { Battery, Label, Report }
@@ -103,6 +104,7 @@ pub Tracker is store.Row
 pub fn Tracker.new(first: Report, now: Moment) -> Tracker {
   claim is_fair(result)
   claim result.pending is none and result.returned_at == now and result.last.at == now
+  claim result.last.installing_for == 0s
 
   Tracker { last: Contact.of(first, now), returned_at: now }
 }
@@ -204,6 +206,18 @@ pub fn Tracker.take_report(
   // The same goes for a laptop that lists no update awaiting a restart.
   claim if lists_none(report) {
     @instruction() is :nothing | :postpone(_) and @latest_prompt == old @latest_prompt
+  }
+
+  // For the first day of an unbroken run of installs, no countdown begins, is shown or has any time
+  // counted, and the laptop isn't told to restart.
+  claim times_installs(old self, report, self)
+  claim if is_mid_install(self) {
+    @instruction() is not :restart
+      and if is_counting_down(self) {
+        @instruction() is :postpone(_)
+          and @latest_prompt == old @latest_prompt
+          and open_prompt(self)?.elapsed == 0s
+      }
   }
 
   // One restart clears every update already installed, and no later update is forgotten. Short of a
@@ -311,6 +325,14 @@ pub fn Tracker.take_report(
         } else {
           none
         }
+
+  // So only one report can move an overdue restart's latest time on.
+  claim if carried_over(old self, report) is some(was)
+      and was.due <= now
+      and @pending is some(next) {
+    last_bookable_time(next, now) <= last_bookable_time(was, now)
+      or (not was.has_used_renewal and next.has_used_renewal)
+  }
 
   // Whatever the server's clock has done, nothing puts the restart off for longer than it should.
   claim if @pending is some(next) {

@@ -1,13 +1,9 @@
 # Notes
 
 ## Open questions
-- **Should a laptop's new owner get deferrals and warnings of their own?** The ticket keeps only the
-  restart's updates, deadline and `emergency`. Rules 5 and 12 are promises to a person, so I give
-  the new owner their own deferrals and final warning, and drop the old owner's booking. The
-  deadline stays, but the forced restart can come later than it would have.
-- **Should the new owner of an urgent restart get 10 hours of their own to book in?** The ticket
-  says that they can book, but rule 13 counts from the restart's first booking. I keep the rule, so
-  once the old owner's 10 hours are over, the new owner can defer but can't book.
+- **Which refusal comes first for an administrator who has a laptop and can't be removed anyway?**
+  The ticket has `has_laptops` apply as to anyone, and removing oneself or a later administrator
+  still be `outranked`. Where both apply, I keep today's answer, which is 409 `has_laptops`.
 
 ## What must always hold
 1. A prompt that I never saw never costs me a deferral.
@@ -45,7 +41,9 @@
 **Deadlines**
 - The numbers are constants in src/policy.stet, which an administrator can't change at run time.
 - There's no hard stop. A laptop that always says it's presenting, or never displays a prompt, is
-  never forced to restart. It stays on the overdue list, with that reason.
+  never forced to restart. It stays on the overdue list, with that reason. Nor is one that's never
+  open for long enough between long absences to finish a final warning, one that reports too seldom
+  for a prompt's time to run, or one whose breaks between installs are too short for a countdown.
 - Deadlines go by the server's clock. Only the offset of a laptop's `local_time` is used, and
   laptops don't report a time zone.
 - A restart's deadline never moves later, even if the update that set it is replaced.
@@ -142,7 +140,9 @@
 - A handover drops the booking and closes the open prompt, even a countdown that has finished. An
   answer to an earlier prompt costs no deferral, and a `booked` one is refused as `outdated`.
 - Each owner has their own deferrals: 3, or 1 if the restart is urgent. One that's running doesn't
-  cover the next owner.
+  cover the next owner. They get their own final warning too, so the forced restart can come later
+  than it would have, though the deadline stays.
+- Once an urgent restart's 10 hours for booking are over, a new owner can defer but can't book.
 - Someone who gets a laptop back during the same restart has the deferrals that they left, and the
   rest of one that's still running. If it has become urgent, they have at most one, as usual.
 - A deferral, booking or cancellation that's repeated under its `idempotency-key` gets 404 once the
@@ -150,7 +150,7 @@
 
 **People and limits**
 - Administrators make accounts and set their first passwords. Nobody can be removed while they have
-  a laptop, and `has_laptops` comes before `outranked`.
+  a laptop.
 - Administrators who were saved before their order was kept count as added together, so none of
   them can shut out another.
 - The log shows which administrator issued a password or a key.

@@ -187,6 +187,8 @@ Warnings and restarts:
   time counts, and no unbooked countdown runs until a whole final warning has been displayed.
 - A laptop that reports a presentation, or lists no update awaiting a restart, is told to show
   nothing, begins no countdown and isn't told to restart.
+- While a laptop lists an update as still installing, no countdown begins, is shown or keeps any of
+  its time, and it isn't told to restart, unless it has listed one for 24 hours without a break.
 
 Updates and deadlines:
 
@@ -205,6 +207,9 @@ Bookings:
   report, the newest counts.
 - After any report, a booking is at most 24 hours after the deadline, or after that report if that's
   later, whatever the server's clock has done.
+- Once a restart is due, long absences renew its 24 hours for booking at most once between
+  handovers. That's the first to end with a booking made since they were last renewed. Absences that
+  end before the deadline renew them too.
 - A booking that the owner has just made isn't dropped by a report at that same moment, unless the
   report has a new boot, an earlier deadline or an answer, or makes the restart urgent with the time
   more than 10 hours off, or the server's clock was set back. A later report can still drop it.
@@ -242,6 +247,12 @@ src/fleet.stet and src/views.stet):
   declares or closes an emergency. Employees state only their own preferences. These are also
   checked on every write.
 
+**Proved of administrators** (src/access.stet):
+
+- The role that's worked out for a new administrator is higher than that of every account that it's
+  worked out from. That the server then uses it is only tested, and it's the library that refuses a
+  removal or a reset from an equal or lower role. package.stet forbids the calls that get round that.
+
 **Proved of who sees what** (src/privacy.stet and src/owners.stet):
 
 - When an employee reads a laptop or their preferences, or defers, books or cancels, the reply or
@@ -270,6 +281,9 @@ src/fleet.stet and src/views.stet):
 
 - That each handler passes on the right caller and request, and sends the reply that it's given.
 - That a laptop's old key stops working when it's given a new one.
+- That an administrator can shut out just those who were added before them, that this ends their
+  sessions, and that laptops' keys outlast them.
+- That requests and final warnings run during an install, and that a countdown follows it.
 - That `GET /laptops` leaves none out and its paging gives nothing away, that only administrators
   can use `/admin`, and that their own accounts can't see anyone else's preferences.
 - The numbers, the battery rule, when reminders come, which time is suggested, and the overdue list.
@@ -280,7 +294,7 @@ src/fleet.stet and src/views.stet):
 - Declaring, listing and closing emergencies, and that a report is given all of the open ones,
   oldest first. It's proved to take the first of those that matches.
 - That an open prompt carries on when its restart becomes urgent, which laptops are listed as
-  exposed and why, and `owner_name`.
+  exposed, why and for how long, and `owner_name`.
 - That a handover's `owner` has to be an employee, that the laptop keeps its place in lists, and
   that its old owner is refused when they repeat a request under its `idempotency-key`.
 - Requests that arrive together, and recovery from crashes and disk faults.

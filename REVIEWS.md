@@ -1,5 +1,8 @@
 # Reviews
 
+The owner has since decided all of the cases below. Cases 1, 2 and 4 of the review at 165913a were
+fixed, and so was the hidden laptop in case 5 of the one at 4b116c7. The rest keep their answers.
+
 ## 2027-01-07, at 165913a: no bug found
 
 This review looked where the one below didn't.

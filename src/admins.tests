@@ -3,7 +3,7 @@ import json
 import tasks
 import server/members
 import server/saved_state
-import server/scenarios { Reply, TestClient, anonymous, as_user, start }
+import server/scenarios { Reply, TestClient, anonymous, as_user, checkpoint, start }
 import ./main
 import ./state { database }
 import ./scenes { admin_settings, hire, enroll, login_of, set_up_office, signed_in, with_server }
@@ -92,6 +92,17 @@ test "starting with an employee's name doesn't make them an administrator" {
     _ = hire(signed_in("root"), "ann")
     start_with_admin("ann")
     expect signed_in("ann").get("/admin/laptops").status() == 403
+  })
+}
+
+test "a start warns of ADMIN_NAME only if it's nobody who can administer" {
+  (name, is_warned) = each(("root", false), ("kim", false), ("lee", false), ("ann", true))
+  with_server(() => {
+    _ = hire(signed_in("root"), "ann")
+    start_with_admin("kim")
+    since = checkpoint()
+    start_with_admin(name)
+    expect since.was_logged("no working admin") == is_warned
   })
 }
 

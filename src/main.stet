@@ -40,6 +40,15 @@ fn sign_in(request: http.SignInRequest) -> auth.SignIn<Text> {
   members.identify_caller(request, database.members())
 }
 
+// A name that's taken adds nobody. Asking a higher role for it would only have the library warn
+// that its administrator doesn't work.
+fn add_admin() {
+  people = database.members()
+  is_taken = Env.get("ADMIN_NAME") is some(name) and people.by_name(name) is not none
+  role = if is_taken { admin_role } else { access.role_for_new_admin(people.list().items) }
+  members.add_admin_from_env("ADMIN_NAME", "ADMIN_PASSWORD", database, role)
+}
+
 // HOSTS lists the names that the server answers to, and DATA is the folder for its data.
 pub fn main() {
   system.private_file_modes()  // so that this machine's other users can't read what it saves
@@ -55,8 +64,7 @@ pub fn main() {
   // Check the settings first, since opening the data may upgrade it, and that can't be undone.
   http_config.validate(host)
   with saved_state.Store = database.open() {
-    role = access.role_for_new_admin(database.members().list().items)
-    members.add_admin_from_env("ADMIN_NAME", "ADMIN_PASSWORD", database, role)
+    add_admin()
 
     // Up to four cores serve requests. They share what's provided above, and each has its own
     // copy of anything that's created inside this call.

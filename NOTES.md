@@ -62,8 +62,8 @@
   boot breaks the run, and one whose start wasn't saved counts from the laptop's last report.
 - If the server's clock is set back to before either kind of run began, it counts from the next
   report.
-- An update that never finishes installing is never overdue, and administrators don't see which it
-  is.
+- An update that never finishes installing is never overdue, and administrators see only that
+  it's holding back an overdue laptop's countdown.
 
 **Time that counts**
 - More than 10 minutes between reports counts as sleep, and pauses a prompt's time. So a laptop that
@@ -129,7 +129,7 @@
   outlasts that report counts as the first, made then, for the 10 hours but not for the usual 24.
   One that the report drops, for any reason, doesn't count.
 - When the restart of a laptop that's listed as `awaiting_restart` ends, the report that ended it
-  decides its status. A laptop that was saved before earlier reports counted goes by its last one.
+  decides its status. A laptop that an earlier release saved starts from its last report.
 - Which emergency is oldest, and whether a laptop has reported since one was declared, go by the
   order in which they were saved, whatever the server's clock said.
 - If the server's clock is set back to before an urgent restart's deadline or first booking, that's

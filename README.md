@@ -249,9 +249,9 @@ src/fleet.stet and src/views.stet):
 
 **Proved of administrators** (src/access.stet):
 
-- The role that's worked out for a new administrator is higher than that of every account that it's
-  worked out from. That the server then uses it is only tested, and it's the library that refuses a
-  removal or a reset from an equal or lower role. package.stet forbids the calls that get round that.
+- The role that's chosen for a new administrator is higher than that of every account found. Finding
+  the accounts and giving that role are only tested. It's the library that refuses a removal or a
+  reset from an equal or lower role, and package.stet forbids the calls that get round that.
 
 **Proved of who sees what** (src/privacy.stet and src/owners.stet):
 

@@ -6,7 +6,7 @@ import server/saved_state
 import server/scenarios { Reply, TestClient, anonymous, as_user, checkpoint, start }
 import ./main
 import ./state { database }
-import ./scenes { admin_settings, hire, enroll, login_of, set_up_office, signed_in, with_server }
+import ./scenes { admin_settings, enroll, hire, login_of, set_up_office, signed_in, with_server }
 
 with scenarios
 

@@ -5,14 +5,14 @@ import server/store
 import ./emergency { Emergency }
 import ./policy
 import ./promises {
-  times_installs, last_bookable_time, asks_for_renewal, has_used_renewal, asks_to_book, booking,
-  carried_over, counts_only_real_time, counts_time_unseen, deferrals_kept, deferrals_used,
-  first_booked_at, has_been_displayed_for, has_earliest_deadline, has_own_deferrals,
-  has_same_deferrals, has_same_urgency, honors_deferrals, is_back_from_absence,
-  is_booked_or_replaced, is_counting_down, is_fair, is_fair_refusal, is_for_oldest, is_forgotten,
-  awaits_countdown, is_mid_install, is_within_limits, keeps_what_was_reported, lists_none,
-  lists_update_of, may_be_deferred, may_drop_booking, open_prompt, outlasts_empty_list,
-  remembers_deferrals, says_deferred, says_displayed, urgency_of,
+  asks_for_renewal, asks_to_book, awaits_countdown, booking, carried_over, counts_only_real_time,
+  counts_time_unseen, deferrals_kept, deferrals_used, first_booked_at, has_been_displayed_for,
+  has_earliest_deadline, has_own_deferrals, has_same_deferrals, has_same_urgency, has_used_renewal,
+  honors_deferrals, is_back_from_absence, is_booked_or_replaced, is_counting_down, is_fair,
+  is_fair_refusal, is_for_oldest, is_forgotten, is_mid_install, is_within_limits,
+  keeps_what_was_reported, last_bookable_time, lists_none, lists_update_of, may_be_deferred,
+  may_drop_booking, open_prompt, outlasts_empty_list, remembers_deferrals, says_deferred,
+  says_displayed, times_installs, urgency_of,
 }
 import ./prompt { Prompt }
 import ./report { Battery, Label, Report }

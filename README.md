@@ -19,7 +19,8 @@ countdown also runs behind a locked screen. A presentation or a low battery (und
 unplugged) holds everything back. So does listing no update that awaits a restart, and after 24
 hours of that the restart is called off. After 24 hours without a report, the warning period starts
 again. After 24 hours without seeing a prompt, a person gets their whole request or final warning
-again. These numbers are in src/policy.stet, and NOTES.md has the finer rules.
+again. These numbers are constants in src/policy.stet, which an administrator can't change at run
+time. NOTES.md has the finer rules.
 
 A countdown, even a booked or urgent one, also waits while an update is still installing. **That
 wait ends once the laptop has listed an install for 24 hours without a break, and it can then be
@@ -27,6 +28,11 @@ restarted during one.**
 
 A restart can be booked for up to 24 hours after its deadline, or after its first booking if that's
 later. Once it's due, only one long absence renews those hours, until the laptop is handed over.
+
+**There's no hard stop.** A laptop that always says it's presenting, or never displays a prompt, is
+never forced to restart. It stays on the overdue list, with that reason. Nor is one that's never
+open for long enough between long absences to finish a final warning, one that reports too seldom
+for a prompt's time to run, or one whose breaks between installs are too short for a countdown.
 
 ## Emergencies
 

@@ -56,6 +56,27 @@ test "a later administrator shuts out an earlier one, whose laptops' keys keep w
   })
 }
 
+test "has_laptops comes before outranked, and a removed administrator's name is only a name" {
+  with_server(() => {
+    (root, root_id) = (signed_in("root"), log_in("root").text_at("id"))
+    start_with_admin("kim")
+    (kim, kim_id) = (signed_in("kim"), log_in("kim").text_at("id"))
+    _ = enroll(kim, "kim's laptop", kim_id)
+    for admin in [root, kim] {
+      refused = remove(admin, kim_id)
+      expect refused.status() == 409 and refused.text_at("error") == "has_laptops"
+      expect is_outranked(reset(admin, kim_id, "all mine now"))
+    }
+
+    expect remove(kim, root_id).status() == 204
+    expect kim.post("/admin/employees", login_of("root")).status() == 201
+    start_with_admin("root")
+    employee = signed_in("root")
+    expect employee.get("/laptops").status() == 200
+    expect employee.get("/admin/laptops").status() == 403
+  })
+}
+
 // Earlier releases gave every administrator role 1.
 fn add_admin_as_before() {
   with saved_state.Store = database.open() {

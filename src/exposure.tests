@@ -1,4 +1,4 @@
-import server/scenarios { as_user, day, move_clock, power_loss, start }
+import server/scenarios { anonymous, as_user, day, move_clock, power_loss, start }
 import ./report { Label, Update }
 import ./scenes { Office, declare_for, enroll, hire, set_up_office, with_server }
 
@@ -205,5 +205,30 @@ test "a laptop that was seen to need an emergency's restart is listed until that
 
       expect office.exposed(path) == expected
     }
+  })
+}
+
+test "a laptop stays exposed when it's given a new key, and leaves the lists when it's removed" {
+  with_server(() => {
+    var office = set_up_office("ann")
+    _ = office.report()
+    path = office.declare("kernel")
+    move_clock(5m)
+    since = office.report().text_at("restart.emergency.since")
+    expect since.starts_with("2027-03-01T09:05")
+
+    replaced = office.admin.post("/admin{office.path()}/key", "")
+    expect office.exposed(path) == ["ann's laptop awaiting_restart"]
+
+    office.laptop = anonymous().with_login(replaced, token_at: "key")
+    office.next = Report { ..office.next, sequence: 1, updates: [] }
+    held = office.report()
+    expect held.text_at("reason") == "no_installed_updates"
+    expect held.text_at("restart.emergency.since") == since
+    expect office.exposed(path) == ["ann's laptop awaiting_restart"]
+
+    expect office.admin.delete("/admin{office.path()}").status() == 204
+    expect office.exposed(path).is_empty()
+    expect office.admin.get("/admin/overdue").int_at("items.size") == 0
   })
 }

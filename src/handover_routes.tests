@@ -1,9 +1,11 @@
 // Handing a laptop to another employee, through the real server.
 import tasks
-import server/scenarios { Reply, TestClient, kill, move_clock, power_loss, start }
+import server/scenarios { Reply, TestClient, kill, power_loss, start }
 import ./bench
 import ./report { Answer }
-import ./scenes { Office, declare_for, enroll, hire, set_up_office, signed_in, with_server }
+import ./scenes {
+  Office, declare_for, enroll, hire, set_up_office, signed_in, skip_to, with_server,
+}
 
 with scenarios
 
@@ -16,21 +18,6 @@ fn hire_bob(admin: TestClient) -> Colleague {
   bob = Colleague { id: hire(admin, "bob"), client: signed_in("bob") }
   expect bob.client.put("/preferences", `{"days":["tuesday"],"times":["16:00"]}`).status() == 200
   bob
-}
-
-// The clock only moves by whole milliseconds.
-fn skip_to(time: Moment) { move_clock((time - Clock.now()).round_up(1ms)) }
-
-// Reports every 5 minutes, and returns the last reply.
-fn Office.report_between(edit self, first: Moment, last: Moment) -> Reply {
-  var at = first
-  loop {
-    if at > Clock.now() { skip_to(at) }
-    reply = @report()
-    expect reply.status() == 200
-    at += 5m
-    if at > last { return reply }
-  }
 }
 
 // Ann's laptop has reported from 09:00 to 10:00, and it's now 10:02.

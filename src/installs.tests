@@ -161,3 +161,61 @@ test "the hours spent waiting for an install count toward a day without seeing a
   laptop.report_after(1s)
   expect laptop.showing() == :final_warning and laptop.seconds_left() == 7_200
 }
+
+// Its countdown opened at 17:30 on Monday as booked, and the 17:35 report listed an install.
+fn interrupted_booking() -> Bench {
+  booked = monday + 17h + 30m
+  var laptop = with_update(:critical)
+  laptop.tracker.book(booked, laptop.now)
+  laptop.ignore_prompts_until(booked)
+  expect laptop.directions().prompt
+    == PromptView { number: 2, level: :booked_countdown, seconds_left: 600 }
+
+  laptop.ignore_prompts_until(booked + 5m - 30s)
+  laptop.begin_installing("fw")
+  laptop.ignore_prompts_until(booked + 5m)
+  expect laptop.directions().action is :postpone and laptop.directions().reason == :installing
+  expect laptop.directions().restart?.booked_for == booked
+  laptop
+}
+
+test "a booked countdown that an install interrupts starts again within its half hour" {
+  var laptop = interrupted_booking()
+  laptop.ignore_prompts_until(monday + 17h + 45m)
+  laptop.finish_installing()
+  laptop.ignore_prompts_until(monday + 17h + 50m)
+  expect laptop.directions().prompt?.number == 2 and laptop.showing() == :booked_countdown
+  laptop.expect_whole_countdown()
+}
+
+test "a booked countdown that an install interrupts past its half hour gives way to a reminder" {
+  var laptop = interrupted_booking()
+  laptop.ignore_prompts_until(monday + 18h)
+  laptop.finish_installing()
+  laptop.ignore_prompts_until(monday + 18h + 5m)
+  expect laptop.showing() == :reminder and laptop.pending().booked_for is none
+}
+
+test "booking and cancelling while a countdown waits for an install brings a whole final warning" {
+  var laptop = with_update(:critical)
+  laptop.ignore_prompts_until(wednesday + 8h - 5m)
+  laptop.begin_installing("fw")
+  laptop.ignore_prompts_until(thursday + 2h + 30m)
+  expect laptop.directions().action is :postpone and laptop.directions().reason == :installing
+
+  laptop.tracker.book(thursday + 12h + 30m, laptop.now)
+  laptop.ignore_prompts_until(thursday + 2h + 35m)
+  expect laptop.directions().action is :postpone and laptop.directions().reason == :booked
+  laptop.tracker.cancel_booking()
+  laptop.ignore_prompts_until(thursday + 2h + 40m)
+  expect laptop.showing() == :final_warning and laptop.seconds_left() == 7_200
+
+  for time in [4h + 40m, 8h - 5m] {
+    laptop.ignore_prompts_until(thursday + time)
+    expect laptop.directions().action is :postpone and laptop.directions().reason == :installing
+  }
+
+  laptop.ignore_prompts_until(thursday + 8h)
+  expect laptop.showing() == :countdown
+  laptop.expect_whole_countdown()
+}

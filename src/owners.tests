@@ -1,7 +1,8 @@
 import tasks
-import server/scenarios { day, move_clock, power_loss, start, wait }
+import server/scenarios { Reply, day, kill, move_clock, power_loss, start, wait }
+import ./bench
 import ./report { Answer }
-import ./scenes { Office, set_up_office, with_server }
+import ./scenes { Office, set_up_office, skip_to, with_server }
 
 with scenarios
 
@@ -147,5 +148,48 @@ test "a time that a silent laptop would drop on its return is refused" {
     booking = json.object().put("at", "{Clock.now() + 1h}").finish()
     refused = office.owner.put("{office.path()}/booking", booking)
     expect refused.status() == 409 and refused.text_at("error") == "too_soon"
+  })
+}
+
+// The laptop is open from 09:00 to 17:00, and just after its first report its owner books 08:00 the
+// next day. This returns the reply to that.
+fn Office.book_and_work(edit self, morning: Moment) -> Reply {
+  _ = @report_between(morning, morning)
+  reply = @owner.put("{@path()}/booking", json.object().put("at", "{morning + 23h}").finish())
+  _ = @report_between(morning + 5m, morning + 8h)
+  reply
+}
+
+test "the one renewal of the hours for booking stays used after a kill" {
+  with_server(() => {
+    var office = set_up_office("ann")
+    _ = office.report()
+    expect office.book_and_work(bench.start + 2 * day + 1m).status() == 200
+    expect office.book_and_work(bench.start + 4 * day + 1m).status() == 200
+
+    kill()
+    start([])
+    refused = office.book_and_work(bench.start + 6 * day + 1m)
+    expect refused.status() == 409 and refused.text_at("error") == "too_late"
+  })
+}
+
+// Returns preferences that have this many times, half an hour apart.
+fn with_times(count: Int) -> Text {
+  times = List.filled_by(count, i => "{(i / 2 % 24).zero_pad(2)}:{(i % 2 * 30).zero_pad(2)}")
+  json.object().put("days", ["monday"]).put("times", times).finish()
+}
+
+test "preferences are 12:30 and 17:30 on any day until they're stated, with at most 48 times" {
+  with_server(() => {
+    ann = set_up_office("ann").owner
+    unstated = ann.get("/preferences")
+    expect unstated.json_at("days")
+      == `["monday","tuesday","wednesday","thursday","friday","saturday","sunday"]`
+    expect unstated.json_at("times") == `["12:30:00","17:30:00"]`
+
+    expect ann.put("/preferences", with_times(49)).status() == 400
+    expect ann.get("/preferences").body == unstated.body
+    expect ann.put("/preferences", with_times(48)).status() == 200
   })
 }

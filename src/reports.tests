@@ -182,3 +182,26 @@ test "a final warning carries on after a report that leaves its update unlisted"
     expect resumed.text_at("restart.due_at") == due
   })
 }
+
+test "a report that's past a limit is refused, names its field and changes nothing" {
+  with_server(() => {
+    var office = set_up_office("ann")
+    good = json.encode(office.next)
+    updates = List.filled(501, `{"id":"u","severity":"routine"}`).join(",")
+    answers = List.filled_by(51, i => "\{\"prompt\":{i + 1},\"outcome\":\"displayed\"}").join(",")
+    for (field, was, bad) in [
+      ("updates", json.parse(good).at("updates").json(), "[{updates}]"),
+      ("answers", "[]", "[{answers}]"),
+      ("boot", `"first"`, json.quote("b".repeat(201))),
+      ("sequence", "1", "0"),
+    ] {
+      body = good.replace("\"{field}\":{was}", "\"{field}\":{bad}")
+      refused = office.laptop.post("/reports", body)
+      expect refused.status() == 400 and refused.text_at("error") == "bad_request"
+      expect refused.text_at("field") == field
+    }
+
+    expect office.owner.get(office.path()).json_at("last_seen_at") == "null"
+    expect office.next.sequence == 1 and office.report().status() == 200
+  })
+}

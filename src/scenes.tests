@@ -1,6 +1,6 @@
 // Helpers for the tests that run the real server on a simulated network, disk and clock.
 import json
-import server/scenarios { Reply, TestClient, anonymous, as_user }
+import server/scenarios { Reply, TestClient, anonymous, as_user, move_clock }
 import ./bench { Bench }
 import ./main
 import ./report { Answer, Outcome, Report }
@@ -77,4 +77,19 @@ pub fn Office.report(edit self) -> Reply {
 pub fn Office.answer(edit self, earlier: Reply, outcome: Outcome, at: Moment? = none) -> Reply {
   @next.answers = [Answer { prompt: earlier.int_at("prompt.number"), outcome, at }]
   @report()
+}
+
+// The clock only moves by whole milliseconds.
+pub fn skip_to(time: Moment) { move_clock((time - Clock.now()).round_up(1ms)) }
+
+// Reports every 5 minutes, and returns the last reply.
+pub fn Office.report_between(edit self, first: Moment, last: Moment) -> Reply {
+  var at = first
+  loop {
+    if at > Clock.now() { skip_to(at) }
+    reply = @report()
+    expect reply.status() == 200
+    at += 5m
+    if at > last { return reply }
+  }
 }

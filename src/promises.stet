@@ -2,10 +2,29 @@
 // functions only read fields, so that a slip in the code can't change them too.
 import ./emergency { Emergency }
 import ./policy { max_deferrals, warning_period }
+import ./promises/installs { is_mid_install }
 import ./prompt { Prompt }
 import ./report { Answer, Report }
 import ./restart { Refusal, Restart, Urgency }
 import ./tracker { Tracker }
+
+// A report as it reaches a tracker, which is `before` until it has taken it.
+// - `gap` is the time since the last report, and `is_back` says that it was a long absence.
+// - `carried` is the restart that was pending, unless the laptop has rebooted since.
+pub spec data Arrival {
+  before: Tracker,
+  report: Report,
+  now: Moment,
+  gap: Duration,
+  is_back: Bool,
+  carried: Restart?,
+}
+
+pub spec fn arrival_of(before: Tracker, report: Report, now: Moment) -> Arrival {
+  gap = now - before.last.at
+  is_back = now < before.last.at or gap >= policy.long_absence
+  Arrival { before, report, now, gap, is_back, carried: carried_over(before, report) }
+}
 
 pub spec fn open_prompt(tracker: Tracker) -> Prompt? { tracker.pending?.prompt }
 
@@ -75,52 +94,6 @@ pub spec fn asks_for_renewal(before: Tracker, report: Report, now: Moment) -> Bo
 
 pub spec fn has_used_renewal(tracker: Tracker) -> Bool { tracker.pending?.has_used_renewal == true }
 
-// Says whether the open prompt was last seen so long ago that its time no longer counts.
-pub spec fn is_forgotten(before: Tracker, now: Moment) -> Bool {
-  open_prompt(before) is some(prompt)
-    and prompt.unseen_for + (now - before.last.at) >= policy.time_to_forget
-}
-
-// Only a report at which a prompt is seen stops it from being forgotten. A countdown is forgotten
-// when its final warning would have been, however long an install came between them.
-pub spec fn counts_time_unseen(before: Tracker, report: Report, after: Tracker) -> Bool {
-  prompt = open_prompt(after) else return true
-  is_new = prompt.number > before.latest_prompt
-  if prompt.is_running or (is_new and prompt.level is not :countdown) {
-    return prompt.unseen_for == 0s
-  }
-
-  was = open_prompt(before) else return false
-  is_warning_over = was.level is :final_warning and (is_new or prompt.elapsed >= warning_period)
-  is_seen = was.elapsed < warning_period or (is_new and says_displayed(report, was))
-  gap = after.last.at - before.last.at
-  prompt.unseen_for == if is_warning_over and is_seen { 0s } else { was.unseen_for + gap }
-}
-
-// A run of installs is timed from the first report that lists one, until a report lists none. It
-// starts again if the server's clock is set back to before that.
-pub spec fn times_installs(before: Tracker, report: Report, after: Tracker) -> Bool {
-  lists_one = any update in report.updates { update.installed_in_boot is none }
-  so_far = before.last.installing_for + (after.last.at - before.last.at)
-  goes_on = lists_one and before.last.is_installing and so_far > 0s
-
-  after.last.is_installing == lists_one
-    and after.last.installing_for == if goes_on { so_far } else { 0s }
-}
-
-// Says whether the last report listed an install, and the day that's allowed for that isn't over.
-pub spec fn is_mid_install(tracker: Tracker) -> Bool {
-  tracker.last.is_installing and tracker.last.installing_for < policy.time_to_install
-}
-
-// Says whether a booked time has come, or else a whole final warning has been displayed.
-pub spec fn awaits_countdown(tracker: Tracker) -> Bool {
-  if booking(tracker) is some(at) { return at <= tracker.last.at }
-  prompt = open_prompt(tracker) else return false
-  prompt.level is :countdown
-    or (prompt.level is :final_warning and prompt.elapsed >= warning_period)
-}
-
 spec fn is_countdown_held_back(tracker: Tracker) -> Bool {
   battery = tracker.last.battery
 
@@ -187,50 +160,6 @@ spec fn has_had_every_chance(restart: Restart, now: Moment) -> Bool {
   may_be_asked(restart, now)
     and now >= restart.due
     and restart.deferrals_used == deferrals_allowed(restart)
-}
-
-// A prompt's time only grows by the gap between two close reports, at both of which the person
-// could see it. A booked countdown is the exception, since it needn't be displayed.
-pub spec fn counts_only_real_time(before: Tracker, report: Report, after: Tracker) -> Bool {
-  prompt = open_prompt(after) else return true
-  if prompt.elapsed == 0s and not prompt.is_running { return true }
-  was = open_prompt(before) else return false
-  gap = after.last.at - before.last.at
-  is_seen =
-    not report.presenting and (says_displayed(report, was) or was.level is :booked_countdown)
-  is_counting = is_counting_down(after)
-  starts_again = is_counting or (was.level is not :reminder and is_forgotten(before, after.last.at))
-
-  was.number == prompt.number
-    and was.level == prompt.level
-    and (is_seen or not prompt.is_running)
-    and if prompt.elapsed == (if starts_again { 0s } else { was.elapsed }) {
-      true
-    } else {
-      prompt.elapsed == was.elapsed + gap
-        and was.is_running
-        and is_seen
-        and gap <= if is_counting { policy.longest_countdown_gap } else { policy.longest_gap }
-    }
-}
-
-// Says whether the open prompt had been displayed for this long, by the end of this report's gap.
-// Time that has been forgotten doesn't count.
-pub spec fn has_been_displayed_for(
-  time: Duration,
-  before: Tracker,
-  report: Report,
-  now: Moment,
-) -> Bool {
-  was = open_prompt(before) else return false
-  if is_forgotten(before, now) { return false }
-  gap = now - before.last.at
-  was.elapsed >= time
-    or (was.is_running
-      and says_displayed(report, was)
-      and not report.presenting
-      and gap <= policy.longest_gap
-      and was.elapsed + gap >= time)
 }
 
 // A report either charges one deferral, which buys its whole length, or leaves them as they were.

@@ -5,15 +5,15 @@ import server/store
 import ./emergency { Emergency }
 import ./policy
 import ./promises {
-  asks_for_renewal, asks_to_book, awaits_countdown, booking, carried_over, counts_only_real_time,
-  counts_time_unseen, deferrals_kept, deferrals_used, first_booked_at, has_been_displayed_for,
-  has_earliest_deadline, has_own_deferrals, has_same_deferrals, has_same_urgency, has_used_renewal,
-  honors_deferrals, is_back_from_absence, is_booked_or_replaced, is_counting_down, is_fair,
-  is_fair_refusal, is_for_oldest, is_forgotten, is_mid_install, is_within_limits,
-  keeps_what_was_reported, last_bookable_time, lists_none, lists_update_of, may_be_deferred,
-  may_drop_booking, open_prompt, outlasts_empty_list, remembers_deferrals, says_deferred,
-  says_displayed, times_installs, urgency_of,
+  asks_for_renewal, asks_to_book, booking, carried_over, deferrals_kept, deferrals_used,
+  first_booked_at, has_earliest_deadline, has_own_deferrals, has_same_deferrals, has_same_urgency,
+  has_used_renewal, honors_deferrals, is_back_from_absence, is_booked_or_replaced, is_counting_down,
+  is_fair, is_fair_refusal, is_for_oldest, is_within_limits, keeps_what_was_reported,
+  last_bookable_time, lists_none, lists_update_of, may_be_deferred, may_drop_booking, open_prompt,
+  outlasts_empty_list, remembers_deferrals, says_deferred, says_displayed, urgency_of,
 }
+import ./promises/installs
+import ./promises/prompts
 import ./prompt { Prompt }
 import ./report { Battery, Label, Report }
 import ./restart { Refusal, Restart, fold_in }
@@ -127,13 +127,25 @@ pub fn Tracker.take_report(
   emergencies: [Emergency],
   now: Moment,
 ) -> Refusal? {
-  claim @last.at == now and @last.boot == report.boot and @last.is_presenting == report.presenting
-  claim counts_only_real_time(old self, report, self)
+  spec arrival = promises.arrival_of(old self, report, now)
 
-  // A prompt's time never runs unless the laptop is told to show it, or it has led to the restart.
-  claim if open_prompt(self) is some(prompt) and prompt.is_running {
-    @instruction() is :show(_) | :restart
-  }
+  claim @last.at == now and @last.boot == report.boot and @last.is_presenting == report.presenting
+  claim @returned_at == if arrival.is_back { now } else { old @returned_at }
+
+  claim prompts.run_only_if_shown(self, @instruction())
+  claim prompts.count_only_real_time(arrival, self)
+  claim if is_fair(old self) { prompts.count_time_unseen(arrival, self) }
+  claim if is_fair(old self) { prompts.start_again_if_forgotten(arrival, self) }
+  claim prompts.start_again_after_absence(arrival, self)
+  claim prompts.warn_before_countdown(arrival, self)
+  claim prompts.count_upward(arrival, self)
+  claim prompts.reuse_no_number(arrival, self)
+  claim prompts.wait_for_presentation(arrival, self, @instruction())
+  claim prompts.wait_for_an_update(arrival, self, @instruction())
+  claim prompts.wait_only_with_reason(self, @instruction())
+
+  claim installs.are_timed(arrival, self)
+  claim installs.hold_countdown_back(arrival, self, @instruction())
 
   // A prompt that was never displayed never uses up a deferral.
   claim if deferrals_used(self) > deferrals_used(old self) {
@@ -142,14 +154,7 @@ pub fn Tracker.take_report(
       and was.level is :request
       and says_displayed(report, was)
       and (says_deferred(report, was)
-        or has_been_displayed_for(policy.time_to_answer, old self, report, now))
-  }
-
-  // A new prompt has a number that was never sent, so no earlier answer can count for it.
-  claim @latest_prompt >= old @latest_prompt
-    and @settled_prompt >= min(old @settled_prompt, old @latest_prompt)
-  claim if open_prompt(self) is some(prompt) and prompt.number <= old @latest_prompt {
-    open_prompt(old self) is some(was) and was.number == prompt.number and was.level == prompt.level
+        or prompts.has_been_displayed_for(policy.time_to_answer, arrival))
   }
 
   // A deferral is never given back, cut short, or charged while another or a booking stands.
@@ -177,47 +182,6 @@ pub fn Tracker.take_report(
       and not is_back_from_absence(old self, now)
       and @pending is some(next) {
     next.deferrals_used > deferrals_used(old self) or next.booked_for is not none
-  }
-
-  // A laptop that's back from a long absence starts its warning period again.
-  claim @returned_at == if is_back_from_absence(old self, now) { now } else { old @returned_at }
-  claim if is_back_from_absence(old self, now) {
-    not is_counting_down(self) and (open_prompt(self)?.elapsed else 0s) == 0s
-  }
-
-  // So does a person who has seen no prompt for a day, even if their laptop kept reporting.
-  claim if is_fair(old self) { counts_time_unseen(old self, report, self) }
-  claim if is_fair(old self) and is_forgotten(old self, now) and open_prompt(self) is some(prompt) {
-    prompt.level is :booked_countdown or (prompt.level is not :countdown and prompt.elapsed == 0s)
-  }
-
-  // A countdown that wasn't booked follows a whole final warning.
-  claim if open_prompt(self)?.level == :countdown and open_prompt(old self)?.level != :countdown {
-    open_prompt(old self)?.level == :final_warning
-      and has_been_displayed_for(policy.warning_period, old self, report, now)
-  }
-
-  // No countdown begins during a presentation, and nothing is shown.
-  claim if report.presenting {
-    @instruction() is :nothing | :postpone(:presenting)
-      and (is_counting_down(old self) or not is_counting_down(self))
-  }
-
-  // The same goes for a laptop that lists no update awaiting a restart.
-  claim if lists_none(report) {
-    @instruction() is :nothing | :postpone(_) and @latest_prompt == old @latest_prompt
-  }
-
-  // For the first day of an unbroken run of installs, no countdown begins, is shown or has any time
-  // counted, and the laptop isn't told to restart.
-  claim times_installs(old self, report, self)
-  claim if is_mid_install(self) {
-    @instruction() is not :restart
-      and if is_counting_down(self) {
-        @instruction() is :postpone(_)
-          and @latest_prompt == old @latest_prompt
-          and open_prompt(self)?.elapsed == 0s
-      }
   }
 
   // One restart clears every update already installed, and no later update is forgotten. Short of a
@@ -338,13 +302,6 @@ pub fn Tracker.take_report(
   claim if @pending is some(next) {
     (next.deferred_until else now) <= now + policy.deferral_length
       and (next.booked_for else now) <= max(next.due, now) + policy.booking_allowance
-  }
-
-  // An overdue laptop isn't left in peace without a reason.
-  claim if @pending is some(next) and now >= next.due and @instruction() is :postpone(reason) {
-    reason is :presenting | :low_battery | :booked | :deferred
-      or (reason is :no_installed_updates and next.updates.is_empty())
-      or (reason is :installing and is_mid_install(self) and awaits_countdown(self))
   }
 
   gap = now - @last.at

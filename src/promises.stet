@@ -73,12 +73,6 @@ pub spec fn lists_update_of(open: Emergency, report: Report) -> Bool {
   }
 }
 
-// Says whether there's a restart that has to stay even if this report lists none.
-pub spec fn outlasts_empty_list(before: Tracker, report: Report, now: Moment) -> Bool {
-  carried_over(before, report) is some(was)
-    and now - (was.unlisted_since else now) < policy.time_to_relist
-}
-
 pub spec fn is_back_from_absence(before: Tracker, now: Moment) -> Bool {
   now < before.last.at or now - before.last.at >= policy.long_absence
 }
@@ -162,31 +156,6 @@ spec fn has_had_every_chance(restart: Restart, now: Moment) -> Bool {
     and restart.deferrals_used == deferrals_allowed(restart)
 }
 
-// A report either charges one deferral, which buys its whole length, or leaves them as they were.
-// If the clock was set back, so that more than a whole one is left, it may be cut down to that.
-pub spec fn honors_deferrals(was: Restart, next: Restart, now: Moment) -> Bool {
-  whole = now + policy.deferral_length
-  if next.deferrals_used != was.deferrals_used {
-    return next.deferrals_used == was.deferrals_used + 1 and next.deferred_until == whole
-  }
-
-  next.deferred_until == was.deferred_until
-    or (was.deferred_until is some(until) and until > whole and next.deferred_until == whole)
-}
-
-// The deadline is the earliest of the one that was there and those that the updates would get now.
-// An urgent restart gets no grace at all.
-pub spec fn has_earliest_deadline(was: Restart?, next: Restart, now: Moment) -> Bool {
-  is_given = was?.due == next.due
-    or (next.urgency is not none and next.due == now)
-    or any update in next.updates { next.due == now + update.severity.grace }
-
-  is_given
-    and next.due <= (was?.due else next.due)
-    and (next.urgency is none or next.due <= now)
-    and every update in next.updates { next.due <= now + update.severity.grace }
-}
-
 // Says whether the urgency names the first of the emergencies whose update the report lists.
 pub spec fn is_for_oldest(urgency: Urgency, emergencies: [Emergency], report: Report) -> Bool {
   any i in 0..emergencies.size {
@@ -224,40 +193,6 @@ pub spec fn keeps_what_was_reported(before: Tracker, after: Tracker) -> Bool {
     and identical(after.pending?.spent_by, before.pending?.spent_by)
     and has_used_renewal(after) == has_used_renewal(before)
     and has_same_urgency(before, after)
-}
-
-// Says whether this employee has the deferrals that they left, or has used none if it's their first
-// turn with this restart. If it's urgent, someone who left none gets none, and others at most one.
-pub spec fn has_own_deferrals(employee: Str, was: Restart, next: Restart, now: Moment) -> Bool {
-  spent = was.spent_by.get(employee)
-  is_last_running = spent is some(it) and now < it.until
-  kept = if spent?.is_all == true or is_last_running or spent?.count == max_deferrals {
-    0
-  } else {
-    1
-  }
-
-  next.deferrals_used == (spent?.count else 0)
-    and next.deferred_until == spent?.until
-    and (next.urgency is none or deferrals_allowed(next) == next.deferrals_used + kept)
-}
-
-// Says whether what this employee has used is remembered, along with what everyone else had.
-pub spec fn remembers_deferrals(employee: Str, was: Restart, next: Restart) -> Bool {
-  until = was.deferred_until else return identical(next.spent_by, was.spent_by)
-
-  next.spent_by.get(employee) is some(spent)
-    and spent.count == was.deferrals_used
-    and spent.until == until
-    and spent.is_all == (was.deferrals_used == deferrals_allowed(was))
-    and every other: Text {
-      other == employee or next.spent_by.get(other) == was.spent_by.get(other)
-    }
-}
-
-pub spec fn has_same_deferrals(before: Tracker, after: Tracker) -> Bool {
-  deferrals_used(after) == deferrals_used(before)
-    and after.pending?.deferred_until == before.pending?.deferred_until
 }
 
 // Says whether this answer books a time, at a prompt that was sent and that nothing has settled.

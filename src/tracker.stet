@@ -6,12 +6,14 @@ import ./emergency { Emergency }
 import ./policy
 import ./promises {
   asks_for_renewal, asks_to_book, booking, carried_over, deferrals_kept, deferrals_used,
-  first_booked_at, has_earliest_deadline, has_own_deferrals, has_same_deferrals, has_same_urgency,
-  has_used_renewal, honors_deferrals, is_back_from_absence, is_booked_or_replaced, is_counting_down,
-  is_fair, is_fair_refusal, is_for_oldest, is_within_limits, keeps_what_was_reported,
-  last_bookable_time, lists_none, lists_update_of, may_be_deferred, may_drop_booking, open_prompt,
-  outlasts_empty_list, remembers_deferrals, says_deferred, says_displayed, urgency_of,
+  first_booked_at, has_same_urgency, has_used_renewal, is_back_from_absence, is_booked_or_replaced,
+  is_counting_down, is_fair, is_fair_refusal, is_for_oldest, is_within_limits,
+  keeps_what_was_reported, last_bookable_time, lists_none, lists_update_of, may_be_deferred,
+  may_drop_booking, open_prompt, says_deferred, says_displayed, urgency_of,
 }
+import ./promises/deadlines
+import ./promises/deferrals
+import ./promises/handovers
 import ./promises/installs
 import ./promises/prompts
 import ./prompt { Prompt }
@@ -147,67 +149,18 @@ pub fn Tracker.take_report(
   claim installs.are_timed(arrival, self)
   claim installs.hold_countdown_back(arrival, self, @instruction())
 
-  // A prompt that was never displayed never uses up a deferral.
-  claim if deferrals_used(self) > deferrals_used(old self) {
-    deferrals_used(self) == deferrals_used(old self) + 1
-      and open_prompt(old self) is some(was)
-      and was.level is :request
-      and says_displayed(report, was)
-      and (says_deferred(report, was)
-        or prompts.has_been_displayed_for(policy.time_to_answer, arrival))
-  }
+  claim deadlines.last_while_needed(arrival, self)
+  claim deadlines.time_empty_lists(arrival, self)
+  claim deadlines.cover_this_boots_updates(arrival, self)
+  claim deadlines.start_afresh(arrival, self)
+  claim deadlines.take_the_earliest(arrival, self)
 
-  // A deferral is never given back, cut short, or charged while another or a booking stands.
-  claim if carried_over(old self, report) is some(was) and @pending is some(next) {
-    honors_deferrals(was, next, now)
-  }
-
-  claim if is_fair(old self) and deferrals_used(self) > deferrals_used(old self) {
-    old @pending is some(was) and may_be_deferred(was, now) and booking(self) is none
-  }
-
-  // What earlier owners spent is remembered for just as long as the restart lasts.
-  claim if @pending is some(next) {
-    if carried_over(old self, report) is some(was) {
-      identical(next.spent_by, was.spent_by)
-    } else {
-      next.spent_by.is_empty()
-    }
-  }
-
-  // Someone who defers the open request gets their deferral, unless they also booked.
-  claim if carried_over(old self, report)?.prompt is some(was)
-      and was.level is :request
-      and says_deferred(report, was)
-      and not is_back_from_absence(old self, now)
-      and @pending is some(next) {
-    next.deferrals_used > deferrals_used(old self) or next.booked_for is not none
-  }
-
-  // One restart clears every update already installed, and no later update is forgotten. Short of a
-  // restart, only a whole day of listing none ends the need for one.
-  claim (@pending is none)
-    == (lists_none(report) and not outlasts_empty_list(old self, report, now))
-  claim if @pending is some(next) {
-    since = carried_over(old self, report)?.unlisted_since else now
-    next.unlisted_since == if lists_none(report) { some(min(since, now)) } else { none }
-  }
-
-  claim if @pending is some(next) {
-    next.updates == report.updates.filter(update => update.installed_in_boot == report.boot)
-  }
-
-  claim if carried_over(old self, report) is none and @pending is some(next) {
-    next.deferrals_used == 0
-      and next.deferred_until is none
-      and next.booked_for is none
-      and not is_counting_down(self)
-  }
-
-  // A restart's deadline never moves later, and only a grace period or urgency brings it closer.
-  claim if @pending is some(next) {
-    has_earliest_deadline(carried_over(old self, report), next, now)
-  }
+  claim deferrals.need_a_displayed_request(arrival, self)
+  claim if is_fair(old self) { deferrals.are_never_wasted(arrival, self) }
+  claim deferrals.are_granted(arrival, self)
+  claim deferrals.are_honored(arrival, self)
+  claim deferrals.end_in_time(arrival, self)
+  claim handovers.keep_earlier_owners(arrival, self)
 
   // A restart becomes urgent just when an emergency's update awaits it, and then stays as it is.
   claim if carried_over(old self, report)?.urgency is none {
@@ -300,8 +253,7 @@ pub fn Tracker.take_report(
 
   // Whatever the server's clock has done, nothing puts the restart off for longer than it should.
   claim if @pending is some(next) {
-    (next.deferred_until else now) <= now + policy.deferral_length
-      and (next.booked_for else now) <= max(next.due, now) + policy.booking_allowance
+    (next.booked_for else now) <= max(next.due, now) + policy.booking_allowance
   }
 
   gap = now - @last.at
@@ -406,7 +358,7 @@ pub fn Tracker.book(edit self, at: Moment, now: Moment) {
   }
 
   claim if succeeds { @settled_prompt == @latest_prompt }
-  claim has_same_deferrals(old self, self) and keeps_what_was_reported(old self, self)
+  claim deferrals.are_unchanged(old self, self) and keeps_what_was_reported(old self, self)
 
   if @instruction() is :restart { fail Refusal.restarting }
   earliest = @earliest_booking(now)
@@ -423,7 +375,7 @@ pub fn Tracker.cancel_booking(edit self) {
   claim if succeeds { @settled_prompt == @latest_prompt }
   claim first_booked_at(self) == first_booked_at(old self)
   claim urgency_of(self) == urgency_of(old self)
-  claim has_same_deferrals(old self, self) and keeps_what_was_reported(old self, self)
+  claim deferrals.are_unchanged(old self, self) and keeps_what_was_reported(old self, self)
 
   if @instruction() is :restart { fail Refusal.restarting }
   edit restart = @pending else fail Refusal.no_restart_needed
@@ -451,7 +403,8 @@ pub fn Tracker.hand_over(edit self, from: Str, to: Str, now: Moment) {
   claim not has_used_renewal(self)
   claim @pending is none or @settled_prompt == @latest_prompt
   claim if from != to and old @pending is some(was) and @pending is some(next) {
-    has_own_deferrals(to, was, next, now) and remembers_deferrals(from, was, next)
+    handovers.has_own_deferrals(to, was, next, now)
+      and handovers.remembers_deferrals(from, was, next)
   }
 
   edit restart = @pending else return

@@ -1,7 +1,11 @@
-// What employees are promised, in terms that tracker.stet's claims use. Nothing here runs. The spec
-// functions only read fields, so that a slip in the code can't change them too.
+// What employees are promised. This has the terms that every subject shares, the states that are
+// fair, and proofs that no harm comes of them. Each subject's own terms are in promises/. Nothing
+// here or there runs. The spec functions only read fields, so that a slip in the code can't change
+// them too.
 import ./emergency { Emergency }
 import ./policy { max_deferrals, warning_period }
+import ./promises/bookings { has_used_renewal }
+import ./promises/emergencies { has_same_urgency, lists_update_of }
 import ./promises/installs { is_mid_install }
 import ./prompt { Prompt }
 import ./report { Answer, Report }
@@ -36,8 +40,6 @@ pub spec fn deferrals_allowed(restart: Restart) -> Int {
 
 pub spec fn booking(tracker: Tracker) -> Moment? { tracker.pending?.booked_for }
 
-pub spec fn first_booked_at(tracker: Tracker) -> Moment? { tracker.pending?.first_booked_at }
-
 pub spec fn urgency_of(tracker: Tracker) -> Urgency? { tracker.pending?.urgency }
 
 pub spec fn is_counting_down(tracker: Tracker) -> Bool {
@@ -57,7 +59,7 @@ pub spec fn says_deferred(report: Report, prompt: Prompt) -> Bool {
 }
 
 // Returns the restart that this report carries on with. A reboot ends it.
-pub spec fn carried_over(before: Tracker, report: Report) -> Restart? {
+spec fn carried_over(before: Tracker, report: Report) -> Restart? {
   if report.boot == before.last.boot { before.pending } else { none }
 }
 
@@ -65,28 +67,6 @@ pub spec fn carried_over(before: Tracker, report: Report) -> Restart? {
 pub spec fn lists_none(report: Report) -> Bool {
   every update in report.updates { update.installed_in_boot != report.boot }
 }
-
-// Says whether the report lists this emergency's update as awaiting a restart.
-pub spec fn lists_update_of(open: Emergency, report: Report) -> Bool {
-  any update in report.updates {
-    update.id == open.update and update.installed_in_boot == report.boot
-  }
-}
-
-pub spec fn is_back_from_absence(before: Tracker, now: Moment) -> Bool {
-  now < before.last.at or now - before.last.at >= policy.long_absence
-}
-
-// Says whether this report ends a long absence with the restart already due, and with a booking
-// made since its hours were last renewed.
-pub spec fn asks_for_renewal(before: Tracker, report: Report, now: Moment) -> Bool {
-  is_back_from_absence(before, now)
-    and carried_over(before, report) is some(was)
-    and (was.due <= now or was.urgency is not none)
-    and was.first_booked_at is not none
-}
-
-pub spec fn has_used_renewal(tracker: Tracker) -> Bool { tracker.pending?.has_used_renewal == true }
 
 spec fn is_countdown_held_back(tracker: Tracker) -> Bool {
   battery = tracker.last.battery
@@ -156,31 +136,6 @@ spec fn has_had_every_chance(restart: Restart, now: Moment) -> Bool {
     and restart.deferrals_used == deferrals_allowed(restart)
 }
 
-// Says whether the urgency names the first of the emergencies whose update the report lists.
-pub spec fn is_for_oldest(urgency: Urgency, emergencies: [Emergency], report: Report) -> Bool {
-  any i in 0..emergencies.size {
-    urgency.update == emergencies[i].update
-      and urgency.message == emergencies[i].message
-      and lists_update_of(emergencies[i], report)
-      and every older in 0..i { not lists_update_of(emergencies[older], report) }
-  }
-}
-
-// Returns how many deferrals a restart has left as it becomes urgent, before any answer counts.
-pub spec fn deferrals_kept(was: Restart?, now: Moment) -> Int {
-  if was?.deferred_until is some(until) and now < until { return 0 }
-  if was?.deferrals_used == max_deferrals { 0 } else { 1 }
-}
-
-// This leaves out the first booking, which is the only part that may change.
-pub spec fn has_same_urgency(before: Tracker, after: Tracker) -> Bool {
-  (was, next) = (urgency_of(before), urgency_of(after))
-  next?.update == was?.update
-    and next?.message == was?.message
-    and next?.since == was?.since
-    and next?.max_deferrals == was?.max_deferrals
-}
-
 // Nothing that the owner does changes what the laptop said, or the deadline that came of it, or
 // what earlier owners spent, or whether an absence can still renew their hours.
 pub spec fn keeps_what_was_reported(before: Tracker, after: Tracker) -> Bool {
@@ -193,78 +148,6 @@ pub spec fn keeps_what_was_reported(before: Tracker, after: Tracker) -> Bool {
     and identical(after.pending?.spent_by, before.pending?.spent_by)
     and has_used_renewal(after) == has_used_renewal(before)
     and has_same_urgency(before, after)
-}
-
-// Says whether this answer books a time, at a prompt that was sent and that nothing has settled.
-pub spec fn asks_to_book(answer: Answer, before: Tracker, report: Report, now: Moment) -> Bool {
-  answer.outcome is :booked
-    and before.settled_prompt < answer.prompt <= before.latest_prompt
-    and carried_over(before, report) is not none
-    and not is_back_from_absence(before, now)
-}
-
-// Says whether the restart is booked for this answer's time, or for that of a newer answer in the
-// same report. Any other answer replaces one to a prompt that was never sent.
-pub spec fn is_booked_or_replaced(
-  answer: Answer,
-  before: Tracker,
-  report: Report,
-  after: Tracker,
-) -> Bool {
-  booking(after) is some(at) and any kept in report.answers {
-    kept.at == at and (kept.prompt >= answer.prompt or answer.prompt > before.latest_prompt)
-  }
-}
-
-// These are the only reasons to refuse a booking in a report.
-pub spec fn is_fair_refusal(
-  refusal: Refusal,
-  before: Tracker,
-  report: Report,
-  after: Tracker,
-) -> Bool {
-  now = after.last.at
-  is_unmet = any answer in report.answers { answer.at is some(at) and booking(after) != at }
-
-  match refusal {
-    :too_soon | :too_late => any answer in report.answers {
-      asks_to_book(answer, before, report, now)
-        and answer.at is some(at)
-        and not is_within_limits(at, after, now)
-    }
-    :outdated => is_unmet
-      and every answer in report.answers { not asks_to_book(answer, before, report, now) }
-    :no_restart_needed => is_unmet and after.pending is none
-    else => false
-  }
-}
-
-// These are the only reasons for a report to drop a booking while its restart is still needed.
-pub spec fn may_drop_booking(at: Moment, before: Tracker, report: Report, after: Tracker) -> Bool {
-  now = after.last.at
-  is_missed = now - at > policy.booking_window
-  cuts_into_warning = is_back_from_absence(before, now) and at - now < warning_period
-  is_too_late = after.pending is some(restart) and at > last_bookable_time(restart, now)
-  is_called_off = open_prompt(before) is some(prompt)
-    and prompt.level is :booked_countdown
-    and says_deferred(report, prompt)
-
-  is_missed or cuts_into_warning or is_too_late or is_called_off
-}
-
-pub spec fn last_bookable_time(restart: Restart, now: Moment) -> Moment {
-  usual = max(restart.due, restart.first_booked_at else now) + policy.booking_allowance
-  hurried = (restart.urgency?.first_booked_at else now) + policy.urgent_booking_allowance
-  if restart.urgency is not none and hurried < usual { hurried } else { usual }
-}
-
-// Says whether this time is within the limits on bookings.
-pub spec fn is_within_limits(at: Moment, tracker: Tracker, now: Moment) -> Bool {
-  tracker.pending is some(restart)
-    and at >= now
-    and at >= tracker.returned_at + warning_period
-    and (now - tracker.last.at < policy.long_absence or at >= now + warning_period)
-    and at <= last_bookable_time(restart, now)
 }
 
 // The harm that all of the rules are there to prevent.

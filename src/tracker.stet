@@ -5,14 +5,13 @@ import server/store
 import ./emergency { Emergency }
 import ./policy
 import ./promises {
-  asks_for_renewal, asks_to_book, booking, carried_over, deferrals_kept, deferrals_used,
-  first_booked_at, has_same_urgency, has_used_renewal, is_back_from_absence, is_booked_or_replaced,
-  is_counting_down, is_fair, is_fair_refusal, is_for_oldest, is_within_limits,
-  keeps_what_was_reported, last_bookable_time, lists_none, lists_update_of, may_be_deferred,
-  may_drop_booking, open_prompt, says_deferred, says_displayed, urgency_of,
+  booking, deferrals_used, is_fair, keeps_what_was_reported, may_be_deferred, open_prompt,
+  urgency_of,
 }
+import ./promises/bookings { first_booked_at, has_used_renewal, is_within_limits }
 import ./promises/deadlines
 import ./promises/deferrals
+import ./promises/emergencies
 import ./promises/handovers
 import ./promises/installs
 import ./promises/prompts
@@ -122,11 +121,11 @@ pub fn Tracker.earliest_booking(self, now: Moment) -> Moment {
 }
 
 // If the report has a booking that can't be made, this returns why. The rest of it still counts.
-// `emergencies` has the open ones, oldest first.
+// `open_emergencies` has the oldest first. Each claim is spelled out in src/promises/, by subject.
 pub fn Tracker.take_report(
   edit self,
   report: Report,
-  emergencies: [Emergency],
+  open_emergencies: [Emergency],
   now: Moment,
 ) -> Refusal? {
   spec arrival = promises.arrival_of(old self, report, now)
@@ -162,99 +161,20 @@ pub fn Tracker.take_report(
   claim deferrals.end_in_time(arrival, self)
   claim handovers.keep_earlier_owners(arrival, self)
 
-  // A restart becomes urgent just when an emergency's update awaits it, and then stays as it is.
-  claim if carried_over(old self, report)?.urgency is none {
-    (urgency_of(self) is not none) == any open in emergencies { lists_update_of(open, report) }
-  } else {
-    @pending is none or has_same_urgency(old self, self)
-  }
+  claim bookings.are_only_as_asked(arrival, self)
+  claim bookings.are_made_or_refused(arrival, self, result)
+  claim bookings.mislead_nobody(arrival, self, result)
+  claim bookings.are_refused_fairly(arrival, self, result)
+  claim bookings.are_dropped_fairly(arrival, self)
+  claim bookings.come_in_time(arrival, self)
+  claim bookings.count_the_renewal(arrival, self)
+  claim bookings.start_their_hours(arrival, self, result)
+  claim bookings.gain_time_only_once(arrival, self)
 
-  claim if carried_over(old self, report)?.urgency is none and urgency_of(self) is some(urgency) {
-    urgency.since == now and is_for_oldest(urgency, emergencies, report)
-  }
-
-  claim if carried_over(old self, report)?.urgency is none and urgency_of(self) is some(urgency) {
-    was = carried_over(old self, report)
-    urgency.max_deferrals == (was?.deferrals_used else 0) + deferrals_kept(was, now)
-  }
-
-  // Nothing renews an urgent restart's hours. They begin with a booking that outlasts a report.
-  claim if urgency_of(self) is some(urgency) {
-    if carried_over(old self, report)?.urgency?.first_booked_at is some(first) {
-      urgency.first_booked_at == min(first, now)
-    } else {
-      urgency.first_booked_at == if booking(self) is none { none } else { some(now) }
-    }
-  }
-
-  // A booking is the one that was there, or one that this report asked for.
-  claim if booking(self) is some(at) and booking(old self) != at {
-    is_within_limits(at, self, now)
-      and @settled_prompt == old @latest_prompt
-      and any answer in report.answers {
-        asks_to_book(answer, old self, report, now) and answer.at == at
-      }
-  }
-
-  // One that's asked for is made or refused, and none is lost without a reason.
-  claim if result is none
-      and @pending is not none
-      and any answer in report.answers { asks_to_book(answer, old self, report, now) } {
-    any answer in report.answers {
-      asks_to_book(answer, old self, report, now) and answer.at == booking(self)
-    }
-  }
-
-  claim if result is some(refusal) {
-    (booking(self) is none or booking(self) == booking(old self))
-      and is_fair_refusal(refusal, old self, report, self)
-  }
-
-  claim if carried_over(old self, report)?.booked_for is some(at)
-      and @pending is some(next)
-      and next.booked_for is none {
-    may_drop_booking(at, old self, report, self)
-  }
-
-  // Nobody is left thinking that they've booked a time when they haven't, whatever they answered.
-  claim if result is none {
-    every answer in report.answers {
-      if answer.outcome is :booked { is_booked_or_replaced(answer, old self, report, self) }
-    }
-  }
-
-  // The first booking fixes the latest time, until a long absence, of which only one counts once
-  // the restart is due. It's never in the future.
-  spec is_renewal_refused = asks_for_renewal(old self, report, now) and has_used_renewal(old self)
-  claim has_used_renewal(self)
-    == (@pending is not none
-      and (carried_over(old self, report)?.has_used_renewal == true
-        or asks_for_renewal(old self, report, now)))
-
-  claim first_booked_at(self)
-    == if (is_back_from_absence(old self, now) and not is_renewal_refused) or @pending is none {
-      none
-    } else if carried_over(old self, report)?.first_booked_at is some(first) {
-      some(min(first, now))
-    } else if result is none
-        and any answer in report.answers { asks_to_book(answer, old self, report, now) } {
-          some(now)
-        } else {
-          none
-        }
-
-  // So only one report can move an overdue restart's latest time on.
-  claim if carried_over(old self, report) is some(was)
-      and was.due <= now
-      and @pending is some(next) {
-    last_bookable_time(next, now) <= last_bookable_time(was, now)
-      or (not was.has_used_renewal and next.has_used_renewal)
-  }
-
-  // Whatever the server's clock has done, nothing puts the restart off for longer than it should.
-  claim if @pending is some(next) {
-    (next.booked_for else now) <= max(next.due, now) + policy.booking_allowance
-  }
+  claim emergencies.hurry_only_once(arrival, open_emergencies, self)
+  claim emergencies.name_the_oldest(arrival, open_emergencies, self)
+  claim emergencies.leave_one_deferral(arrival, self)
+  claim emergencies.never_renew_hours(arrival, self)
 
   gap = now - @last.at
   is_back = is_long_absence(gap)
@@ -270,7 +190,8 @@ pub fn Tracker.take_report(
   if is_back { restart.start_over(now) }
   restart.renew_if_forgotten(gap)
   restart.allow_for_clock_set_back(now)
-  if restart.urgency is none and emergency.first_for(emergencies, restart.updates) is some(cause) {
+  if restart.urgency is none
+      and emergency.first_for(open_emergencies, restart.updates) is some(cause) {
     restart.make_urgent(cause, now)
   }
 

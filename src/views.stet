@@ -8,7 +8,8 @@ import ./exposure { Status }
 import ./overdue { Holdup }
 import ./policy { Severity }
 import ./preferences { Preferences }
-import ./promises { deferrals_allowed, is_fair, is_within_limits }
+import ./promises { deferrals_allowed, is_fair }
+import ./promises/bookings { is_within_limits }
 import ./prompt { Level, Prompt }
 import ./report { LocalTime }
 import ./restart { Refusal }

@@ -8,8 +8,8 @@ import ./promises/bookings { has_used_renewal }
 import ./promises/emergencies { has_same_urgency, lists_update_of }
 import ./promises/installs { is_mid_install }
 import ./prompt { Prompt }
-import ./report { Answer, Report }
-import ./restart { Refusal, Restart, Urgency }
+import ./report { Report }
+import ./restart { Restart, Urgency }
 import ./tracker { Tracker }
 
 // A report as it reaches a tracker, which is `before` until it has taken it.

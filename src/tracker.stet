@@ -134,6 +134,7 @@ pub fn Tracker.take_report(
   claim @returned_at == if arrival.is_back { now } else { old @returned_at }
 
   claim prompts.run_only_if_shown(self, @instruction())
+  claim prompts.run_only_if_seen(arrival, self)
   claim prompts.count_only_real_time(arrival, self)
   claim if is_fair(old self) { prompts.count_time_unseen(arrival, self) }
   claim if is_fair(old self) { prompts.start_again_if_forgotten(arrival, self) }

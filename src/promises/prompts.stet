@@ -1,6 +1,7 @@
 // What's promised of prompts: when they're shown, which time counts, and when that's forgotten.
 import ../policy { warning_period }
 import ../promises { Arrival, is_counting_down, lists_none, open_prompt, says_displayed }
+import ../prompt { Prompt }
 import ../tracker { Instruction, Tracker }
 import ./installs
 
@@ -9,44 +10,80 @@ pub spec fn run_only_if_shown(after: Tracker, told: Instruction) -> Bool {
   if open_prompt(after) is some(prompt) and prompt.is_running { told is :show(_) | :restart }
 }
 
-// A prompt's time only grows by the gap between two close reports, at both of which the person
-// could see it. A booked countdown is the exception, since it needn't be displayed.
+// Nor does it run unless the prompt was already open, and this report says that it could be seen.
+pub spec fn run_only_if_seen(arrival: Arrival, after: Tracker) -> Bool {
+  if open_prompt(after) is some(prompt) and prompt.is_running {
+    was_open(prompt, arrival) and could_be_seen(prompt, arrival)
+  }
+}
+
+spec fn was_open(prompt: Prompt, arrival: Arrival) -> Bool {
+  was = open_prompt(arrival.before) else return false
+  was.number == prompt.number and was.level == prompt.level
+}
+
+// A booked countdown needn't be displayed.
+spec fn could_be_seen(prompt: Prompt, arrival: Arrival) -> Bool {
+  not arrival.report.presenting
+    and (says_displayed(arrival.report, prompt) or prompt.level is :booked_countdown)
+}
+
+// Says whether the gap lies between two close reports, at both of which the prompt could be seen.
+spec fn is_gap_watched(was: Prompt, arrival: Arrival) -> Bool {
+  is_countdown = was.level is :countdown | :booked_countdown
+  longest = if is_countdown { policy.longest_countdown_gap } else { policy.longest_gap }
+  was.is_running and could_be_seen(was, arrival) and arrival.gap <= longest
+}
+
+// A prompt that has any time, or is running, was already open. It either gains a gap that was
+// watched, or else has just the time that it keeps over a break.
 pub spec fn count_only_real_time(arrival: Arrival, after: Tracker) -> Bool {
   prompt = open_prompt(after) else return true
   if prompt.elapsed == 0s and not prompt.is_running { return true }
   was = open_prompt(arrival.before) else return false
-  is_seen = not arrival.report.presenting
-    and (says_displayed(arrival.report, was) or was.level is :booked_countdown)
-  is_counting = is_counting_down(after)
-  starts_again = is_counting or (was.level is not :reminder and is_forgotten(arrival))
 
-  was.number == prompt.number
-    and was.level == prompt.level
-    and (is_seen or not prompt.is_running)
-    and if prompt.elapsed == (if starts_again { 0s } else { was.elapsed }) {
-      true
-    } else {
-      prompt.elapsed == was.elapsed + arrival.gap
-        and was.is_running
-        and is_seen
-        and arrival.gap
-          <= if is_counting { policy.longest_countdown_gap } else { policy.longest_gap }
-    }
+  gains_gap = is_gap_watched(was, arrival) and prompt.elapsed == was.elapsed + arrival.gap
+  was_open(prompt, arrival) and (gains_gap or prompt.elapsed == time_kept(was, arrival))
 }
 
-// Only a report at which a prompt is seen stops it from being forgotten. A countdown is forgotten
-// when its final warning would have been, however long an install came between them.
+// Over a break, a countdown keeps no time, and nor does a request or warning that's been forgotten.
+spec fn time_kept(was: Prompt, arrival: Arrival) -> Duration {
+  match was.level {
+    :countdown | :booked_countdown => 0s
+    :request | :final_warning => if is_forgotten(arrival) { 0s } else { was.elapsed }
+    :reminder => was.elapsed
+  }
+}
+
+// A prompt's time unseen starts from zero when it's seen or opened, and otherwise grows by the gap.
+// Opening an unbooked countdown doesn't count, since that takes over its final warning's time
+// unseen, however long an install came between them.
 pub spec fn count_time_unseen(arrival: Arrival, after: Tracker) -> Bool {
   prompt = open_prompt(after) else return true
-  is_new = prompt.number > arrival.before.latest_prompt
-  if prompt.is_running or (is_new and prompt.level is not :countdown) {
-    return prompt.unseen_for == 0s
+  is_seen = prompt.is_running or sees_end_of_warning(arrival, prompt)
+  is_opened = is_new(prompt, arrival) and prompt.level is not :countdown
+  if is_seen or is_opened { return prompt.unseen_for == 0s }
+
+  open_prompt(arrival.before) is some(was) and prompt.unseen_for == was.unseen_for + arrival.gap
+}
+
+spec fn is_new(prompt: Prompt, arrival: Arrival) -> Bool {
+  prompt.number > arrival.before.latest_prompt
+}
+
+// A final warning stops running once it has run out, so `is_running` misses two reports at which
+// it's seen. `next` is the prompt that's open after the report: that warning, or its countdown.
+spec fn sees_end_of_warning(arrival: Arrival, next: Prompt) -> Bool {
+  warning = open_prompt(arrival.before) else return false
+  if warning.level is not :final_warning { return false }
+
+  // One is the report at which it runs out.
+  if warning.elapsed < warning_period {
+    return next.elapsed >= warning_period or is_new(next, arrival)
   }
 
-  was = open_prompt(arrival.before) else return false
-  is_warning_over = was.level is :final_warning and (is_new or prompt.elapsed >= warning_period)
-  is_seen = was.elapsed < warning_period or (is_new and says_displayed(arrival.report, was))
-  prompt.unseen_for == if is_warning_over and is_seen { 0s } else { was.unseen_for + arrival.gap }
+  // The other says that it's still displayed when its countdown finally opens.
+  says_displayed(arrival.report, warning) and is_new(next, arrival)
 }
 
 // Says whether the open prompt was last seen so long ago that its time no longer counts.
@@ -82,12 +119,7 @@ pub spec fn warn_before_countdown(arrival: Arrival, after: Tracker) -> Bool {
 pub spec fn has_been_displayed_for(time: Duration, arrival: Arrival) -> Bool {
   was = open_prompt(arrival.before) else return false
   if is_forgotten(arrival) { return false }
-  was.elapsed >= time
-    or (was.is_running
-      and says_displayed(arrival.report, was)
-      and not arrival.report.presenting
-      and arrival.gap <= policy.longest_gap
-      and was.elapsed + arrival.gap >= time)
+  was.elapsed >= time or (is_gap_watched(was, arrival) and was.elapsed + arrival.gap >= time)
 }
 
 // The next two give each new prompt a number that was never sent, so that no earlier answer can
@@ -99,11 +131,8 @@ pub spec fn count_upward(arrival: Arrival, after: Tracker) -> Bool {
 }
 
 pub spec fn reuse_no_number(arrival: Arrival, after: Tracker) -> Bool {
-  if open_prompt(after) is some(prompt) and prompt.number <= arrival.before.latest_prompt {
-    open_prompt(arrival.before) is some(was)
-      and was.number == prompt.number
-      and was.level == prompt.level
-  }
+  prompt = open_prompt(after) else return true
+  is_new(prompt, arrival) or was_open(prompt, arrival)
 }
 
 // No countdown begins during a presentation, and nothing is shown.

@@ -2,7 +2,7 @@
 import ./emergency { Emergency, Message }
 import ./policy
 import ./prompt { Level, Prompt }
-import ./report { Label, Outcome, Update }
+import ./report { Label, Report, Update }
 
 pub type Deferrals = Int where 0 <= it <= policy.max_deferrals
 
@@ -75,9 +75,11 @@ pub fn fold_in(take pending: Restart?, take updates: List<Update>, now: Moment) 
   Restart { ..was, updates, unlisted_since: since }
 }
 
-// This happens only once, so that a run of emergencies can't take away the last deferral.
-pub fn Restart.make_urgent(edit self, cause: Emergency, now: Moment) {
-  require @urgency is none
+// Makes the restart urgent if one of these emergencies is for an update that awaits it. That
+// happens only once, so that a run of emergencies can't take away the last deferral.
+pub fn Restart.heed_emergencies(edit self, emergencies: [Emergency], now: Moment) {
+  if @urgency is not none { return }
+  cause = emergency.first_for(emergencies, @updates) else return
 
   max_deferrals = @urgent_max_deferrals(now)
   @urgency = Urgency { update: cause.update, message: cause.message, since: now, max_deferrals }
@@ -191,14 +193,9 @@ pub fn Restart.renew_if_forgotten(edit self, gap: Duration) {
 
 // Acts on what became of the open prompt in the `gap` since the last report. `is_free` is false if
 // the person couldn't have restarted just now.
-pub fn Restart.follow_prompt(
-  edit self,
-  outcome: Outcome,
-  is_free: Bool,
-  gap: Duration,
-  now: Moment,
-) {
+pub fn Restart.follow_prompt(edit self, report: Report, is_free: Bool, gap: Duration, now: Moment) {
   edit prompt = @prompt else return
+  outcome = report.outcome_of(prompt.number)
   is_displayed = outcome is not :not_displayed
 
   // Someone who booked a time has agreed already, and may well have left the screen locked.

@@ -188,46 +188,65 @@ pub fn Tracker.take_report(
     return if report.newest_booking() is none { none } else { :no_restart_needed }
   }
 
+  // The time that has passed comes first. A prompt that's been forgotten then can't run out, and an
+  // absence goes by whether the restart was due before this report made it urgent.
   if is_back { restart.start_over(now) }
   restart.renew_if_forgotten(gap)
   restart.allow_for_clock_set_back(now)
-  if restart.urgency is none
-      and emergency.first_for(open_emergencies, restart.updates) is some(cause) {
-    restart.make_urgent(cause, now)
+
+  // An emergency comes before the answers, so that its limits apply to them.
+  restart.heed_emergencies(open_emergencies, now)
+
+  // A new booking replaces the open prompt, which mustn't then cost a deferral. Otherwise, follow
+  // the prompt before reviewing the booking, which isn't missed if its countdown is under way.
+  if not @has_good_booking(report, restart) {
+    restart.follow_prompt(report, is_free: @last.obstacle(restart) is none, gap, now)
+    restart.review_booking(now)
   }
 
-  // A booking counts even if its prompt was closed while the person was choosing a time.
-  var refusal: Refusal? = none
-  chosen = report.booking_between(@settled_prompt, @latest_prompt)
-  if chosen is some(at) {
-    refusal = restart.booking_refusal(at, @earliest_booking(now), now)
-    if refusal is none {
-      restart.book(at, now)
-      @settled_prompt = @latest_prompt
-    }
-  }
-
-  if restart.prompt?.number is some(number) {
-    is_free = @last.obstacle(restart) is none
-    restart.follow_prompt(report.outcome_of(number), is_free, gap, now)
-  }
-
-  restart.review_booking(now)
+  // These two come after the review, since they go by whether the earlier booking still stands.
+  refusal = @take_booking(report, edit restart)
   restart.note_urgent_booking(now)
 
-  // Any other booking is too old to act on, though it may be the one that stands, sent again.
-  if chosen is none and report.newest_booking() is some(at) and restart.booked_for != at {
-    refusal = :outdated
+  // Any of the steps above can change which prompt is needed.
+  @open_needed_prompt(edit restart)
+  @pending = restart
+  refusal
+}
+
+// Says whether `take_booking` will book a time.
+fn Tracker.has_good_booking(self, report: Report, restart: Restart) -> Bool {
+  at = report.booking_between(@settled_prompt, @latest_prompt) else return false
+  restart.booking_refusal(at, @earliest_booking(@last.at), @last.at) is none
+}
+
+// Books the time that the report asks for, if it has one, or returns why it can't. A booking counts
+// even if its prompt was closed while the person was choosing a time.
+fn Tracker.take_booking(edit self, report: Report, edit restart: Restart) -> Refusal? {
+  proved require @pending is none  // `take_report` has taken `restart` out of it.
+
+  at = report.booking_between(@settled_prompt, @latest_prompt) else {
+    // Any other booking is too old to act on, though it may be the one that stands, sent again.
+    is_outdated = report.newest_booking() is some(asked) and restart.booked_for != asked
+    return if is_outdated { :outdated } else { none }
   }
 
-  needed = restart.level_needed(@last.waits_for_install(), now)
+  now = @last.at
+  if restart.booking_refusal(at, @earliest_booking(now), now) is some(refusal) { return refusal }
+  restart.book(at, now)
+  @settled_prompt = @latest_prompt
+  none
+}
+
+// While the restart is held back, its prompt stays as it is.
+fn Tracker.open_needed_prompt(edit self, edit restart: Restart) {
+  proved require @pending is none
+
+  needed = restart.level_needed(@last.waits_for_install(), @last.at)
   if @last.obstacle(restart) is none and needed != restart.prompt?.level {
     if needed is not none { @latest_prompt += 1 }
     restart.prompt = needed.map(level => restart.next_prompt(@latest_prompt, level))
   }
-
-  @pending = restart
-  refusal
 }
 
 // Returns what the laptop should do, given its last report.

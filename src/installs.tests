@@ -31,7 +31,8 @@ test "a countdown that ends during an install waits for it, and starts again" {
   laptop.ignore_prompts_until(thursday + 2h + 10m - 30s)
   laptop.begin_installing("fw")
   laptop.ignore_prompts_until(thursday + 2h + 10m)
-  expect laptop.tracker.instruction() == :postpone(:installing) and laptop.why() == :installing
+  expect laptop.tracker.instruction() == :postpone(:countdown_awaits_install)
+    and laptop.why() == :installing
 
   laptop.ignore_prompts_until(thursday + 2h + 15m)
   laptop.finish_installing()
@@ -54,7 +55,7 @@ test "requests and a final warning run during an install, but no countdown follo
 
   for time in [2h, 3h - 5m] {
     laptop.ignore_prompts_until(thursday + time)
-    expect laptop.tracker.instruction() == :postpone(:installing)
+    expect laptop.tracker.instruction() == :postpone(:countdown_awaits_install)
   }
 
   laptop.finish_installing()
@@ -81,7 +82,7 @@ test "a booked countdown waits for a stuck install until its day is over" {
 
   for silence in [5m, 10m - 1s] {
     laptop.report_after(silence)
-    expect laptop.tracker.instruction() == :postpone(:installing)
+    expect laptop.tracker.instruction() == :postpone(:countdown_awaits_install)
     expect laptop.pending().booked_for == booked
   }
 
@@ -94,7 +95,7 @@ test "a booking lapses if an install lasts through its half hour" {
   booked = monday + 17h + 30m
   var laptop = stuck_and_booked(booked)
   laptop.ignore_prompts_until(booked + 30m)
-  expect laptop.tracker.instruction() == :postpone(:installing)
+  expect laptop.tracker.instruction() == :postpone(:countdown_awaits_install)
     and laptop.pending().booked_for == booked
   laptop.ignore_prompts_until(booked + 35m)
   expect laptop.pending().booked_for is none and laptop.tracker.latest_prompt == 0
@@ -119,7 +120,7 @@ test "an overdue laptop that was only waiting to remind hasn't been asked yet" {
   var laptop = with_update(:critical)
   laptop.begin_installing("fw")
   laptop.report_after(48h - 1m)
-  expect laptop.tracker.instruction() == :postpone(:installing)
+  expect laptop.tracker.instruction() == :postpone(:reminder_awaits_install)
   expect holdup(laptop.tracker, laptop.now + 1m) == :not_asked_yet
 }
 
@@ -136,7 +137,7 @@ test "an install takes back a restart that the laptop hasn't made yet" {
   _ = laptop.time_to_restart()
   laptop.begin_installing("fw")
   laptop.run_for(30s, :displayed)
-  expect laptop.tracker.instruction() == :postpone(:installing)
+  expect laptop.tracker.instruction() == :postpone(:countdown_awaits_install)
   laptop.finish_installing()
   laptop.report_after(30s)
   laptop.expect_whole_countdown()
@@ -150,7 +151,7 @@ test "the hours spent waiting for an install count toward a day without seeing a
   for _ in 0..20 {
     laptop.report.answers = [warning]
     laptop.report_after(1h)
-    expect laptop.tracker.instruction() == :postpone(:installing)
+    expect laptop.tracker.instruction() == :postpone(:countdown_awaits_install)
   }
 
   laptop.finish_installing()

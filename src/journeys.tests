@@ -123,7 +123,10 @@ fn Witness.report(edit self, gap: Duration, outcome: Outcome) {
     expect @laptop.tracker.instruction() is :nothing | :postpone(_)
   }
 
-  if @laptop.tracker.instruction() == :postpone(:installing) { expect @is_mid_install() }
+  if @laptop.tracker.instruction()
+      is :postpone(:countdown_awaits_install | :reminder_awaits_install) {
+    expect @is_mid_install()
+  }
 
   if @laptop.showing() is some(level) { @check_prompt(level) }
   if @laptop.tracker.instruction() is :restart {

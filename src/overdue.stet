@@ -29,10 +29,10 @@ pub fn holdup(tracker: Tracker, now: Moment) -> Holdup? {
     :postpone(:presenting) => :presenting
     :postpone(:low_battery) => :low_battery
     :postpone(:no_installed_updates) => :no_installed_updates
-    :postpone(:installing) if restart.needs_countdown(tracker.last.at) => :installing
+    :postpone(:countdown_awaits_install) => :installing
     :postpone(:booked) => :booked
     :postpone(:deferred) => :deferred
-    :postpone(:installing | :reminded) => :not_asked_yet
+    :postpone(:reminder_awaits_install | :reminded) => :not_asked_yet
     :show(prompt) => holdup_at(prompt)
     :restart => :told_to_restart
   }

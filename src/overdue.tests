@@ -39,3 +39,11 @@ test "a booking, an empty list, a low battery, a presentation and silence each o
   expect holdup(laptop.tracker, laptop.now + 10m) == :presenting
   expect holdup(laptop.tracker, laptop.now + 10m + 1s) == :offline
 }
+
+test "between reports, the reason follows what the owner has done since" {
+  var laptop = overdue()
+  laptop.book_in(0s)
+  expect laptop.why() == :booked
+  laptop.tracker.cancel_booking()
+  expect laptop.why() == :not_asked_yet
+}

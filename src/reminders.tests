@@ -40,7 +40,7 @@ test "only a recent reminder or a recent install keeps a reminder away" (turns: 
     if turn.pause is :away { reminded_at = none }
 
     if is_worth_waiting(history, laptop.now) {
-      expect laptop.tracker.instruction() == :postpone(:installing)
+      expect laptop.tracker.instruction() == :postpone(:reminder_awaits_install)
     } else if reminded_at is some(at) and laptop.now - at < 24h {
       expect laptop.tracker.instruction() == :postpone(:reminded)
     } else {

@@ -249,14 +249,28 @@ pub fn Restart.allow_for_clock_set_back(edit self, now: Moment) {
   @due = min(@due, now)
 }
 
+// What a restart calls for, whatever state its laptop is in: a prompt, or quiet for some reason.
+pub type Stage = needs(Level) | booked | deferred | reminded
+
+pub fn Restart.stage(self, now: Moment) -> Stage {
+  if @booked_for is some(at) {
+    return if now >= at { :needs(:booked_countdown) } else { :booked }
+  }
+
+  if @is_deferred(now) { return :deferred }
+
+  if now < @due {
+    was_reminded = @reminded_at is some(at) and now - at < policy.reminder_interval
+    return if was_reminded { :reminded } else { :needs(:reminder) }
+  }
+
+  if @deferrals_left() > 0 { return :needs(:request) }
+  :needs(if @is_warned() { :countdown } else { :final_warning })
+}
+
 fn Restart.is_warned(self) -> Bool {
   prompt = @prompt else return false
   prompt.level is :countdown or (prompt.level is :final_warning and prompt.has_run_out())
-}
-
-// Says whether a countdown should be on now, unless something holds it back.
-pub fn Restart.needs_countdown(self, now: Moment) -> Bool {
-  if @booked_for is some(at) { now >= at } else { @is_warned() }
 }
 
 // An install can put time between a final warning and its countdown, in which nothing is seen.
@@ -268,22 +282,4 @@ pub fn Restart.next_prompt(self, number: Int, level: Level) -> Prompt {
   }
 
   Prompt { number, level, unseen_for }
-}
-
-// Returns the kind of prompt that should be open now.
-pub fn Restart.level_needed(self, waits_for_install: Bool, now: Moment) -> Level? {
-  if @booked_for is some(at) {
-    return if now >= at { :booked_countdown } else { none }
-  }
-
-  if @is_deferred(now) { return none }
-
-  if now < @due {
-    // While there's time, wait for the rest of the updates, so that one restart will do for all.
-    was_reminded = @reminded_at is some(at) and now - at < policy.reminder_interval
-    return if was_reminded or waits_for_install { none } else { :reminder }
-  }
-
-  if @deferrals_left() > 0 { return :request }
-  if @is_warned() { :countdown } else { :final_warning }
 }

@@ -15,9 +15,9 @@ import ./promises/emergencies
 import ./promises/handovers
 import ./promises/installs
 import ./promises/prompts
-import ./prompt { Prompt }
+import ./prompt { Level, Prompt }
 import ./report { Battery, Label, Report }
-import ./restart { Refusal, Restart, fold_in }
+import ./restart { Refusal, Restart, Stage, fold_in }
 
 // How the laptop was when it last reported. `at` is by the server's clock. `installing_for` is the
 // time since the first of an unbroken run of reports that list an update as still installing.
@@ -52,30 +52,39 @@ fn Contact.followed_by(self, report: Report, now: Moment) -> Contact {
   next
 }
 
-fn Contact.waits_for_install(self) -> Bool {
-  @is_installing and @installing_for < policy.time_to_install
-}
-
 // Why a laptop that needs a restart should show nothing for now.
 pub type Reason =
   | presenting
   | low_battery
   | no_installed_updates
-  | installing
+  | countdown_awaits_install
+  | reminder_awaits_install
   | booked
   | deferred
   | reminded
 
-// Returns what holds the restart back, if anything does. An install holds back only a countdown.
-fn Contact.obstacle(self, restart: Restart) -> Reason? {
-  if @is_presenting { return :presenting }
+// What to do about a restart. `hold` keeps the open prompt for later, and `rest` needs none.
+type Plan = ask(Level) | hold(Reason) | rest(Reason)
+
+fn Contact.plan_for(self, restart: Restart) -> Plan {
+  if @is_presenting { return :hold(:presenting) }
   if @battery.percent < policy.min_battery_percent and not @battery.plugged_in {
-    return :low_battery
+    return :hold(:low_battery)
   }
 
-  if restart.updates.is_empty() { return :no_installed_updates }
-  if @waits_for_install() and restart.needs_countdown(@at) { return :installing }
-  none
+  if restart.updates.is_empty() { return :hold(:no_installed_updates) }
+  plan_at(restart.stage(@at), @is_installing and @installing_for < policy.time_to_install)
+}
+
+// A countdown waits for an install so as not to cut it off, and a reminder waits so that one
+// restart will do for all of the updates.
+table plan_at(stage: Stage, waits_for_install: Bool) -> Plan {
+  :needs(:countdown) or :needs(:booked_countdown) | true => :hold(:countdown_awaits_install)
+  :needs(:reminder) or :reminded                  | true => :rest(:reminder_awaits_install)
+  :needs(level)                                   | _    => :ask(level)
+  :booked                                         | _    => :rest(:booked)
+  :deferred                                       | _    => :rest(:deferred)
+  :reminded                                       | _    => :rest(:reminded)
 }
 
 pub type Instruction = nothing | postpone(Reason) | show(Prompt) | restart
@@ -200,7 +209,7 @@ pub fn Tracker.take_report(
   // A new booking replaces the open prompt, which mustn't then cost a deferral. Otherwise, follow
   // the prompt before reviewing the booking, which isn't missed if its countdown is under way.
   if not @has_good_booking(report, restart) {
-    restart.follow_prompt(report, is_free: @last.obstacle(restart) is none, gap, now)
+    restart.follow_prompt(report, is_free: @last.plan_for(restart) is not :hold(_), gap, now)
     restart.review_booking(now)
   }
 
@@ -238,14 +247,16 @@ fn Tracker.take_booking(edit self, report: Report, edit restart: Restart) -> Ref
   none
 }
 
-// While the restart is held back, its prompt stays as it is.
 fn Tracker.open_needed_prompt(edit self, edit restart: Restart) {
   proved require @pending is none
 
-  needed = restart.level_needed(@last.waits_for_install(), @last.at)
-  if @last.obstacle(restart) is none and needed != restart.prompt?.level {
-    if needed is not none { @latest_prompt += 1 }
-    restart.prompt = needed.map(level => restart.next_prompt(@latest_prompt, level))
+  match @last.plan_for(restart) {
+    :hold(_) => {}
+    :rest(_) => restart.prompt = none
+    :ask(level) => if restart.prompt?.level != level {
+      @latest_prompt += 1
+      restart.prompt = restart.next_prompt(@latest_prompt, level)
+    }
   }
 }
 
@@ -255,14 +266,13 @@ pub fn Tracker.instruction(self) -> Instruction {
   claim if result is :show(shown) { open_prompt(self) == shown }
 
   restart = @pending else return :nothing
-  if @last.obstacle(restart) is some(reason) { return :postpone(reason) }
-  if restart.prompt is some(prompt) {
-    return if prompt.is_finished_countdown() { :restart } else { :show(prompt) }
-  }
+  match (@last.plan_for(restart), restart.prompt) {
+    (:hold(reason), _) | (:rest(reason), none) => :postpone(reason)
+    (_, some(prompt)) => if prompt.is_finished_countdown() { :restart } else { :show(prompt) }
 
-  if restart.booked_for is not none { return :postpone(:booked) }
-  if restart.is_deferred(@last.at) { return :postpone(:deferred) }
-  :postpone(if @last.waits_for_install() { :installing } else { :reminded })
+    // The owner or a handover has closed the prompt, and only a report opens another.
+    (:ask(level), none) => :postpone(if level is :booked_countdown { :booked } else { :reminded })
+  }
 }
 
 // Spends a deferral because the owner asked to, and not in answer to a prompt.

@@ -82,7 +82,7 @@ test "an update that's still installing holds back reminders, but not requests" 
   laptop.report.updates = [Update { id: "driver", severity: :routine, installed_in_boot: none }]
   laptop.install("kernel", :critical)
   laptop.report_after(0s)
-  expect laptop.tracker.instruction() == :postpone(:installing)
+  expect laptop.tracker.instruction() == :postpone(:reminder_awaits_install)
 
   // By the deadline, this install is either two days old or has only just begun.
   if each(false, true) {
@@ -103,7 +103,7 @@ test "an install that's stuck holds back reminders for only a day" {
   laptop.report_after(0s)
   for _ in 0..23 { laptop.report_after(1h) }
   laptop.report_after(1h - 1s)
-  expect laptop.tracker.instruction() == :postpone(:installing)
+  expect laptop.tracker.instruction() == :postpone(:reminder_awaits_install)
   laptop.report_after(1s)
   expect laptop.showing() == :reminder
   laptop.run_for(30s, :displayed)
@@ -126,7 +126,7 @@ test "an install that began while the clock was a year fast holds back reminders
   laptop.report.updates = [Update { id: "driver", severity: :routine, installed_in_boot: none }]
   laptop.install("browser", :routine)
   for silence in [365 * day, -365 * day, day - 1s] { laptop.report_after(silence) }
-  expect laptop.tracker.instruction() == :postpone(:installing)
+  expect laptop.tracker.instruction() == :postpone(:reminder_awaits_install)
   laptop.report_after(1s)
   expect laptop.showing() == :reminder
 }

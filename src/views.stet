@@ -107,6 +107,27 @@ fn suggestion(tracker: Tracker, preferences: Preferences, now: Moment) -> LocalT
 
 pub type Action = nothing | postpone | show | restart
 
+pub type ReasonView =
+  | presenting
+  | low_battery
+  | no_installed_updates
+  | installing
+  | booked
+  | deferred
+  | reminded
+
+// A laptop isn't told which prompt is waiting for its install.
+table reason_view(reason: Reason) -> ReasonView {
+  :presenting               => :presenting
+  :low_battery              => :low_battery
+  :no_installed_updates     => :no_installed_updates
+  :countdown_awaits_install => :installing
+  :reminder_awaits_install  => :installing
+  :booked                   => :booked
+  :deferred                 => :deferred
+  :reminded                 => :reminded
+}
+
 // `seconds_left` is how much longer the prompt has to be displayed before the next step.
 pub data PromptView { number: Int, level: Level, seconds_left: Int }
 
@@ -126,7 +147,7 @@ spec fn tells_time_left(view: PromptView, prompt: Prompt) -> Bool {
 // The reply to a report.
 pub data Directions {
   action: Action,
-  reason: Reason? = none,
+  reason: ReasonView? = none,
   prompt: PromptView? = none,
   restart: RestartView?,
   suggested_time: LocalTime?,
@@ -172,7 +193,7 @@ pub fn for_laptop(
 
   match instruction {
     :nothing => plain
-    :postpone(reason) => Directions { ..plain, action: :postpone, reason }
+    :postpone(reason) => Directions { ..plain, action: :postpone, reason: reason_view(reason) }
     :show(prompt) => {
       seconds_left = (prompt.level.lasts - prompt.elapsed).round_up(1s).seconds()
       shown = PromptView { number: prompt.number, level: prompt.level, seconds_left }

@@ -115,3 +115,9 @@ test "nothing in the next two hours is offered or booked once a laptop has been 
   laptop.report_after(25h)
   expect laptop.pending().booked_for == nine + 3h
 }
+
+test "a laptop is told why it should postpone, with one reason for both waits for an install" {
+  reason = each(Reason.all)
+  is_install = reason is :countdown_awaits_install | :reminder_awaits_install
+  expect reason_view(reason).name == if is_install { "installing" } else { reason.name }
+}

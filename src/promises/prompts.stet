@@ -155,7 +155,7 @@ pub spec fn wait_only_with_reason(after: Tracker, told: Instruction) -> Bool {
   if after.pending is some(next) and after.last.at >= next.due and told is :postpone(reason) {
     reason is :presenting | :low_battery | :booked | :deferred
       or (reason is :no_installed_updates and next.updates.is_empty())
-      or (reason is :installing
+      or (reason is :countdown_awaits_install
         and installs.is_mid_install(after)
         and installs.awaits_countdown(after))
   }

@@ -31,7 +31,7 @@ pub const warning_period = 2h
 pub const countdown_length = 10m
 
 // A restart can be booked for up to this long after its deadline, or after it was first booked if
-// that's later.
+// that's later. A long absence or a handover can renew these hours.
 pub const booking_allowance = 24h
 
 // An urgent restart also can't be booked for more than this long after it was first booked.

@@ -116,7 +116,7 @@ spec fn has_fair_urgency(restart: Restart, now: Moment) -> Bool {
     and urgency.max_deferrals >= 1
     and 0 <= urgency.max_deferrals - restart.deferrals_used <= 1
     and if restart.booked_for is some(at) {
-      urgency.first_booked_at is some(first) and at <= first + policy.urgent_booking_allowance
+      urgency.urgent_hours_from is some(first) and at <= first + policy.urgent_booking_allowance
     }
 }
 
@@ -232,8 +232,8 @@ pub fn no_booking_is_doomed(
   claim result
 
   is_set_back = now < tracker.last.at
-    or now < (tracker.pending?.first_booked_at else now)
-    or now < (tracker.pending?.urgency?.first_booked_at else now)
+    or now < (tracker.pending?.booking_hours_from else now)
+    or now < (tracker.pending?.urgency?.urgent_hours_from else now)
   is_end_of_time = (now + warning_period) - now < warning_period  // Moments stop in the year 20237.
   has_news = report.boot != tracker.last.boot or not report.answers.is_empty()
   if is_set_back or is_end_of_time or has_news { return proof_only(true) }

@@ -1,4 +1,5 @@
 // The one restart that a laptop needs, however many updates are waiting for it.
+import server/store
 import ./emergency { Emergency, Message }
 import ./policy
 import ./prompt { Level, Prompt }
@@ -20,26 +21,34 @@ pub table Refusal   | message: Literal {
   restarting        | "The laptop has already been told to restart."
 }
 
-// What an emergency has made of a restart. It has its own copy of the `update` and the `message`,
-// since it outlasts the emergency. `max_deferrals` counts those that were used before `since` too.
-// Unlike the restart's own, this `first_booked_at` outlasts a long absence or a handover.
+// What an emergency has made of a restart.
+// - It has its own copy of the `update` and the `message`, since it outlasts the emergency.
+// - `max_deferrals` counts those that were used before `since` too.
+// - `urgent_hours_from` is when the 10 hours for booking began, which is with the first booking
+//   that stood while the restart was urgent. Nothing renews them.
 pub data Urgency {
   update: Label,
   message: Message,
   since: Moment,
   max_deferrals: Deferrals,
-  first_booked_at: Moment? = none,
+  urgent_hours_from: Moment? = none,
 }
+
+pub Urgency is store.Row { urgent_hours_from as "first_booked_at" }
 
 // The deferrals that someone had used when they handed the laptop on. `until` is the end of the
 // latest, and `is_all` says that they had none left.
 pub data Spent { count: Deferrals, until: Moment, is_all: Bool } where count > 0
 
-// The laptop is overdue from `due` on. `prompt` is the one that's open. It's sent with every reply
-// until it closes, so nothing is lost with a reply. While `updates` is empty, `unlisted_since` is
-// when it became so. The deferrals are the present owner's, and `spent_by` has earlier owners'.
-// `has_used_renewal` says that a long absence has renewed this owner's hours for booking since the
-// restart became due.
+// - The laptop is overdue from `due` on.
+// - While `updates` is empty, `unlisted_since` is when it became so.
+// - `prompt` is the one that's open. It's sent with every reply until it closes, so nothing is lost
+//   with a reply.
+// - The deferrals are the present owner's, and `spent_by` has earlier owners'.
+// - `booking_hours_from` is when the first booking was made since the 24 hours for booking were
+//   last renewed, by a long absence or a handover. It's none if there has been no booking since.
+// - `has_used_renewal` says that a long absence has renewed this owner's hours since the restart
+//   became due.
 pub data Restart {
   updates: List<Update>,
   due: Moment,
@@ -47,13 +56,15 @@ pub data Restart {
   deferrals_used: Deferrals = 0,
   deferred_until: Moment? = none,
   booked_for: Moment? = none,
-  first_booked_at: Moment? = none,
+  booking_hours_from: Moment? = none,
   prompt: Prompt? = none,
   unlisted_since: Moment? = none,
   urgency: Urgency? = none,
   spent_by: Map<Text, Spent> = Map(),
   has_used_renewal: Bool = false,
 }
+
+pub Restart is store.Row { booking_hours_from as "first_booked_at" }
 
 // Returns the earliest deadline that any of these updates would get if it were new.
 fn deadline_for(updates: [Update], now: Moment) -> Moment? {
@@ -95,7 +106,7 @@ fn Restart.urgent_max_deferrals(self, now: Moment) -> Int {
 // or handing an urgent restart there and back would give them another.
 pub fn Restart.hand_over(edit self, from: Str, to: Str, now: Moment) {
   @drop_booking()
-  @first_booked_at = none
+  @booking_hours_from = none
   @has_used_renewal = false
   if @deferred_until is some(until) {
     @spent_by[from] = Spent { count: @deferrals_used, until, is_all: @deferrals_left() == 0 }
@@ -135,12 +146,14 @@ pub fn Restart.spend_deferral(edit self, now: Moment) {
   @prompt = none
 }
 
-// The first booking fixes this limit, so moving a booking again and again can't put the restart off
-// for ever.
+// Returns the latest time that can be booked. That's 24 hours after the deadline, or after the
+// first booking since those hours were renewed if that's later. If the restart is urgent, it's also
+// within the 10 hours that are never renewed. Hours that no booking has begun count from now.
+// Moving a booking changes neither limit, so it can't put the restart off for ever.
 pub fn Restart.latest_booking(self, now: Moment) -> Moment {
-  usual = max(@due, @first_booked_at else now) + policy.booking_allowance
+  usual = max(@due, @booking_hours_from else now) + policy.booking_allowance
   urgency = @urgency else return usual
-  min(usual, (urgency.first_booked_at else now) + policy.urgent_booking_allowance)
+  min(usual, (urgency.urgent_hours_from else now) + policy.urgent_booking_allowance)
 }
 
 pub fn Restart.booking_refusal(self, at: Moment, earliest: Moment, now: Moment) -> Refusal? {
@@ -151,15 +164,18 @@ pub fn Restart.booking_refusal(self, at: Moment, earliest: Moment, now: Moment) 
 
 pub fn Restart.book(edit self, at: Moment, now: Moment) {
   @booked_for = at
-  @first_booked_at = @first_booked_at else now
+  @booking_hours_from = @booking_hours_from else now
   @prompt = none
   @note_urgent_booking(now)
 }
 
-// If an urgent restart is booked, and hadn't been since it became urgent, that counts as made now.
+// Begins an urgent restart's 10 hours, if it's booked and they haven't begun. So a booking from
+// before it became urgent counts as made now.
 pub fn Restart.note_urgent_booking(edit self, now: Moment) {
   edit urgency = @urgency else return
-  if @booked_for is not none { urgency.first_booked_at = urgency.first_booked_at else now }
+  if @booked_for is not none {
+    urgency.urgent_hours_from = urgency.urgent_hours_from else now
+  }
 }
 
 // Prompts start again without waiting a day, so the person finds out that there's no booking now.
@@ -178,9 +194,9 @@ pub fn Restart.review_booking(edit self, now: Moment) {
   if is_missed or at > @latest_booking(now) { @drop_booking() }
 }
 
-// Starts the warning again if the open prompt has gone unseen for too long, by the end of `gap`. A
-// countdown takes over its final warning's `unseen_for`, so that covers both.
-pub fn Restart.renew_if_forgotten(edit self, gap: Duration) {
+// If the open prompt has gone unseen for too long by the end of `gap`, a request or a final warning
+// goes back to its start, and a countdown is closed, so that a new final warning opens.
+pub fn Restart.rewind_if_forgotten(edit self, gap: Duration) {
   edit prompt = @prompt else return
   if prompt.unseen_for + gap < policy.time_to_forget { return }
 
@@ -216,36 +232,38 @@ pub fn Restart.follow_prompt(edit self, report: Report, is_free: Bool, gap: Dura
   }
 }
 
-// Forgets every prompt from before a long absence, so that the warning period starts again. The
-// deadline stays, and so do the deferrals, since the owner may have spent one in the meantime.
-pub fn Restart.start_over(edit self, now: Moment) {
+// A long absence does three things. It closes the prompt, so that the warning period starts again.
+// It may renew the hours for booking. And it drops a booking that's past or would cut into that
+// warning period. The deferrals stay, since the owner may have spent one in the meantime.
+pub fn Restart.return_from_absence(edit self, now: Moment) {
   @prompt = none
   @reminded_at = none
   @renew_booking_hours(now)
   if @booked_for is some(at) and at - now < policy.warning_period { @drop_booking() }
 }
 
-// Once the restart is due, this works only once, or someone who's often away could book for ever.
-// An urgent restart is due even if the server's clock has been set back.
+// Lets the next booking begin the 24 hours again. Once the restart is due, this works only once, or
+// someone who's often away could book for ever. An urgent restart is due even if the server's clock
+// has been set back.
 fn Restart.renew_booking_hours(edit self, now: Moment) {
-  if @first_booked_at is none { return }
+  if @booking_hours_from is none { return }
   if now >= @due or @urgency is not none {
     if @has_used_renewal { return }
     @has_used_renewal = true
   }
 
-  @first_booked_at = none
+  @booking_hours_from = none
 }
 
-// Takes a deferral or a first booking that seems to have been made in the future as made now. The
+// Takes a deferral, or hours for booking, that seem to have begun in the future as begun now. The
 // owner acts between reports, so the laptop needn't have seen the server's clock go back. An urgent
 // restart stays overdue.
 pub fn Restart.allow_for_clock_set_back(edit self, now: Moment) {
   @deferred_until = @deferred_until.map(until => min(until, now + policy.deferral_length))
-  @first_booked_at = @first_booked_at.map(at => min(at, now))
+  @booking_hours_from = @booking_hours_from.map(at => min(at, now))
 
   edit urgency = @urgency else return
-  urgency.first_booked_at = urgency.first_booked_at.map(at => min(at, now))
+  urgency.urgent_hours_from = urgency.urgent_hours_from.map(at => min(at, now))
   @due = min(@due, now)
 }
 

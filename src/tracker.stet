@@ -8,7 +8,7 @@ import ./promises {
   booking, deferrals_used, is_fair, keeps_what_was_reported, may_be_deferred, open_prompt,
   urgency_of,
 }
-import ./promises/bookings { first_booked_at, has_used_renewal, is_within_limits }
+import ./promises/bookings { booking_hours_from, has_used_renewal, is_within_limits }
 import ./promises/deadlines
 import ./promises/deferrals
 import ./promises/emergencies
@@ -199,8 +199,8 @@ pub fn Tracker.take_report(
 
   // The time that has passed comes first. A prompt that's been forgotten then can't run out, and an
   // absence goes by whether the restart was due before this report made it urgent.
-  if is_back { restart.start_over(now) }
-  restart.renew_if_forgotten(gap)
+  if is_back { restart.return_from_absence(now) }
+  restart.rewind_if_forgotten(gap)
   restart.allow_for_clock_set_back(now)
 
   // An emergency comes before the answers, so that its limits apply to them.
@@ -285,7 +285,8 @@ pub fn Tracker.defer(edit self, now: Moment) {
       and open_prompt(self) is none
   }
 
-  claim booking(self) == booking(old self) and first_booked_at(self) == first_booked_at(old self)
+  claim booking(self) == booking(old self)
+    and booking_hours_from(self) == booking_hours_from(old self)
   claim urgency_of(self) == urgency_of(old self)
   claim @settled_prompt == old @settled_prompt and keeps_what_was_reported(old self, self)
 
@@ -301,11 +302,11 @@ pub fn Tracker.book(edit self, at: Moment, now: Moment) {
     == (is_within_limits(at, old self, now) and (old self).instruction() is not :restart)
   claim if succeeds { booking(self) == at and open_prompt(self) is none }
   claim if succeeds {
-    first_booked_at(self) == (first_booked_at(old self) else now)
+    booking_hours_from(self) == (booking_hours_from(old self) else now)
   }
 
   claim if succeeds and urgency_of(old self) is some(was) {
-    urgency_of(self)?.first_booked_at == (was.first_booked_at else now)
+    urgency_of(self)?.urgent_hours_from == (was.urgent_hours_from else now)
   }
 
   claim if succeeds { @settled_prompt == @latest_prompt }
@@ -324,7 +325,7 @@ pub fn Tracker.cancel_booking(edit self) {
   claim succeeds == (booking(old self) is not none and (old self).instruction() is not :restart)
   claim if succeeds { booking(self) is none and open_prompt(self) is none }
   claim if succeeds { @settled_prompt == @latest_prompt }
-  claim first_booked_at(self) == first_booked_at(old self)
+  claim booking_hours_from(self) == booking_hours_from(old self)
   claim urgency_of(self) == urgency_of(old self)
   claim deferrals.are_unchanged(old self, self) and keeps_what_was_reported(old self, self)
 
@@ -342,7 +343,7 @@ pub fn Tracker.hand_over(edit self, from: Str, to: Str, now: Moment) {
   claim urgency_of(self)?.update == urgency_of(old self)?.update
     and urgency_of(self)?.message == urgency_of(old self)?.message
     and urgency_of(self)?.since == urgency_of(old self)?.since
-    and urgency_of(self)?.first_booked_at == urgency_of(old self)?.first_booked_at
+    and urgency_of(self)?.urgent_hours_from == urgency_of(old self)?.urgent_hours_from
 
   claim @last == old @last
     and @returned_at == old @returned_at
@@ -350,7 +351,7 @@ pub fn Tracker.hand_over(edit self, from: Str, to: Str, now: Moment) {
   claim @pending?.unlisted_since == old @pending?.unlisted_since
 
   // The new owner isn't held to anything that the old one saw, chose or spent.
-  claim booking(self) is none and first_booked_at(self) is none and open_prompt(self) is none
+  claim booking(self) is none and booking_hours_from(self) is none and open_prompt(self) is none
   claim not has_used_renewal(self)
   claim @pending is none or @settled_prompt == @latest_prompt
   claim if from != to and old @pending is some(was) and @pending is some(next) {

@@ -101,7 +101,7 @@ spec fn asks_for_renewal(arrival: Arrival) -> Bool {
   arrival.is_back
     and arrival.carried is some(was)
     and (was.due <= arrival.now or was.urgency is not none)
-    and was.first_booked_at is not none
+    and was.booking_hours_from is not none
 }
 
 // The first such report uses up the one renewal, for as long as the restart lasts.
@@ -115,15 +115,15 @@ pub spec fn count_the_renewal(arrival: Arrival, after: Tracker) -> Bool {
 pub spec fn start_their_hours(arrival: Arrival, after: Tracker, refusal: Refusal?) -> Bool {
   is_renewal_refused = asks_for_renewal(arrival) and has_used_renewal(arrival.before)
   if after.pending is none or (arrival.is_back and not is_renewal_refused) {
-    return first_booked_at(after) is none
+    return booking_hours_from(after) is none
   }
 
-  if arrival.carried?.first_booked_at is some(first) {
-    return first_booked_at(after) == min(first, arrival.now)
+  if arrival.carried?.booking_hours_from is some(first) {
+    return booking_hours_from(after) == min(first, arrival.now)
   }
 
   is_booked_now = refusal is none and is_booking_asked(arrival)
-  first_booked_at(after) == if is_booked_now { some(arrival.now) } else { none }
+  booking_hours_from(after) == if is_booked_now { some(arrival.now) } else { none }
 }
 
 // So only one report can move an overdue restart's latest time on.
@@ -134,13 +134,13 @@ pub spec fn gain_time_only_once(arrival: Arrival, after: Tracker) -> Bool {
   }
 }
 
-pub spec fn first_booked_at(tracker: Tracker) -> Moment? { tracker.pending?.first_booked_at }
+pub spec fn booking_hours_from(tracker: Tracker) -> Moment? { tracker.pending?.booking_hours_from }
 
 pub spec fn has_used_renewal(tracker: Tracker) -> Bool { tracker.pending?.has_used_renewal == true }
 
 spec fn last_bookable_time(restart: Restart, now: Moment) -> Moment {
-  usual = max(restart.due, restart.first_booked_at else now) + policy.booking_allowance
-  hurried = (restart.urgency?.first_booked_at else now) + policy.urgent_booking_allowance
+  usual = max(restart.due, restart.booking_hours_from else now) + policy.booking_allowance
+  hurried = (restart.urgency?.urgent_hours_from else now) + policy.urgent_booking_allowance
   if restart.urgency is not none and hurried < usual { hurried } else { usual }
 }
 

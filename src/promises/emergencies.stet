@@ -41,10 +41,10 @@ pub spec fn leave_one_deferral(arrival: Arrival, after: Tracker) -> Bool {
 // Nothing renews an urgent restart's hours. They begin with a booking that outlasts a report.
 pub spec fn never_renew_hours(arrival: Arrival, after: Tracker) -> Bool {
   urgency = urgency_of(after) else return true
-  if arrival.carried?.urgency?.first_booked_at is some(first) {
-    urgency.first_booked_at == min(first, arrival.now)
+  if arrival.carried?.urgency?.urgent_hours_from is some(first) {
+    urgency.urgent_hours_from == min(first, arrival.now)
   } else {
-    urgency.first_booked_at == if booking(after) is none { none } else { some(arrival.now) }
+    urgency.urgent_hours_from == if booking(after) is none { none } else { some(arrival.now) }
   }
 }
 

@@ -1,28 +1,21 @@
 // When a long absence renews the 24 hours for booking.
-import ./bench { Bench, start, with_update }
+import ./bench { Bench, with_update }
+import ./calendar { day, friday, monday, next_thursday, next_tuesday, sunday, wednesday }
 import ./views { Bookable }
 
-const day = 24h
-
-// Each of these is at 09:00.
-const wednesday = start + 2 * day
-const friday = start + 4 * day
-const sunday = start + 6 * day
-const next_tuesday = start + 8 * day
-const next_thursday = start + 10 * day
-
-fn Bench.open_at(edit self, at: Moment) { @report_after(at - @now) }
+// The laptop is opened at 09:00 on this day.
+fn Bench.open_on(edit self, date: Moment) { @report_after(date + 9h - @now) }
 
 // The owner books 08:00 the next day, when the laptop is off, and works until 17:00.
-fn Bench.book_and_work(edit self, morning: Moment) {
-  @tracker.book(morning + 23h, @now)
-  @ignore_prompts_until(morning + 8h)
+fn Bench.book_and_work(edit self, date: Moment) {
+  @tracker.book(date + day + 8h, @now)
+  @ignore_prompts_until(date + 17h)
 }
 
-fn Bench.book_on_each_of(edit self, mornings: [Moment]) {
-  for morning in mornings {
-    @open_at(morning)
-    @book_and_work(morning)
+fn Bench.book_on_each_of(edit self, dates: [Moment]) {
+  for date in dates {
+    @open_on(date)
+    @book_and_work(date)
   }
 }
 
@@ -30,60 +23,61 @@ test "someone who uses their laptop every other day runs out of time to book" {
   var laptop = with_update(:critical)
   laptop.book_on_each_of([wednesday, friday])
 
-  laptop.open_at(sunday)
+  laptop.open_on(sunday)
   expect laptop.showing() == :request and laptop.pending().deferrals_left() == 3
   expect laptop.directions().restart?.bookable is none
   expect laptop.directions().suggested_time is none
   expect laptop.book_in(23h) fails :too_late
-  laptop.ignore_prompts_until(sunday + 8h)
+  laptop.ignore_prompts_until(sunday + 17h)
 
-  laptop.open_at(next_tuesday)
+  laptop.open_on(next_tuesday)
   expect laptop.book_in(23h) fails :too_late
-  laptop.ignore_prompts_until(next_tuesday + 7h + 10m - 30s)
+  laptop.ignore_prompts_until(next_tuesday + 16h + 10m - 30s)
   expect laptop.showing() == :countdown
-  laptop.ignore_prompts_until(next_tuesday + 7h + 10m)
+  laptop.ignore_prompts_until(next_tuesday + 16h + 10m)
   expect laptop.tracker.instruction() is :restart
 }
 
 test "a handover renews the hours, and lets one more absence renew them" {
   var laptop = with_update(:critical)
   laptop.book_on_each_of([wednesday, friday])
-  laptop.open_at(sunday)
-  laptop.tracker.hand_over("ann", "bob", sunday + 1m)
+  laptop.open_on(sunday)
+  laptop.tracker.hand_over("ann", "bob", sunday + 9h + 1m)
   laptop.report_after(5m)
   laptop.book_and_work(sunday)
   laptop.book_on_each_of([next_tuesday])
 
-  laptop.open_at(next_thursday)
+  laptop.open_on(next_thursday)
   expect laptop.book_in(23h) fails :too_late
 }
 
 test "absences that end before the deadline don't use up the one renewal" {
   var laptop = with_update(:important)
-  laptop.book_on_each_of([start, wednesday, friday, sunday, next_tuesday])
-  laptop.open_at(next_thursday)
+  laptop.book_on_each_of([monday, wednesday, friday, sunday, next_tuesday])
+  laptop.open_on(next_thursday)
   expect laptop.book_in(23h) fails :too_late
 }
 
 test "a later absence leaves the limit where it is, and keeps a booking that's within it" {
   var laptop = with_update(:critical)
   laptop.book_on_each_of([wednesday])
-  laptop.open_at(friday)
-  laptop.tracker.book(friday + 30h, friday + 20h)
+  laptop.open_on(friday)
+  opened = laptop.now
+  laptop.tracker.book(opened + 30h, opened + 20h)
   laptop.report_after(25h)
-  expect laptop.pending().booked_for == friday + 30h
+  expect laptop.pending().booked_for == opened + 30h
   expect laptop.directions().restart?.bookable
-    == Bookable { from: friday + 27h, until: friday + 44h }
+    == Bookable { from: opened + 27h, until: opened + 44h }
 }
 
 test "a report that makes a restart urgent ends an absence from before the deadline" {
   var laptop = with_update(:routine)
   laptop.book_in(5h)
   laptop.declare("k")
-  laptop.open_at(wednesday)
+  laptop.open_on(wednesday)
   expect not laptop.pending().has_used_renewal
   laptop.book_in(10h)
-  laptop.open_at(friday)
+  laptop.open_on(friday)
   expect laptop.book_in(2h) fails :too_late
 }
 
@@ -92,7 +86,7 @@ test "the next restart has a renewal of its own" {
   laptop.book_on_each_of([wednesday, friday])
   laptop.report.boot = "second"
   laptop.install("j", :critical)
-  laptop.open_at(sunday)
+  laptop.open_on(sunday)
   laptop.book_on_each_of([next_tuesday, next_thursday])
 }
 
@@ -117,7 +111,7 @@ fn fit_booking(edit ends: List<Moment>, made_at: Moment, at: Moment) {
 test "once a restart is due, absences give its owner just one more day to book" (
   steps: List<Step>,
 ) {
-  due = wednesday
+  due = wednesday + 9h
   var laptop = with_update(:critical), ends = List<Moment>()
   var first_booked_at: Moment? = none, renewals = 0
   for step in steps {

@@ -1,5 +1,7 @@
 // A laptop on a test bench, which reports to a Tracker with no server in between.
+import ./calendar { start }
 import ./emergency { Emergency }
+import ./overdue as overdue_list { Holdup, holdup }
 import ./policy { Severity }
 import ./preferences { usual }
 import ./prompt { Level }
@@ -7,8 +9,6 @@ import ./report { Answer, Battery, Label, LocalTime, Outcome, Report, Update }
 import ./restart { Restart }
 import ./tracker { Tracker }
 import ./views { Directions }
-
-pub const start = Moment.from_seconds(1_803_891_600)  // Monday 2027-03-01, 09:00 UTC
 
 // `report` is what the laptop will say next.
 pub data Bench { now: Moment, report: Report, tracker: Tracker, emergencies: List<Emergency> = [] }
@@ -56,6 +56,9 @@ pub fn Bench.pending(self) -> Restart { @tracker.pending else panic("no restart 
 pub fn Bench.directions(self) -> Directions { views.for_laptop(@tracker, usual(), none) }
 
 pub fn Bench.seconds_left(self) -> Int? { @directions().prompt?.seconds_left }
+
+// Returns what administrators are told of why the laptop is overdue.
+pub fn Bench.why(self) -> Holdup? { holdup(@tracker, @now) }
 
 // Returns the level of the prompt that the laptop has been told to show.
 pub fn Bench.showing(self) -> Level? {

@@ -1,14 +1,12 @@
 // What an emergency does to one laptop's restart.
-import ./bench { Bench, about_to_restart, out_of_deferrals, overdue, start, with_update }
+import ./bench { Bench, about_to_restart, out_of_deferrals, overdue, with_update }
+import ./calendar { day, friday, start, tuesday, wednesday }
 import ./report { Answer, Update }
 import ./views { Bookable, PromptView, RestartView, UrgencyView }
 
-const day = 24h
-
-// Each of these is at 09:00.
-const tuesday = start + day
-const wednesday = start + 2 * day
-const friday = start + 4 * day
+const urgent_at = tuesday + 9h
+const critical_due = wednesday + 9h  // a critical update's own deadline
+const back_at = friday + 9h
 
 fn Bench.shown(self) -> RestartView { @directions().restart else panic("no restart is pending") }
 
@@ -21,26 +19,26 @@ fn Bench.hurry_at(edit self, at: Moment) {
 
 fn Bench.expect_restart_on_tuesday(edit self) {
   expect @showing() == :request and @seconds_left() == 3_600
-  expect @shown().due_at == tuesday and @shown().deferrals_left == 1
-  @ignore_prompts_until(tuesday + 1h)
-  expect @shown().deferred_until == tuesday + 5h and @shown().deferrals_left == 0
-  @ignore_prompts_until(tuesday + 5h)
+  expect @shown().due_at == urgent_at and @shown().deferrals_left == 1
+  @ignore_prompts_until(urgent_at + 1h)
+  expect @shown().deferred_until == urgent_at + 5h and @shown().deferrals_left == 0
+  @ignore_prompts_until(urgent_at + 5h)
   expect @showing() == :final_warning and @seconds_left() == 7_200
-  @ignore_prompts_until(tuesday + 7h)
+  @ignore_prompts_until(urgent_at + 7h)
   expect @showing() == :countdown and @seconds_left() == 600
-  @ignore_prompts_until(tuesday + 7h + 10m - 30s)
+  @ignore_prompts_until(urgent_at + 7h + 10m - 30s)
   expect @showing() == :countdown
-  @ignore_prompts_until(tuesday + 7h + 10m)
+  @ignore_prompts_until(urgent_at + 7h + 10m)
   expect @tracker.instruction() is :restart
   expect @shown().emergency
-    == UrgencyView { update: "k", message: "Restart for k.", since: tuesday }
+    == UrgencyView { update: "k", message: "Restart for k.", since: urgent_at }
 }
 
 test "an urgent restart that's ignored comes within the working day, and the next starts afresh" {
   var laptop = with_update(:routine)
-  laptop.hurry_at(tuesday)
-  expect laptop.shown().bookable == Bookable { from: tuesday + 15m, until: tuesday + 10h }
-  expect laptop.directions().suggested_time?.at == tuesday + 3h + 30m
+  laptop.hurry_at(urgent_at)
+  expect laptop.shown().bookable == Bookable { from: urgent_at + 15m, until: urgent_at + 10h }
+  expect laptop.directions().suggested_time?.at == urgent_at + 3h + 30m
   laptop.expect_restart_on_tuesday()
 
   laptop.report.boot = "second"
@@ -53,7 +51,7 @@ test "an urgent restart that's ignored comes within the working day, and the nex
 test "a restart keeps its oldest emergency, even once that's closed and its update is unlisted" {
   var laptop = Bench()
   for update in ["j", "k"] { laptop.install(update, :routine) }
-  laptop.ignore_prompts_until(tuesday - 5m)
+  laptop.ignore_prompts_until(urgent_at - 5m)
   for update in ["unlisted", "k", "j"] { laptop.declare(update) }
   laptop.report_after(5m)
 
@@ -64,14 +62,14 @@ test "a restart keeps its oldest emergency, even once that's closed and its upda
 
 test "a deferral that's running keeps its whole length, and is the last" {
   var laptop = with_update(:critical)
-  laptop.ignore_prompts_until(wednesday)
-  laptop.tracker.defer(wednesday)
-  laptop.hurry_at(wednesday + 30m)
+  laptop.ignore_prompts_until(critical_due)
+  laptop.tracker.defer(critical_due)
+  laptop.hurry_at(critical_due + 30m)
   expect laptop.tracker.instruction() == :postpone(:deferred)
-  expect laptop.shown().deferred_until == wednesday + 4h
-  expect laptop.shown().deferrals_left == 0 and laptop.shown().due_at == wednesday
+  expect laptop.shown().deferred_until == critical_due + 4h
+  expect laptop.shown().deferrals_left == 0 and laptop.shown().due_at == critical_due
 
-  laptop.ignore_prompts_until(wednesday + 4h)
+  laptop.ignore_prompts_until(critical_due + 4h)
   expect laptop.showing() == :final_warning and laptop.seconds_left() == 7_200
   expect laptop.tracker.defer(laptop.now) fails :no_deferrals_left
 }
@@ -87,7 +85,7 @@ test "a deferral that has just ended leaves one more" {
 // Its request has been displayed for 25 minutes, and its next report will make it urgent.
 fn asked_on_wednesday() -> Bench {
   var laptop = with_update(:critical)
-  laptop.ignore_prompts_until(wednesday + 25m)
+  laptop.ignore_prompts_until(critical_due + 25m)
   laptop.declare("k")
   laptop
 }
@@ -95,7 +93,7 @@ fn asked_on_wednesday() -> Bench {
 test "an open request carries on" {
   var laptop = asked_on_wednesday()
   number = laptop.tracker.latest_prompt
-  laptop.ignore_prompts_until(wednesday + 30m)
+  laptop.ignore_prompts_until(critical_due + 30m)
   expect laptop.directions().prompt == PromptView { number, level: :request, seconds_left: 1_800 }
   expect laptop.shown().deferrals_left == 1
 }
@@ -104,7 +102,7 @@ test "deferring in the report that makes a restart urgent spends its last deferr
   var laptop = asked_on_wednesday()
   laptop.answer(:deferred)
   laptop.report_after(5m)
-  expect laptop.shown().deferred_until == wednesday + 4h + 30m
+  expect laptop.shown().deferred_until == critical_due + 4h + 30m
   expect laptop.shown().deferrals_left == 0
 }
 
@@ -119,9 +117,9 @@ test "an open final warning or countdown carries on, and no deferral is given ba
 test "a restart becomes urgent during a presentation, and unseen prompts still cost nothing" {
   var laptop = with_update(:routine)
   laptop.report.presenting = true
-  laptop.hurry_at(tuesday)
+  laptop.hurry_at(urgent_at)
   expect laptop.tracker.instruction() == :postpone(:presenting)
-  expect laptop.shown().due_at == tuesday and laptop.shown().deferrals_left == 1
+  expect laptop.shown().due_at == urgent_at and laptop.shown().deferrals_left == 1
 
   laptop.report.presenting = false
   laptop.run_for(7 * day, :not_displayed)
@@ -132,9 +130,9 @@ test "a restart becomes urgent during a presentation, and unseen prompts still c
 test "a silent laptop's restart is due when it comes back" {
   var laptop = with_update(:routine)
   laptop.declare("k")
-  laptop.report_after(friday - start)
-  expect laptop.showing() == :request and laptop.shown().due_at == friday
-  expect laptop.shown().bookable == Bookable { from: friday + 2h, until: friday + 10h }
+  laptop.report_after(back_at - start)
+  expect laptop.showing() == :request and laptop.shown().due_at == back_at
+  expect laptop.shown().bookable == Bookable { from: back_at + 2h, until: back_at + 10h }
 }
 
 test "only the exact update, installed in this boot, makes a restart urgent" {
@@ -153,12 +151,12 @@ test "only the exact update, installed in this boot, makes a restart urgent" {
 
 test "an urgent restart stays so while no update is listed, until a day of that ends it" {
   var laptop = with_update(:routine)
-  laptop.hurry_at(tuesday)
+  laptop.hurry_at(urgent_at)
   laptop.emergencies = []
   laptop.report.updates = []
   laptop.report_after(5m)
   laptop.report_after(day - 1s)
-  expect laptop.shown().emergency?.since == tuesday and laptop.shown().deferrals_left == 1
+  expect laptop.shown().emergency?.since == urgent_at and laptop.shown().deferrals_left == 1
 
   laptop.report_after(1s)
   laptop.install("k", :routine)
@@ -176,20 +174,20 @@ test "a restart that became urgent while the clock was a year fast stays overdue
 
 test "a booking that's ten hours off stands, and counts as made when the restart became urgent" {
   var laptop = with_update(:routine)
-  laptop.tracker.book(tuesday + 10h, start)
-  laptop.hurry_at(tuesday)
-  laptop.ignore_prompts_until(tuesday + 3h)
-  expect laptop.shown().booked_for == tuesday + 10h
-  expect laptop.shown().bookable?.until == tuesday + 10h
+  laptop.tracker.book(urgent_at + 10h, start)
+  laptop.hurry_at(urgent_at)
+  laptop.ignore_prompts_until(urgent_at + 3h)
+  expect laptop.shown().booked_for == urgent_at + 10h
+  expect laptop.shown().bookable?.until == urgent_at + 10h
 }
 
 test "a later booking is dropped, and the next one's ten hours aren't renewed by a long absence" {
   var laptop = with_update(:routine)
-  laptop.tracker.book(tuesday + 10h + 1s, start)
-  laptop.hurry_at(tuesday)
+  laptop.tracker.book(urgent_at + 10h + 1s, start)
+  laptop.hurry_at(urgent_at)
   expect laptop.showing() == :request and laptop.shown().booked_for is none
 
-  laptop.ignore_prompts_until(tuesday + 30m)
+  laptop.ignore_prompts_until(urgent_at + 30m)
   expect laptop.book_in(10h + 1s) fails :too_late
   laptop.book_in(10h)
 
@@ -201,7 +199,7 @@ test "a later booking is dropped, and the next one's ten hours aren't renewed by
 
 test "moving or cancelling an urgent restart's booking doesn't renew its ten hours" {
   var laptop = with_update(:routine)
-  laptop.hurry_at(tuesday)
+  laptop.hurry_at(urgent_at)
   laptop.book_in(5h)
   laptop.now += 1h
   laptop.book_in(5h)
@@ -213,13 +211,14 @@ test "moving or cancelling an urgent restart's booking doesn't renew its ten hou
 
 test "the ten hours apply to an answer in the report that makes the restart urgent" {
   var laptop = asked_on_wednesday()
-  laptop.answer(:booked, at: wednesday + 10h + 30m + 1s)
-  expect laptop.tracker.take_report(laptop.report, laptop.emergencies, wednesday + 30m) == :too_late
+  laptop.answer(:booked, at: critical_due + 10h + 30m + 1s)
+  expect laptop.tracker.take_report(laptop.report, laptop.emergencies, critical_due + 30m)
+    == :too_late
 }
 
 test "a laptop that sends a booking again is told if an emergency has dropped it" {
   var laptop = with_update(:routine)
-  laptop.report.answers = [Answer { prompt: 1, outcome: :booked, at: friday }]
+  laptop.report.answers = [Answer { prompt: 1, outcome: :booked, at: back_at }]
   expect laptop.tracker.take_report(laptop.report, [], start) is none
   laptop.declare("k")
   expect laptop.tracker.take_report(laptop.report, laptop.emergencies, start + 5m) == :outdated
@@ -227,11 +226,11 @@ test "a laptop that sends a booking again is told if an emergency has dropped it
 
 test "a booking that a return drops doesn't count as an urgent restart's first" {
   var laptop = with_update(:routine)
-  laptop.tracker.book(friday + 1h, start)
+  laptop.tracker.book(back_at + 1h, start)
   laptop.declare("k")
-  laptop.report_after(friday - start)
+  laptop.report_after(back_at - start)
   laptop.report_after(1h)
-  expect laptop.shown().booked_for is none and laptop.shown().bookable?.until == friday + 11h
+  expect laptop.shown().booked_for is none and laptop.shown().bookable?.until == back_at + 11h
 }
 
 test "an emergency never allows a later time than there would have been" {
@@ -244,17 +243,18 @@ test "an emergency never allows a later time than there would have been" {
 
 test "a booked countdown carries on" {
   var laptop = with_update(:routine)
-  laptop.tracker.book(tuesday, start)
-  laptop.ignore_prompts_until(tuesday + 4m)
+  laptop.tracker.book(urgent_at, start)
+  laptop.ignore_prompts_until(urgent_at + 4m)
   laptop.declare("k")
   expect laptop.time_to_restart() == 6m
 }
 
 test "ten hours that began while the clock was a year fast count from the next report" {
   var laptop = with_update(:routine)
-  laptop.hurry_at(tuesday)
-  laptop.tracker.book(tuesday + 365 * day + 2h, tuesday + 365 * day)
+  laptop.hurry_at(urgent_at)
+  laptop.tracker.book(urgent_at + 365 * day + 2h, urgent_at + 365 * day)
   laptop.report_after(5m)
   laptop.report_after(1h)
-  expect laptop.shown().booked_for is none and laptop.shown().bookable?.until == tuesday + 10h + 5m
+  expect laptop.shown().booked_for is none
+    and laptop.shown().bookable?.until == urgent_at + 10h + 5m
 }

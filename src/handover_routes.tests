@@ -1,7 +1,7 @@
 // Handing a laptop to another employee, through the real server.
 import tasks
 import server/scenarios { Reply, TestClient, kill, power_loss, start }
-import ./bench
+import ./calendar { monday, tuesday, wednesday }
 import ./report { Answer }
 import ./scenes {
   Office, declare_for, enroll, hire, set_up_office, signed_in, skip_to, with_server,
@@ -9,7 +9,6 @@ import ./scenes {
 
 with scenarios
 
-const nine = bench.start  // on Monday
 const tuesday_at_four = `{"at":"2027-03-02T16:00:00Z"}`
 
 data Colleague { id: Text, client: TestClient }
@@ -24,10 +23,10 @@ fn hire_bob(admin: TestClient) -> Colleague {
 fn about_to_hand_over() -> (Office, Colleague) {
   var x1 = set_up_office("ann")
   bob = hire_bob(x1.admin)
-  expect x1.report_between(nine, nine + 1h)
+  expect x1.report_between(monday + 9h, monday + 10h)
     .text_at("suggested_time")
     .starts_with("2027-03-01T12:30")
-  skip_to(nine + 1h + 2m)
+  skip_to(monday + 10h + 2m)
   (x1, bob)
 }
 
@@ -54,7 +53,7 @@ test "a laptop that's handed over keeps its restart, key and sequence" {
     x1.next.sequence -= 1
     repeated = x1.report()
     expect repeated.status() == 409 and repeated.text_at("error") == "stale"
-    skip_to(nine + 1h + 5m)
+    skip_to(monday + 10h + 5m)
     expect x1.report().text_at("suggested_time").starts_with("2027-03-02T16:00")
   })
 }
@@ -71,12 +70,12 @@ test "only the new owner sees and books it, and naming him again changes nothing
     expect x1.owner.delete("{x1.path()}/booking").status() == 404
     expect x1.owner.post("{x1.path()}/deferrals", "").status() == 404
 
-    _ = x1.report_between(nine + 1h + 5m, nine + 1h + 10m)
+    _ = x1.report_between(monday + 10h + 5m, monday + 10h + 10m)
     expect bob.client.put("{x1.path()}/booking", tuesday_at_four).status() == 200
-    _ = x1.report_between(nine + 1h + 15m, nine + 2h)
+    _ = x1.report_between(monday + 10h + 15m, monday + 11h)
     if is_named_again { expect x1.hand_to(bob.id).status() == 200 }
 
-    booked = x1.report_between(nine + 2h + 5m, nine + 31h)
+    booked = x1.report_between(monday + 11h + 5m, tuesday + 16h)
     expect booked.text_at("prompt.level") == "booked_countdown"
     expect booked.int_at("prompt.seconds_left") == 600
   })
@@ -87,7 +86,7 @@ test "the old owner's booking is dropped" {
     var (x1, bob) = about_to_hand_over()
     expect x1.owner.put("{x1.path()}/booking", `{"at":"2027-03-01T12:30:00Z"}`).status() == 200
     expect x1.hand_to(bob.id).json_at("restart.booked_for") == "null"
-    skip_to(nine + 3h + 30m)
+    skip_to(monday + 12h + 30m)
     expect x1.report().text_at("prompt.level") == "reminder"
   })
 }
@@ -111,13 +110,13 @@ test "an urgent restart stays urgent, and keeps its place in the administrators'
   with_server(() => {
     var x1 = set_up_office("ann"), later = set_up_office("cy")
     bob = hire_bob(x1.admin)
-    _ = x1.report_between(nine, nine + 25m)
-    skip_to(nine + 28m)
+    _ = x1.report_between(monday + 9h, monday + 9h + 25m)
+    skip_to(monday + 9h + 28m)
     exposed = "/admin/emergencies/{declare_for(x1.admin, "kernel").text_at("id")}/laptops"
-    _ = x1.report_between(nine + 30m, nine + 1h)
+    _ = x1.report_between(monday + 9h + 30m, monday + 10h)
     _ = later.report()
 
-    skip_to(nine + 1h + 2m)
+    skip_to(monday + 10h + 2m)
     handed = x1.hand_to(bob.id)
     expect handed.text_at("restart.due_at").starts_with("2027-03-01T09:30")
     expect handed.text_at("restart.emergency.since") == handed.text_at("restart.due_at")
@@ -129,8 +128,8 @@ test "an urgent restart stays urgent, and keeps its place in the administrators'
     }
 
     expect x1.admin.get(exposed).text_at("items.0.status") == "awaiting_restart"
-    _ = x1.report_between(nine + 1h + 5m, nine + 1h + 5m)
-    skip_to(nine + 1h + 7m)
+    _ = x1.report_between(monday + 10h + 5m, monday + 10h + 5m)
+    skip_to(monday + 10h + 7m)
     deferred = bob.client.post("{x1.path()}/deferrals", "")
     expect deferred.text_at("restart.deferred_until").starts_with("2027-03-01T14:07")
     expect deferred.int_at("restart.deferrals_left") == 0
@@ -177,7 +176,7 @@ test "a handover is saved, and so are the deferrals that the old owner used" {
     expect bob.client.get(x1.path()).text_at("restart.due_at").starts_with("2027-03-03T09:00")
     expect x1.report().status() == 200
 
-    skip_to(nine + 49h)
+    skip_to(wednesday + 10h)
     expect bob.client.post("{x1.path()}/deferrals", "").int_at("restart.deferrals_left") == 2
     expect x1.hand_to(x1.owner_id).int_at("restart.deferrals_left") == 3
     if is_power_loss { power_loss() } else { kill() }
@@ -209,7 +208,7 @@ test "a booking by the old owner at the same time as the handover never stands" 
     var x1 = set_up_office("ann")
     bob_id = hire(x1.admin, "bob")
     prompt = x1.report().int_at("prompt.number")
-    x1.next.answers = [Answer { prompt, outcome: :booked, at: nine + 5h }]
+    x1.next.answers = [Answer { prompt, outcome: :booked, at: monday + 14h }]
     replies = simulate(only: [], () => tasks.map_index(3, i => match (i + 3 - admin_turn) % 3 {
       0 => x1.hand_to(bob_id)
       1 => x1.send_next()

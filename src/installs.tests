@@ -1,16 +1,9 @@
 // What an update that's still installing does to a countdown.
-import ./bench { Bench, about_to_restart, out_of_deferrals, overdue, start, with_update }
-import ./overdue as overdue_list { Holdup, holdup }
+import ./bench { Bench, about_to_restart, out_of_deferrals, overdue, with_update }
+import ./calendar { monday, thursday, tuesday, wednesday }
+import ./overdue as overdue_list { holdup }
 import ./report { Answer }
 import ./views { PromptView }
-
-// Each of these is at 00:00.
-const monday = start - 9h
-const tuesday = monday + 24h
-const wednesday = monday + 48h
-const thursday = monday + 72h
-
-fn Bench.why(self) -> Holdup? { holdup(@tracker, @now) }
 
 // Expects a countdown with all of its time left, which then leads to a restart.
 fn Bench.expect_whole_countdown(edit self) {

@@ -1,7 +1,5 @@
 import ./bench { Bench, overdue }
 
-fn Bench.why(self) -> Holdup? { holdup(@tracker, @now) }
-
 test "the reason follows a laptop from its deadline to its restart" {
   var laptop = Bench(), reasons = List<Holdup>()
   laptop.install("kernel", :critical)

@@ -1,6 +1,6 @@
 import tasks
 import server/scenarios { Reply, day, kill, move_clock, power_loss, start, wait }
-import ./bench
+import ./calendar { friday, sunday, wednesday }
 import ./report { Answer }
 import ./scenes { Office, set_up_office, skip_to, with_server }
 
@@ -153,10 +153,10 @@ test "a time that a silent laptop would drop on its return is refused" {
 
 // The laptop is open from 09:00 to 17:00, and just after its first report its owner books 08:00 the
 // next day. This returns the reply to that.
-fn Office.book_and_work(edit self, morning: Moment) -> Reply {
-  _ = @report_between(morning, morning)
-  reply = @owner.put("{@path()}/booking", json.object().put("at", "{morning + 23h}").finish())
-  _ = @report_between(morning + 5m, morning + 8h)
+fn Office.book_and_work(edit self, date: Moment) -> Reply {
+  _ = @report_between(date + 9h, date + 9h)
+  reply = @owner.put("{@path()}/booking", json.object().put("at", "{date + day + 8h}").finish())
+  _ = @report_between(date + 9h + 5m, date + 17h)
   reply
 }
 
@@ -164,12 +164,12 @@ test "the one renewal of the hours for booking stays used after a kill" {
   with_server(() => {
     var office = set_up_office("ann")
     _ = office.report()
-    expect office.book_and_work(bench.start + 2 * day + 1m).status() == 200
-    expect office.book_and_work(bench.start + 4 * day + 1m).status() == 200
+    expect office.book_and_work(wednesday).status() == 200
+    expect office.book_and_work(friday).status() == 200
 
     kill()
     start([])
-    refused = office.book_and_work(bench.start + 6 * day + 1m)
+    refused = office.book_and_work(sunday)
     expect refused.status() == 409 and refused.text_at("error") == "too_late"
   })
 }

@@ -1,4 +1,4 @@
-import ./bench { start }
+import ./calendar { start }
 
 fn at(text: Str) -> Moment { time.parse(text) else panic("not a time") }
 

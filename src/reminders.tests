@@ -1,6 +1,7 @@
 // Random days before a deadline. What each reply should be is worked out from the whole history of
 // reports, with numbers of its own.
-import ./bench { Bench, start }
+import ./bench { Bench }
+import ./calendar { start }
 import ./report { Update }
 
 // Sums of these fall on both sides of a day.

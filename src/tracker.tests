@@ -1,8 +1,7 @@
-import ./bench { Bench, about_to_restart, out_of_deferrals, overdue, start }
+import ./bench { Bench, about_to_restart, out_of_deferrals, overdue }
+import ./calendar { day, start }
 import ./report { Answer, Update }
 import ./views { PromptView }
-
-const day = 24h
 
 test "several updates share one restart, which has the earliest of their deadlines" {
   var laptop = Bench()

@@ -1,4 +1,5 @@
-import ./bench { Bench, about_to_restart, out_of_deferrals, overdue, start }
+import ./bench { Bench, about_to_restart, out_of_deferrals, overdue }
+import ./calendar { start }
 import ./preferences { usual }
 
 // Expects these times to be offered, and tries to book on each side of both ends.

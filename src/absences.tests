@@ -73,7 +73,7 @@ test "a later absence leaves the limit where it is, and keeps a booking that's w
 test "a report that makes a restart urgent ends an absence from before the deadline" {
   var laptop = with_update(:routine)
   laptop.book_in(5h)
-  laptop.declare("k")
+  laptop.declare("kernel")
   laptop.open_on(wednesday)
   expect not laptop.pending().has_used_renewal
   laptop.book_in(10h)
@@ -85,7 +85,7 @@ test "the next restart has a renewal of its own" {
   var laptop = with_update(:critical)
   laptop.book_on_each_of([wednesday, friday])
   laptop.report.boot = "second"
-  laptop.install("j", :critical)
+  laptop.install("browser", :critical)
   laptop.open_on(sunday)
   laptop.book_on_each_of([next_tuesday, next_thursday])
 }

@@ -37,8 +37,8 @@ pub fn Bench.install(edit self, id: Label, severity: Severity) {
   @report.updates += [Update { id, severity, installed_in_boot: @report.boot }]
 }
 
-pub fn Bench.begin_installing(edit self, id: Label) {
-  @report.updates += [Update { id, severity: :routine, installed_in_boot: none }]
+pub fn Bench.begin_installing(edit self, id: Label, severity: Severity = :routine) {
+  @report.updates += [Update { id, severity, installed_in_boot: none }]
 }
 
 pub fn Bench.finish_installing(edit self) {
@@ -91,19 +91,18 @@ pub fn Bench.ignore_prompts_until(edit self, end: Moment) {
   expect @now == end
 }
 
-// A laptop that has made its first report on Monday, with the update "k" installed.
+// A laptop that has made its first report at `start`, with the update "kernel" installed. The other
+// laptops below carry on from this one, so that's their update too.
 pub fn with_update(severity: Severity) -> Bench {
   var laptop = Bench()
-  laptop.install("k", severity)
+  laptop.install("kernel", severity)
   laptop.report_after(0s)
   laptop
 }
 
 // A laptop that has just become overdue, without ever displaying a reminder.
 pub fn overdue() -> Bench {
-  var laptop = Bench()
-  laptop.install("kernel", :critical)
-  laptop.report_after(0s)
+  var laptop = with_update(:critical)
   for _ in 0..4 { laptop.report_after(12h) }
   laptop
 }

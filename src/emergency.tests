@@ -10,10 +10,11 @@ const back_at = friday + 9h
 
 fn Bench.shown(self) -> RestartView { @directions().restart else panic("no restart is pending") }
 
-// Carries on until this time, whose report is the first since an emergency was declared for "k".
+// Carries on until this time, whose report is the first since an emergency was declared for
+// "kernel".
 fn Bench.hurry_at(edit self, at: Moment) {
   @ignore_prompts_until(at - 5m)
-  @declare("k")
+  @declare("kernel")
   @ignore_prompts_until(at)
 }
 
@@ -31,7 +32,7 @@ fn Bench.expect_restart_on_tuesday(edit self) {
   @ignore_prompts_until(urgent_at + 7h + 10m)
   expect @tracker.instruction() is :restart
   expect @shown().emergency
-    == UrgencyView { update: "k", message: "Restart for k.", since: urgent_at }
+    == UrgencyView { update: "kernel", message: "Restart for kernel.", since: urgent_at }
 }
 
 test "an urgent restart that's ignored comes within the working day, and the next starts afresh" {
@@ -50,13 +51,13 @@ test "an urgent restart that's ignored comes within the working day, and the nex
 
 test "a restart keeps its oldest emergency, even once that's closed and its update is unlisted" {
   var laptop = Bench()
-  for update in ["j", "k"] { laptop.install(update, :routine) }
+  for update in ["browser", "kernel"] { laptop.install(update, :routine) }
   laptop.ignore_prompts_until(urgent_at - 5m)
-  for update in ["unlisted", "k", "j"] { laptop.declare(update) }
+  for update in ["unlisted", "kernel", "browser"] { laptop.declare(update) }
   laptop.report_after(5m)
 
-  laptop.emergencies.retain(open => open.update != "k")
-  laptop.report.updates.retain(update => update.id != "k")
+  laptop.emergencies.retain(open => open.update != "kernel")
+  laptop.report.updates.retain(update => update.id != "kernel")
   laptop.expect_restart_on_tuesday()
 }
 
@@ -86,7 +87,7 @@ test "a deferral that has just ended leaves one more" {
 fn asked_on_wednesday() -> Bench {
   var laptop = with_update(:critical)
   laptop.ignore_prompts_until(critical_due + 25m)
-  laptop.declare("k")
+  laptop.declare("kernel")
   laptop
 }
 
@@ -129,7 +130,7 @@ test "a restart becomes urgent during a presentation, and unseen prompts still c
 
 test "a silent laptop's restart is due when it comes back" {
   var laptop = with_update(:routine)
-  laptop.declare("k")
+  laptop.declare("kernel")
   laptop.report_after(back_at - start)
   expect laptop.showing() == :request and laptop.shown().due_at == back_at
   expect laptop.shown().bookable == Bookable { from: back_at + 2h, until: back_at + 10h }
@@ -137,10 +138,10 @@ test "a silent laptop's restart is due when it comes back" {
 
 test "only the exact update, installed in this boot, makes a restart urgent" {
   var laptop = Bench()
-  laptop.declare("k")
-  laptop.install("K", :routine)
+  laptop.declare("kernel")
+  laptop.install("Kernel", :routine)
   installed_in_boot: Label? = if each(true, false) { "earlier" } else { none }
-  laptop.report.updates += [Update { id: "k", severity: :routine, installed_in_boot }]
+  laptop.report.updates += [Update { id: "kernel", severity: :routine, installed_in_boot }]
   laptop.report_after(0s)
   expect laptop.shown().emergency is none and laptop.shown().due_at == start + 14 * day
 
@@ -159,14 +160,14 @@ test "an urgent restart stays so while no update is listed, until a day of that 
   expect laptop.shown().emergency?.since == urgent_at and laptop.shown().deferrals_left == 1
 
   laptop.report_after(1s)
-  laptop.install("k", :routine)
+  laptop.install("kernel", :routine)
   laptop.report_after(5m)
   expect laptop.shown().emergency is none and laptop.shown().deferrals_left == 3
 }
 
 test "a restart that became urgent while the clock was a year fast stays overdue" {
   var laptop = with_update(:routine)
-  laptop.declare("k")
+  laptop.declare("kernel")
   laptop.report_after(365 * day)
   laptop.report_after(5m - 365 * day)
   expect laptop.showing() == :request and laptop.shown().due_at == start + 5m
@@ -220,14 +221,14 @@ test "a laptop that sends a booking again is told if an emergency has dropped it
   var laptop = with_update(:routine)
   laptop.report.answers = [Answer { prompt: 1, outcome: :booked, at: back_at }]
   expect laptop.tracker.take_report(laptop.report, [], start) is none
-  laptop.declare("k")
+  laptop.declare("kernel")
   expect laptop.tracker.take_report(laptop.report, laptop.emergencies, start + 5m) == :outdated
 }
 
 test "a booking that a return drops doesn't count as an urgent restart's first" {
   var laptop = with_update(:routine)
   laptop.tracker.book(back_at + 1h, start)
-  laptop.declare("k")
+  laptop.declare("kernel")
   laptop.report_after(back_at - start)
   laptop.report_after(1h)
   expect laptop.shown().booked_for is none and laptop.shown().bookable?.until == back_at + 11h
@@ -245,7 +246,7 @@ test "a booked countdown carries on" {
   var laptop = with_update(:routine)
   laptop.tracker.book(urgent_at, start)
   laptop.ignore_prompts_until(urgent_at + 4m)
-  laptop.declare("k")
+  laptop.declare("kernel")
   expect laptop.time_to_restart() == 6m
 }
 

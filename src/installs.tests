@@ -32,7 +32,7 @@ test "a countdown that ends during an install waits for it, and starts again" {
   laptop.ignore_prompts_until(thursday + 2h + 20m)
   expect laptop.directions().prompt == PromptView { number, level: :countdown, seconds_left: 600 }
   laptop.expect_whole_countdown()
-  expect laptop.pending().updates.map(update => update.id) == ["k", "fw"]
+  expect laptop.pending().updates.map(update => update.id) == ["kernel", "fw"]
 }
 
 test "requests and a final warning run during an install, but no countdown follows until it ends" {
@@ -60,7 +60,7 @@ test "requests and a final warning run during an install, but no countdown follo
 // Its first report listed an install, which never finishes.
 fn stuck_and_booked(at: Moment) -> Bench {
   var laptop = Bench()
-  laptop.install("k", :critical)
+  laptop.install("kernel", :critical)
   laptop.begin_installing("fw")
   laptop.report_after(0s)
   laptop.tracker.book(at, laptop.now)

@@ -2,7 +2,6 @@
 // reports, with numbers of its own.
 import ./bench { Bench }
 import ./calendar { start }
-import ./report { Update }
 
 // Sums of these fall on both sides of a day.
 table Pause | time: Duration {
@@ -29,9 +28,7 @@ test "only a recent reminder or a recent install keeps a reminder away" (turns: 
     if laptop.now + turn.pause.time >= start + 14 * 24h { break }
     laptop.report.updates = []
     laptop.install("browser", :routine)
-    if turn.installing is some(id) {
-      laptop.report.updates += [Update { id: "{id}", severity: :routine, installed_in_boot: none }]
-    }
+    if turn.installing is some(id) { laptop.begin_installing("{id}") }
 
     is_reminded = turn.is_displayed and laptop.showing() == :reminder
     if is_reminded { laptop.answer(:displayed) }

@@ -1,15 +1,13 @@
-import ./bench { Bench, about_to_restart, out_of_deferrals, overdue }
+import ./bench { Bench, about_to_restart, out_of_deferrals, overdue, with_update }
 import ./calendar { day, start }
-import ./report { Answer, Update }
+import ./report { Answer }
 import ./views { PromptView }
 
 test "several updates share one restart, which has the earliest of their deadlines" {
-  var laptop = Bench()
-  laptop.install("browser", :routine)
-  laptop.report_after(0s)
+  var laptop = with_update(:routine)
   expect laptop.pending().due == start + 14 * day
 
-  laptop.install("kernel", :critical)
+  laptop.install("browser", :critical)
   laptop.report_after(day)
   laptop.install("driver", :important)
   laptop.report_after(day)
@@ -18,34 +16,29 @@ test "several updates share one restart, which has the earliest of their deadlin
 }
 
 test "an update that replaces another doesn't move the deadline" {
-  var laptop = Bench()
-  laptop.install("march", :critical)
-  laptop.report_after(0s)
+  var laptop = with_update(:critical)
   laptop.report.updates = []
-  laptop.install("april", :routine)
+  laptop.install("newer kernel", :routine)
   laptop.report_after(day)
   expect laptop.pending().due == start + 2 * day
 }
 
 test "no restart is needed for an update that isn't installed, or was withdrawn a day ago" {
   var laptop = Bench()
-  driver = Update { id: "driver", severity: :critical, installed_in_boot: none }
-  laptop.report.updates = [driver]
+  laptop.begin_installing("driver", :critical)
   laptop.report_after(0s)
   expect laptop.tracker.pending is none
 
   laptop.install("kernel", :critical)
   laptop.report_after(0s)
-  laptop.report.updates = [driver]
+  laptop.report.updates.retain(update => update.id != "kernel")
   laptop.report_after(5m)
   laptop.report_after(day)
   expect laptop.tracker.pending is none
 }
 
 test "one restart clears every installed update, even if the laptop still lists them" {
-  var laptop = Bench()
-  laptop.install("kernel", :critical)
-  laptop.report_after(0s)
+  var laptop = with_update(:critical)
   laptop.install("never reported", :critical)
   laptop.report.boot = "second"
   laptop.report_after(5m)
@@ -53,9 +46,7 @@ test "one restart clears every installed update, even if the laptop still lists 
 }
 
 test "an update that's installed just after a restart gets a deadline of its own" {
-  var laptop = Bench()
-  laptop.install("kernel", :critical)
-  laptop.report_after(0s)
+  var laptop = with_update(:critical)
   laptop.report.boot = "second"
   laptop.install("browser", :routine)
   laptop.report_after(day)
@@ -78,17 +69,16 @@ test "a reminder is offered until it's displayed, then once a day, and is free t
 
 test "an update that's still installing holds back reminders, but not requests" {
   var laptop = Bench()
-  laptop.report.updates = [Update { id: "driver", severity: :routine, installed_in_boot: none }]
+  laptop.begin_installing("driver")
   laptop.install("kernel", :critical)
   laptop.report_after(0s)
   expect laptop.tracker.instruction() == :postpone(:reminder_awaits_install)
 
   // By the deadline, this install is either two days old or has only just begun.
   if each(false, true) {
-    driver = laptop.report.updates[0]
-    laptop.report.updates = [laptop.report.updates[1]]
+    laptop.report.updates.retain(update => update.id != "driver")
     laptop.report_after(0s)
-    laptop.report.updates += [driver]
+    laptop.begin_installing("driver")
   }
 
   laptop.report_after(2 * day)
@@ -97,7 +87,7 @@ test "an update that's still installing holds back reminders, but not requests" 
 
 test "an install that's stuck holds back reminders for only a day" {
   var laptop = Bench()
-  laptop.report.updates = [Update { id: "driver", severity: :routine, installed_in_boot: none }]
+  laptop.begin_installing("driver")
   laptop.install("browser", :routine)
   laptop.report_after(0s)
   for _ in 0..23 { laptop.report_after(1h) }
@@ -111,7 +101,7 @@ test "an install that's stuck holds back reminders for only a day" {
 
 test "a stuck install's day runs even when no restart is needed, and across a new boot" {
   var laptop = Bench()
-  laptop.report.updates = [Update { id: "driver", severity: :routine, installed_in_boot: none }]
+  laptop.begin_installing("driver")
   laptop.report_after(0s)
   laptop.report.boot = "second"
   laptop.report_after(12h)
@@ -122,7 +112,7 @@ test "a stuck install's day runs even when no restart is needed, and across a ne
 
 test "an install that began while the clock was a year fast holds back reminders for a day" {
   var laptop = Bench()
-  laptop.report.updates = [Update { id: "driver", severity: :routine, installed_in_boot: none }]
+  laptop.begin_installing("driver")
   laptop.install("browser", :routine)
   for silence in [365 * day, -365 * day, day - 1s] { laptop.report_after(silence) }
   expect laptop.tracker.instruction() == :postpone(:reminder_awaits_install)
@@ -215,9 +205,7 @@ test "after a long absence the warning starts again, whatever the laptop says it
 }
 
 test "a laptop that became overdue while it was away still has its deferrals" {
-  var laptop = Bench()
-  laptop.install("kernel", :critical)
-  laptop.report_after(0s)
+  var laptop = with_update(:critical)
   laptop.report_after(90 * day)
   expect laptop.showing() == :request and laptop.pending().deferrals_left() == 3
 }
@@ -269,8 +257,8 @@ test "a restart gives the next one all of its deferrals" {
 test "the owner can defer only when that would buy them something" {
   var laptop = Bench()
   expect laptop.tracker.defer(laptop.now) fails :no_restart_needed
-  laptop.install("kernel", :critical)
-  laptop.report_after(0s)
+
+  laptop = with_update(:critical)
   expect laptop.tracker.defer(laptop.now + 2 * day - 1s) fails :not_overdue
 
   laptop = overdue()
@@ -348,20 +336,16 @@ test "deferring a booked countdown cancels the booking, and costs nothing" {
 }
 
 test "a booking is dropped if a more urgent update can't wait for it" {
-  var laptop = Bench()
-  laptop.install("browser", :routine)
-  laptop.report_after(0s)
+  var laptop = with_update(:routine)
   ahead = each(3 * day, 3 * day + 1s)
   laptop.book_in(ahead)
-  laptop.install("kernel", :critical)
+  laptop.install("browser", :critical)
   laptop.report_after(0s)
   expect laptop.showing() == if ahead == 3 * day { none } else { :reminder }
 }
 
 test "no booking cuts into the warning period after a long absence" {
-  var laptop = Bench()
-  laptop.install("browser", :routine)
-  laptop.report_after(0s)
+  var laptop = with_update(:routine)
   laptop.book_in(5 * day)
   early = each(0s, 2h - 1s, 2h)
   laptop.report_after(5 * day - early)
@@ -530,9 +514,7 @@ test "a warning that's held back goes unseen, whatever the laptop says it displa
 }
 
 test "a laptop whose prompts go unseen can be booked at short notice, and restarts while locked" {
-  var laptop = Bench()
-  laptop.install("kernel", :critical)
-  laptop.report_after(0s)
+  var laptop = with_update(:critical)
   laptop.run_for(30h, :not_displayed)
   laptop.book_in(30m)
   laptop.run_for(30m, :not_displayed)
@@ -543,23 +525,21 @@ test "a laptop whose prompts go unseen can be booked at short notice, and restar
 
 // It's Monday at 09:00, and the restart is booked for 17:30.
 fn booked_for_the_evening() -> Bench {
-  var laptop = Bench()
-  laptop.install("kernel", :critical)
-  laptop.report_after(0s)
+  var laptop = with_update(:critical)
   laptop.book_in(8h + 30m)
   laptop
 }
 
 test "a booking waits for an unlisted update's replacement to install" {
   var laptop = booked_for_the_evening()
-  laptop.report.updates = [Update { id: "newer", severity: :critical, installed_in_boot: none }]
+  laptop.report.updates = []
+  laptop.begin_installing("newer", :critical)
   laptop.report_after(1h)
   expect laptop.directions().restart?.booked_for == start + 8h + 30m
   expect laptop.directions().restart?.updates.size == 0
   expect laptop.tracker.instruction() == :postpone(:no_installed_updates)
 
-  laptop.report.updates = []
-  laptop.install("newer", :critical)
+  laptop.finish_installing()
   laptop.report_after(10m)
   expect laptop.tracker.instruction() == :postpone(:booked)
   expect laptop.pending().booked_for == start + 8h + 30m and laptop.pending().due == start + 2 * day

@@ -1,4 +1,4 @@
-import ./bench { Bench, about_to_restart, out_of_deferrals, overdue }
+import ./bench { Bench, about_to_restart, out_of_deferrals, overdue, with_update }
 import ./calendar { start }
 import ./preferences { usual }
 
@@ -16,9 +16,7 @@ fn Bench.expect_bookable(self, from: Moment, until: Moment) {
 }
 
 test "bookable runs from the end of the warning period to a day after the deadline" {
-  var laptop = Bench()
-  laptop.install("kernel", :critical)
-  laptop.report_after(0s)
+  var laptop = with_update(:critical)
   laptop.expect_bookable(start + 2h, start + 72h)
   laptop.report_after(5h)
   laptop.expect_bookable(start + 5h + 15m, start + 72h)
@@ -99,9 +97,7 @@ test "a booked countdown restarts just when its seconds_left said that it would"
 }
 
 test "nothing in the next two hours is offered or booked once a laptop has been silent for a day" {
-  var laptop = Bench()
-  laptop.install("kernel", :critical)
-  laptop.report_after(0s)
+  var laptop = with_update(:critical)
   nine = start + 24h
   expect bookable(laptop.tracker, nine - 16m)?.from == nine - 1m
   expect bookable(laptop.tracker, nine - 15m)?.from == nine + 2h

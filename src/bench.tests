@@ -1,4 +1,12 @@
 // A laptop on a test bench, which reports to a Tracker with no server in between.
+//
+// A prompt's time begins at the first report that says it's displayed. The two ways to let a laptop
+// work differ in when that comes:
+// - `ignore_prompts_until` acts as a real laptop should, and says so at once. Times then come out
+//   just as README.md gives them, so use it to check what happens at what time of day.
+// - `run_for` reports once a tick, so each prompt's time begins a tick after it opens. Use it to
+//   give any answer but `displayed`, or to stop partway through a prompt: `run_for(tick + 20m, …)`
+//   counts 20 minutes of a new one. `time_to_restart` goes by ticks too.
 import ./calendar { start }
 import ./emergency { Emergency }
 import ./overdue as overdue_list { Holdup, holdup }
@@ -9,6 +17,12 @@ import ./report { Answer, Battery, Label, LocalTime, Outcome, Report, Update }
 import ./restart { Restart }
 import ./tracker { Tracker }
 import ./views { Directions }
+
+pub const tick = 30s
+
+// How long `run_for` takes to get through a new prompt.
+pub const whole_warning = tick + 2h
+pub const whole_countdown = tick + 10m
 
 // `report` is what the laptop will say next.
 pub data Bench { now: Moment, report: Report, tracker: Tracker, emergencies: List<Emergency> = [] }
@@ -72,15 +86,17 @@ pub fn Bench.answer(edit self, outcome: Outcome, at: Moment? = none) {
   }
 }
 
-// Reports twice a minute for this long, and gives every prompt the same answer.
+// Reports once a tick for this long, and gives every prompt the same answer.
 pub fn Bench.run_for(edit self, time: Duration, outcome: Outcome) {
-  for _ in 0..time / 30s {
+  for _ in 0..time / tick {
     @answer(outcome)
-    @report_after(30s)
+    @report_after(tick)
   }
 }
 
-// Reports as often as it's asked to, and at once when it has displayed a new prompt.
+// Displays every prompt, and reports at once when it's a new one. Otherwise it reports as it's
+// asked to, which is every 5 minutes, or 30 seconds in a countdown. `end` has to be a report's
+// time.
 pub fn Bench.ignore_prompts_until(edit self, end: Moment) {
   while @now < end {
     is_new = @tracker.instruction() is :show(prompt) and not prompt.is_running
@@ -110,15 +126,15 @@ pub fn overdue() -> Bench {
 // A laptop that has just been told to show its final warning.
 pub fn out_of_deferrals() -> Bench {
   var laptop = overdue()
-  laptop.run_for(3 * (4h + 30s), :deferred)
+  laptop.run_for(3 * (tick + 4h), :deferred)
   expect laptop.showing() == :final_warning
   laptop
 }
 
-// A laptop that will be told to restart if it displays its countdown for 30 seconds more.
+// A laptop that will be told to restart if it displays its countdown for one more tick.
 pub fn about_to_restart() -> Bench {
   var laptop = out_of_deferrals()
-  laptop.run_for(2h + 30s + 10m, :displayed)
+  laptop.run_for(whole_warning + whole_countdown - tick, :displayed)
   expect laptop.showing() == :countdown
   laptop
 }
@@ -128,7 +144,7 @@ pub fn Bench.time_to_restart(edit self) -> Duration {
   began = @now
   while @tracker.instruction() is not :restart {
     expect @now - began < 30 * 24h
-    @run_for(30s, :displayed)
+    @run_for(tick, :displayed)
   }
 
   @now - began

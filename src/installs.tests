@@ -1,5 +1,8 @@
 // What an update that's still installing does to a countdown.
-import ./bench { Bench, about_to_restart, out_of_deferrals, overdue, with_update }
+import ./bench {
+  Bench, about_to_restart, out_of_deferrals, overdue, tick, whole_countdown, whole_warning,
+  with_update,
+}
 import ./calendar { monday, thursday, tuesday, wednesday }
 import ./overdue as overdue_list { holdup }
 import ./report { Answer }
@@ -122,14 +125,14 @@ test "an urgent restart waits for an install too, for a day at most" {
   laptop.declare("kernel")
   laptop.begin_installing("fw")
   laptop.report_after(0s)
-  expect laptop.time_to_restart() == 24h + 30s + 10m
+  expect laptop.time_to_restart() == 24h + whole_countdown
 }
 
 test "an install takes back a restart that the laptop hasn't made yet" {
   var laptop = about_to_restart()
   _ = laptop.time_to_restart()
   laptop.begin_installing("fw")
-  laptop.run_for(30s, :displayed)
+  laptop.run_for(tick, :displayed)
   expect laptop.tracker.instruction() == :postpone(:countdown_awaits_install)
   laptop.finish_installing()
   laptop.report_after(30s)
@@ -139,7 +142,7 @@ test "an install takes back a restart that the laptop hasn't made yet" {
 test "the hours spent waiting for an install count toward a day without seeing a prompt" {
   var laptop = out_of_deferrals()
   laptop.begin_installing("fw")
-  laptop.run_for(30s + 2h, :displayed)
+  laptop.run_for(whole_warning, :displayed)
   warning = Answer { prompt: laptop.tracker.latest_prompt, outcome: :displayed }
   for _ in 0..20 {
     laptop.report.answers = [warning]

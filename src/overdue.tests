@@ -1,4 +1,4 @@
-import ./bench { Bench, overdue }
+import ./bench { Bench, overdue, tick }
 
 test "the reason follows a laptop from its deadline to its restart" {
   var laptop = Bench(), reasons = List<Holdup>()
@@ -8,7 +8,7 @@ test "the reason follows a laptop from its deadline to its restart" {
   expect holdup(laptop.tracker, laptop.now + 30s) == :not_asked_yet
 
   while laptop.tracker.instruction() is not :restart {
-    laptop.run_for(30s, :displayed)
+    laptop.run_for(tick, :displayed)
     reasons.push_unique(laptop.why() else panic("it's overdue"))
   }
 

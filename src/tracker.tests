@@ -1,4 +1,7 @@
-import ./bench { Bench, about_to_restart, out_of_deferrals, overdue, with_update }
+import ./bench {
+  Bench, about_to_restart, out_of_deferrals, overdue, tick, whole_countdown, whole_warning,
+  with_update,
+}
 import ./calendar { day, start }
 import ./report { Answer }
 import ./views { PromptView }
@@ -95,7 +98,7 @@ test "an install that's stuck holds back reminders for only a day" {
   expect laptop.tracker.instruction() == :postpone(:reminder_awaits_install)
   laptop.report_after(1s)
   expect laptop.showing() == :reminder
-  laptop.run_for(30s, :displayed)
+  laptop.run_for(tick, :displayed)
   expect laptop.tracker.instruction() == :postpone(:reminded)
 }
 
@@ -145,7 +148,7 @@ test "deferring buys four hours, and is charged once even if the answer is sent 
 
 test "an ignored request uses up a deferral after an hour that the person was there for" {
   var laptop = overdue()
-  laptop.run_for(30m + 30s, :displayed)  // Its clock starts at the first of these reports.
+  laptop.run_for(tick + 30m, :displayed)  // Its clock starts at the first of these reports.
 
   laptop.answer(:displayed)
   laptop.report_after(3h)             // The lid was shut.
@@ -153,7 +156,7 @@ test "an ignored request uses up a deferral after an hour that the person was th
 
   laptop.run_for(30m, :displayed)
   expect laptop.pending().deferrals_used == 0
-  laptop.run_for(30s, :displayed)
+  laptop.run_for(tick, :displayed)
   expect laptop.pending().deferrals_used == 1
 }
 
@@ -175,13 +178,9 @@ test "a presentation or a low battery holds a request back, and stops its clock"
   expect laptop.showing() == :request and laptop.pending().deferrals_used == 0
 }
 
-// Each prompt's clock starts at the report after the one that opened it.
-const whole_countdown = 30s + 10m
-const whole_warning = 30s + 2h
-
 test "someone who ignores everything gets three deferrals, a warning and a countdown" {
   var laptop = overdue()
-  expect laptop.time_to_restart() == 3 * (30s + 1h + 4h) + whole_warning + whole_countdown
+  expect laptop.time_to_restart() == 3 * (tick + 1h + 4h) + whole_warning + whole_countdown
 }
 
 test "a final warning and a countdown can't be deferred" {
@@ -212,7 +211,7 @@ test "a laptop that became overdue while it was away still has its deferrals" {
 
 test "a night's sleep only pauses the warning" {
   var laptop = out_of_deferrals()
-  laptop.run_for(30s + 1h, :displayed)
+  laptop.run_for(tick + 1h, :displayed)
   laptop.answer(:displayed)
   laptop.report_after(day - 1s)
   expect laptop.time_to_restart() == 1h + whole_countdown
@@ -240,7 +239,7 @@ test "a countdown that's interrupted starts again from the top" {
 
   laptop.report.presenting = false
   laptop.report.battery.percent = 20
-  laptop.run_for(10m - 30s, :displayed)
+  laptop.run_for(10m - tick, :displayed)
   expect laptop.showing() == :countdown
   expect laptop.time_to_restart() <= 90s
 }
@@ -282,7 +281,7 @@ test "a deferral that was spent while the laptop was away still holds when it's 
 test "a booked restart is quiet until its time, and goes ahead with the screen locked" {
   var laptop = overdue()
   laptop.book_in(9h)
-  laptop.run_for(9h - 30s, :displayed)
+  laptop.run_for(9h - tick, :displayed)
   expect laptop.tracker.instruction() == :postpone(:booked)
   expect laptop.tracker.defer(laptop.now) fails :already_booked
 
@@ -331,7 +330,7 @@ test "deferring a booked countdown cancels the booking, and costs nothing" {
   var laptop = overdue()
   laptop.book_in(0s)
   laptop.report_after(0s)
-  laptop.run_for(30s, :deferred)
+  laptop.run_for(tick, :deferred)
   expect laptop.showing() == :request and laptop.pending().deferrals_used == 0
 }
 
@@ -364,7 +363,7 @@ test "a booking that's made at a prompt counts, even if the prompt has just clos
   var laptop = overdue()
   laptop.answer(:booked, at: laptop.now + 5h)
   late = copy laptop.report.answers
-  laptop.run_for(30s + 1h, :displayed)
+  laptop.run_for(tick + 1h, :displayed)
   expect laptop.tracker.instruction() == :postpone(:deferred)
 
   laptop.report.answers = late
@@ -418,7 +417,7 @@ test "a booked countdown that's broken off after its half hour doesn't start aga
 
 test "setting the clock back leaves one whole deferral, and gives none back" {
   var laptop = overdue()
-  laptop.run_for(30s, :deferred)
+  laptop.run_for(tick, :deferred)
   laptop.report_after(-10 * day)
   expect laptop.pending().deferred_until == laptop.now + 4h
   expect laptop.pending().deferrals_used == 1
@@ -455,7 +454,7 @@ test "a countdown that goes unseen for a day gives way to a whole final warning"
     expect laptop.directions().prompt == warning
   }
 
-  laptop.run_for(30s, :displayed)
+  laptop.run_for(tick, :displayed)
   expect laptop.directions().prompt == warning
   expect laptop.pending().deferrals_left() == 0 and laptop.pending().due == due
   expect laptop.time_to_restart() == 2h + whole_countdown
@@ -464,7 +463,7 @@ test "a countdown that goes unseen for a day gives way to a whole final warning"
 // Its first request was last seen 23 hours ago, with 5 minutes left.
 fn locked_at_a_request() -> Bench {
   var laptop = overdue()
-  laptop.run_for(30s + 55m, :displayed)
+  laptop.run_for(tick + 55m, :displayed)
   for _ in 0..23 { laptop.report_after(1h) }
   laptop
 }
@@ -578,7 +577,7 @@ test "a new boot ends a restart at once, even if no update is listed" {
 
 test "an update that's listed again keeps its restart, however late, and starts the day afresh" {
   var laptop = overdue()
-  laptop.run_for(30s, :deferred)
+  laptop.run_for(tick, :deferred)
   for silence in [23h, 23h, 9 * day] {
     laptop.report.updates = []
     laptop.report_after(2h)

@@ -1,4 +1,4 @@
-import ./bench { Bench, about_to_restart, out_of_deferrals, overdue, with_update }
+import ./bench { Bench, about_to_restart, out_of_deferrals, overdue, tick, with_update }
 import ./calendar { start }
 import ./preferences { usual }
 
@@ -54,7 +54,7 @@ test "no time is offered or suggested once the laptop has been told to restart" 
   expect laptop.directions().restart?.bookable is not none
   expect laptop.directions().suggested_time is not none
 
-  laptop.run_for(30s, :displayed)
+  laptop.run_for(tick, :displayed)
   expect laptop.book_in(1h) fails :restarting
   expect laptop.directions().restart?.bookable is none
   expect laptop.directions().suggested_time is none
@@ -62,7 +62,7 @@ test "no time is offered or suggested once the laptop has been told to restart" 
 
 test "seconds_left runs down while a request is displayed, and is rounded up" {
   var laptop = overdue()
-  laptop.run_for(30s + 20m, :displayed)
+  laptop.run_for(tick + 20m, :displayed)
   expect laptop.seconds_left() == 2_400
   laptop.run_for(1h, :not_displayed)
   expect laptop.seconds_left() == 2_400
@@ -78,7 +78,7 @@ test "seconds_left runs down while a request is displayed, and is rounded up" {
 
 test "sleep keeps a final warning's seconds_left, and gives a countdown all of its own back" {
   var laptop = out_of_deferrals()
-  laptop.run_for(30s + 30m, :displayed)
+  laptop.run_for(tick + 30m, :displayed)
   laptop.report_after(8h)
   expect laptop.seconds_left() == 5_400
 
@@ -92,7 +92,7 @@ test "a booked countdown restarts just when its seconds_left said that it would"
   var laptop = overdue()
   laptop.book_in(1h)
   laptop.report_after(1h)
-  laptop.run_for(30s + 4m, :not_displayed)
+  laptop.run_for(tick + 4m, :not_displayed)
   expect laptop.seconds_left() == 360 and laptop.time_to_restart() == 6m
 }
 

@@ -9,7 +9,7 @@ import ./scenes {
 
 with scenarios
 
-const tuesday_at_four = `{"at":"2027-03-02T16:00:00Z"}`
+const tuesday_at_four = "2027-03-02T16:00:00Z"
 
 data Colleague { id: Text, client: TestClient }
 
@@ -66,12 +66,12 @@ test "only the new owner sees and books it, and naming him again changes nothing
     expect bob.client.get("/laptops").text_at("items.0.id") == x1.id
     expect x1.owner.get("/laptops").int_at("items.size") == 0
     expect x1.owner.get(x1.path()).status() == 404
-    expect x1.owner.put("{x1.path()}/booking", tuesday_at_four).status() == 404
+    expect x1.book(tuesday_at_four).status() == 404
     expect x1.owner.delete("{x1.path()}/booking").status() == 404
     expect x1.owner.post("{x1.path()}/deferrals", "").status() == 404
 
     _ = x1.report_between(monday + 10h + 5m, monday + 10h + 10m)
-    expect bob.client.put("{x1.path()}/booking", tuesday_at_four).status() == 200
+    expect Office { ..x1, owner: bob.client }.book(tuesday_at_four).status() == 200
     _ = x1.report_between(monday + 10h + 15m, monday + 11h)
     if is_named_again { expect x1.hand_to(bob.id).status() == 200 }
 
@@ -84,7 +84,7 @@ test "only the new owner sees and books it, and naming him again changes nothing
 test "the old owner's booking is dropped" {
   with_server(() => {
     var (x1, bob) = about_to_hand_over()
-    expect x1.owner.put("{x1.path()}/booking", `{"at":"2027-03-01T12:30:00Z"}`).status() == 200
+    expect x1.book("2027-03-01T12:30:00Z").status() == 200
     expect x1.hand_to(bob.id).json_at("restart.booked_for") == "null"
     skip_to(monday + 12h + 30m)
     expect x1.report().text_at("prompt.level") == "reminder"
@@ -188,17 +188,17 @@ test "a handover is saved, and so are the deferrals that the old owner used" {
 test "the old owner can't see the laptop by repeating a request" {
   with_server(() => {
     (x1, bob) = about_to_hand_over()
-    ann = x1.owner.with_header("idempotency-key", "same")
-    booked = ann.put("{x1.path()}/booking", tuesday_at_four)
+    ann = Office { ..x1, owner: x1.owner.with_header("idempotency-key", "same") }
+    booked = ann.book(tuesday_at_four)
     expect booked.status() == 200
-    expect ann.put("{x1.path()}/booking", tuesday_at_four).body == booked.body
+    expect ann.book(tuesday_at_four).body == booked.body
 
     _ = x1.hand_to(bob.id)
-    expect ann.put("{x1.path()}/booking", tuesday_at_four).status() == 404
+    expect ann.book(tuesday_at_four).status() == 404
 
     // Nor can she tell whether it still exists.
     _ = x1.admin.delete("/admin{x1.path()}")
-    expect ann.put("{x1.path()}/booking", tuesday_at_four).status() == 404
+    expect ann.book(tuesday_at_four).status() == 404
   })
 }
 
@@ -212,7 +212,7 @@ test "a booking by the old owner at the same time as the handover never stands" 
     replies = simulate(only: [], () => tasks.map_index(3, i => match (i + 3 - admin_turn) % 3 {
       0 => x1.hand_to(bob_id)
       1 => x1.send_next()
-      else => x1.owner.put("{x1.path()}/booking", tuesday_at_four)
+      else => x1.book(tuesday_at_four)
     }))
 
     expect replies[admin_turn].status() == 200 and replies[(admin_turn + 1) % 3].status() == 200

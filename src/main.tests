@@ -28,10 +28,9 @@ fn set_up_busy_office(name: Str) -> Office {
   _ = office.owner.post("{office.path()}/deferrals", "")
   office.next.answers = [Answer { prompt: 2, outcome: :booked, at: Clock.now() + 3h }]
   expect office.report().text_at("reason") == "booked"
-  booking = json.object().put("at", "{Clock.now() + 3h}").finish()
-  _ = office.owner.put("{office.path()}/booking", booking)
+  _ = office.book_in(3h)
   _ = office.owner.delete("{office.path()}/booking")
-  _ = office.owner.put("{office.path()}/booking", booking)
+  _ = office.book_in(3h)
 
   _ = office.owner.put("/preferences", `{"days":["friday"],"times":["16:00"]}`)
 

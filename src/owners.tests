@@ -65,7 +65,7 @@ test "a booking on the web and a deferral on the laptop, both at once, don't und
     office = about_to_defer()
     replies = simulate(only: [], () => tasks.map_index(2, i => {
       if i == laptop_turn { return office.send_next() }
-      office.owner.put("{office.path()}/booking", `{"at":"2027-03-03T18:00:00Z"}`)
+      office.book("2027-03-03T18:00:00Z")
     }))
 
     // A booking that comes first closes the request, so there's nothing to charge for.
@@ -80,9 +80,8 @@ test "a booking outlasts a power failure, and can be cancelled" {
   with_server(() => {
     var office = set_up_office("ann")
     _ = office.report()
-    path = "{office.path()}/booking"
-    expect office.owner.put(path, `{"at":"2027-03-09T12:00:00Z"}`).text_at("error") == "too_late"
-    expect office.owner.put(path, `{"at":"2027-03-01T18:00:00+01:00"}`).status() == 200
+    expect office.book("2027-03-09T12:00:00Z").text_at("error") == "too_late"
+    expect office.book("2027-03-01T18:00:00+01:00").status() == 200
 
     power_loss()
     start([])
@@ -90,7 +89,7 @@ test "a booking outlasts a power failure, and can be cancelled" {
     wait(8h)
     expect office.report().text_at("prompt.level") == "booked_countdown"
 
-    expect office.owner.delete(path).json_at("restart.booked_for") == "null"
+    expect office.owner.delete("{office.path()}/booking").json_at("restart.booked_for") == "null"
     expect office.report().text_at("prompt.level") == "reminder"
   })
 }
@@ -110,8 +109,7 @@ test "the suggested time follows the owner's preferences and the laptop's zone, 
     suggested = office.owner.get(office.path()).text_at("suggested_time")
     expect suggested == "2027-03-02T16:00:00+01:00"
 
-    booking = json.object().put("at", suggested).finish()
-    expect office.owner.put("{office.path()}/booking", booking).status() == 200
+    expect office.book(suggested).status() == 200
   })
 }
 
@@ -121,7 +119,7 @@ test "both ends of bookable can be booked just as they were sent" {
     _ = office.report()
     for end in ["from", "until"] {
       at = office.owner.get(office.path()).text_at("restart.bookable.{end}")
-      booked = office.owner.put("{office.path()}/booking", json.object().put("at", at).finish())
+      booked = office.book(at)
       expect booked.text_at("restart.booked_for") == at
     }
   })
@@ -135,7 +133,7 @@ test "the first time that's offered can still be booked once the owner has read 
     at = office.owner.get(office.path()).text_at("restart.bookable.from")
 
     wait(1m)
-    booked = office.owner.put("{office.path()}/booking", json.object().put("at", at).finish())
+    booked = office.book(at)
     expect booked.status() == 200 and booked.text_at("restart.booked_for") == at
   })
 }
@@ -145,8 +143,7 @@ test "a time that a silent laptop would drop on its return is refused" {
     var office = set_up_office("ann")
     _ = office.report()
     wait(25h)
-    booking = json.object().put("at", "{Clock.now() + 1h}").finish()
-    refused = office.owner.put("{office.path()}/booking", booking)
+    refused = office.book_in(1h)
     expect refused.status() == 409 and refused.text_at("error") == "too_soon"
   })
 }
@@ -155,7 +152,7 @@ test "a time that a silent laptop would drop on its return is refused" {
 // next day. This returns the reply to that.
 fn Office.book_and_work(edit self, date: Moment) -> Reply {
   _ = @report_between(date + 9h, date + 9h)
-  reply = @owner.put("{@path()}/booking", json.object().put("at", "{date + day + 8h}").finish())
+  reply = @book("{date + day + 8h}")
   _ = @report_between(date + 9h + 5m, date + 17h)
   reply
 }

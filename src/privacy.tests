@@ -1,6 +1,5 @@
 // These go through the real routes, including any new ones, and so cover what the proofs leave out:
 // signing in, the handlers, and the pages of a list.
-import json
 import server/scenarios { TestClient, anonymous, day, move_clock }
 import server/two_worlds
 import ./scenes { Office, enroll, hire, set_up_office, with_server }
@@ -16,12 +15,10 @@ fn set_up() -> (Office, List<TestClient>) {
   _ = ann.report()
   move_clock(2 * day)
   _ = bo.owner.post("{bo.path()}/deferrals", "")
-  _ = bo.owner.put("{bo.path()}/booking", booking_in(5h))
+  _ = bo.book_in(5h)
   _ = bo.owner.put("/preferences", `{"days":["monday"],"times":["18:00"]}`)
   (ann, [bo.owner, bo.laptop, anonymous()])
 }
-
-fn booking_in(time: Duration) -> Text { json.object().put("at", "{Clock.now() + time}").finish() }
 
 test "an outsider can't tell whether Ann's laptop exists" {
   set_time_limit(120s)
@@ -39,7 +36,7 @@ test "an outsider can't tell that Ann's laptop has reported, or that she has def
     _ = worlds.secretly(owner: ann.owner, outsiders, () => {
       _ = ann.send_next()
       expect ann.owner.post("{ann.path()}/deferrals", "").status() == 200
-      ann.owner.put("{ann.path()}/booking", booking_in(3h))
+      ann.book_in(3h)
     })
 
     worlds.also_get(["/laptops?limit=1", ann.path()])

@@ -60,6 +60,13 @@ pub fn set_up_office(name: Str) -> Office {
 
 pub fn Office.path(self) -> Text { "/laptops/{@id}" }
 
+// The owner books this time, which is sent just as it's written.
+pub fn Office.book(self, at: Str) -> Reply {
+  @owner.put("{@path()}/booking", json.object().put("at", at).finish())
+}
+
+pub fn Office.book_in(self, time: Duration) -> Reply { @book("{Clock.now() + time}") }
+
 pub fn Office.hand_to(self, owner_id: Str) -> Reply {
   @admin.put("/admin{@path()}/owner", json.object().put("owner", owner_id).finish())
 }

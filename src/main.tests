@@ -4,9 +4,9 @@ import server/access_test { Customer }
 import server/request_search
 import server/scenarios { as_user, day, move_clock, wait }
 import ./policy { Severity }
-import ./relay
 import ./report { Answer, Report, Update }
-import ./scenes {
+import ./scenes/relay
+import ./scenes/scenes {
   Office, admin_settings, declare_for, enroll, hire, set_up_office, signed_in, with_server,
 }
 

@@ -1,4 +1,4 @@
-import ./bench { Bench, overdue, tick }
+import ./bench/bench { Bench, overdue, tick }
 
 test "the reason follows a laptop from its deadline to its restart" {
   var laptop = Bench(), reasons = List<Holdup>()

@@ -1,6 +1,6 @@
 // These tests break each rule in `State.rules` on purpose. The routes never do, so nothing else
 // would notice if a rule were weakened or removed.
-import ./bench { overdue }
+import ./bench/bench { overdue }
 
 // Returns whether the rules let `user_id` make this edit. It starts from a State in which Ann has
 // the laptop "a", and the emergency "e" is open. Only "root" is an administrator.

@@ -1,4 +1,4 @@
-import ./bench {
+import ./bench/bench {
   Bench, about_to_restart, out_of_deferrals, overdue, tick, whole_countdown, whole_warning,
   with_update,
 }

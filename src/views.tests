@@ -1,4 +1,4 @@
-import ./bench { Bench, about_to_restart, out_of_deferrals, overdue, tick, with_update }
+import ./bench/bench { Bench, about_to_restart, out_of_deferrals, overdue, tick, with_update }
 import ./calendar { start }
 import ./preferences { usual }
 

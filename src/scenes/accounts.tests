@@ -1,3 +1,4 @@
+// Employees' accounts and passwords.
 import server/scenarios { anonymous }
 import ./scenes { enroll, hire, signed_in, login_of, with_server }
 

@@ -1,6 +1,8 @@
+// Declaring, listing and closing emergencies, and how they reach a laptop.
+import json
 import tasks
 import server/scenarios { move_clock, power_loss, start }
-import ./report { Update }
+import ../report { Update }
 import ./scenes { declare_for, set_up_office, signed_in, with_server }
 
 with scenarios

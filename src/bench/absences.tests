@@ -1,7 +1,7 @@
 // When a long absence renews the 24 hours for booking.
+import ../calendar { day, friday, monday, next_thursday, next_tuesday, sunday, wednesday }
+import ../views { Bookable }
 import ./bench { Bench, with_update }
-import ./calendar { day, friday, monday, next_thursday, next_tuesday, sunday, wednesday }
-import ./views { Bookable }
 
 // The laptop is opened at 09:00 on this day.
 fn Bench.open_on(edit self, date: Moment) { @report_after(date + 9h - @now) }

@@ -1,10 +1,10 @@
 // Random weeks in a laptop's life. A witness sees only what the laptop said and what it was told,
 // and checks the rules in NOTES.md with numbers of its own.
+import ../policy { Severity }
+import ../prompt { Level }
+import ../report { Outcome }
+import ../restart { Restart }
 import ./bench { Bench }
-import ./policy { Severity }
-import ./prompt { Level }
-import ./report { Outcome }
-import ./restart { Restart }
 
 table Stretch | time: Duration {
   moment      | 1m

@@ -1,7 +1,7 @@
 // What a handover does to one laptop's restart.
+import ../report { Outcome }
+import ../restart { Refusal }
 import ./bench { Bench, about_to_restart, out_of_deferrals, overdue }
-import ./report { Outcome }
-import ./restart { Refusal }
 
 fn Bench.hand(edit self, from: Str, to: Str) { @tracker.hand_over(from, to, @now) }
 

@@ -1,7 +1,8 @@
+import json
 import tasks
 import server/scenarios { Reply, day, kill, move_clock, power_loss, start, wait }
-import ./calendar { friday, sunday, wednesday }
-import ./report { Answer }
+import ../calendar { friday, sunday, wednesday }
+import ../report { Answer }
 import ./scenes { Office, set_up_office, skip_to, with_server }
 
 with scenarios

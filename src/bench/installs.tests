@@ -1,12 +1,12 @@
 // What an update that's still installing does to a countdown.
+import ../calendar { monday, thursday, tuesday, wednesday }
+import ../overdue as overdue_list { holdup }
+import ../report { Answer }
+import ../views { PromptView }
 import ./bench {
   Bench, about_to_restart, out_of_deferrals, overdue, tick, whole_countdown, whole_warning,
   with_update,
 }
-import ./calendar { monday, thursday, tuesday, wednesday }
-import ./overdue as overdue_list { holdup }
-import ./report { Answer }
-import ./views { PromptView }
 
 // Expects a countdown with all of its time left, which then leads to a restart.
 fn Bench.expect_whole_countdown(edit self) {

@@ -1,5 +1,6 @@
+// Which laptops an emergency lists as exposed.
 import server/scenarios { anonymous, as_user, day, move_clock, power_loss, start }
-import ./report { Label, Update }
+import ../report { Label, Report, Update }
 import ./scenes { Office, declare_for, enroll, hire, set_up_office, with_server }
 
 with scenarios

@@ -4,7 +4,7 @@
 import json { Json }
 import net
 import server/scenarios
-import ./report { Outcome }
+import ../report { Outcome }
 
 pub const port: net.Port = 8700
 

@@ -1,3 +1,4 @@
+// Enrolling and removing laptops, their keys, and the administrators' lists.
 import tasks
 import server/scenarios { anonymous, day, wait }
 import ./scenes { enroll, hire, set_up_office, signed_in, with_server }

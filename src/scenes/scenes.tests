@@ -1,9 +1,9 @@
 // Helpers for the tests that run the real server on a simulated network, disk and clock.
 import json
 import server/scenarios { Reply, TestClient, anonymous, as_user, move_clock }
-import ./bench { Bench }
-import ./main
-import ./report { Answer, Outcome, Report }
+import ../bench/bench { Bench }
+import ../main
+import ../report { Answer, Outcome, Report }
 
 pub const admin_settings: [Str] = ["ADMIN_NAME=root", "ADMIN_PASSWORD=root password"]
 

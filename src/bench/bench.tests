@@ -7,16 +7,16 @@
 // - `run_for` reports once a tick, so each prompt's time begins a tick after it opens. Use it to
 //   give any answer but `displayed`, or to stop partway through a prompt: `run_for(tick + 20m, …)`
 //   counts 20 minutes of a new one. `time_to_restart` goes by ticks too.
-import ./calendar { start }
-import ./emergency { Emergency }
-import ./overdue as overdue_list { Holdup, holdup }
-import ./policy { Severity }
-import ./preferences { usual }
-import ./prompt { Level }
-import ./report { Answer, Battery, Label, LocalTime, Outcome, Report, Update }
-import ./restart { Restart }
-import ./tracker { Tracker }
-import ./views { Directions }
+import ../calendar { start }
+import ../emergency { Emergency }
+import ../overdue as overdue_list { Holdup, holdup }
+import ../policy { Severity }
+import ../preferences { usual }
+import ../prompt { Level }
+import ../report { Answer, Battery, Label, LocalTime, Outcome, Report, Update }
+import ../restart { Restart }
+import ../tracker { Tracker }
+import ../views { Directions }
 
 pub const tick = 30s
 

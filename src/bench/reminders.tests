@@ -1,7 +1,7 @@
 // Random days before a deadline. What each reply should be is worked out from the whole history of
 // reports, with numbers of its own.
+import ../calendar { start }
 import ./bench { Bench }
-import ./calendar { start }
 
 // Sums of these fall on both sides of a day.
 table Pause | time: Duration {

@@ -1,3 +1,4 @@
+// What a laptop sends, and what it gets back.
 import json
 import server/scenarios { day, kill, start, wait }
 import ./scenes { set_up_office, with_server }

@@ -1,8 +1,8 @@
 // What an emergency does to one laptop's restart.
+import ../calendar { day, friday, start, tuesday, wednesday }
+import ../report { Answer, Label, Update }
+import ../views { Bookable, PromptView, RestartView, UrgencyView }
 import ./bench { Bench, about_to_restart, out_of_deferrals, overdue, with_update }
-import ./calendar { day, friday, start, tuesday, wednesday }
-import ./report { Answer, Update }
-import ./views { Bookable, PromptView, RestartView, UrgencyView }
 
 const urgent_at = tuesday + 9h
 const critical_due = wednesday + 9h  // a critical update's own deadline

@@ -4,8 +4,8 @@ import tasks
 import server/members
 import server/saved_state
 import server/scenarios { Reply, TestClient, anonymous, as_user, checkpoint, start }
-import ./main
-import ./state { database }
+import ../main
+import ../state { database }
 import ./scenes { admin_settings, enroll, hire, login_of, set_up_office, signed_in, with_server }
 
 with scenarios

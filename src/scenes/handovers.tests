@@ -1,8 +1,8 @@
-// Handing a laptop to another employee, through the real server.
+// Handing a laptop to another employee.
 import tasks
 import server/scenarios { Reply, TestClient, kill, power_loss, start }
-import ./calendar { monday, tuesday, wednesday }
-import ./report { Answer }
+import ../calendar { monday, tuesday, wednesday }
+import ../report { Answer }
 import ./scenes {
   Office, declare_for, enroll, hire, set_up_office, signed_in, skip_to, with_server,
 }

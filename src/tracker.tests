@@ -57,72 +57,6 @@ test "an update that's installed just after a restart gets a deadline of its own
   expect laptop.pending().due == start + 15 * day
 }
 
-test "a reminder is offered until it's displayed, then once a day, and is free to put off" {
-  var laptop = Bench()
-  laptop.install("browser", :routine)
-  laptop.run_for(1h, :not_displayed)
-  expect laptop.showing() == :reminder
-
-  laptop.run_for(day, :deferred)
-  expect laptop.tracker.instruction() == :postpone(:reminded)
-  laptop.report_after(30s)
-  expect laptop.showing() == :reminder
-  expect laptop.pending().deferrals_used == 0
-}
-
-test "an update that's still installing holds back reminders, but not requests" {
-  var laptop = Bench()
-  laptop.begin_installing("driver")
-  laptop.install("kernel", :critical)
-  laptop.report_after(0s)
-  expect laptop.tracker.instruction() == :postpone(:reminder_awaits_install)
-
-  // By the deadline, this install is either two days old or has only just begun.
-  if each(false, true) {
-    laptop.report.updates.retain(update => update.id != "driver")
-    laptop.report_after(0s)
-    laptop.begin_installing("driver")
-  }
-
-  laptop.report_after(2 * day)
-  expect laptop.showing() == :request
-}
-
-test "an install that's stuck holds back reminders for only a day" {
-  var laptop = Bench()
-  laptop.begin_installing("driver")
-  laptop.install("browser", :routine)
-  laptop.report_after(0s)
-  for _ in 0..23 { laptop.report_after(1h) }
-  laptop.report_after(1h - 1s)
-  expect laptop.tracker.instruction() == :postpone(:reminder_awaits_install)
-  laptop.report_after(1s)
-  expect laptop.showing() == :reminder
-  laptop.run_for(tick, :displayed)
-  expect laptop.tracker.instruction() == :postpone(:reminded)
-}
-
-test "a stuck install's day runs even when no restart is needed, and across a new boot" {
-  var laptop = Bench()
-  laptop.begin_installing("driver")
-  laptop.report_after(0s)
-  laptop.report.boot = "second"
-  laptop.report_after(12h)
-  laptop.install("browser", :routine)
-  laptop.report_after(12h)
-  expect laptop.showing() == :reminder
-}
-
-test "an install that began while the clock was a year fast holds back reminders for a day" {
-  var laptop = Bench()
-  laptop.begin_installing("driver")
-  laptop.install("browser", :routine)
-  for silence in [365 * day, -365 * day, day - 1s] { laptop.report_after(silence) }
-  expect laptop.tracker.instruction() == :postpone(:reminder_awaits_install)
-  laptop.report_after(1s)
-  expect laptop.showing() == :reminder
-}
-
 test "a request that's never displayed never uses up a deferral" {
   var laptop = overdue()
   laptop.run_for(3 * day, :not_displayed)
@@ -195,28 +129,6 @@ test "a final warning that isn't displayed never leads to a countdown" {
   expect laptop.time_to_restart() == whole_warning + whole_countdown
 }
 
-test "after a long absence the warning starts again, whatever the laptop says it displayed" {
-  var laptop = about_to_restart()
-  laptop.answer(:displayed)
-  laptop.report_after(each(day, 400 * day, -1h))
-  expect laptop.showing() == :final_warning
-  expect laptop.time_to_restart() == whole_warning + whole_countdown
-}
-
-test "a laptop that became overdue while it was away still has its deferrals" {
-  var laptop = with_update(:critical)
-  laptop.report_after(90 * day)
-  expect laptop.showing() == :request and laptop.pending().deferrals_left() == 3
-}
-
-test "a night's sleep only pauses the warning" {
-  var laptop = out_of_deferrals()
-  laptop.run_for(tick + 1h, :displayed)
-  laptop.answer(:displayed)
-  laptop.report_after(day - 1s)
-  expect laptop.time_to_restart() == 1h + whole_countdown
-}
-
 test "no countdown begins during a presentation" {
   var laptop = out_of_deferrals()
   laptop.run_for(2h, :displayed)
@@ -268,14 +180,6 @@ test "the owner can defer only when that would buy them something" {
   }
 
   expect laptop.tracker.defer(laptop.now) fails :no_deferrals_left
-}
-
-test "a deferral that was spent while the laptop was away still holds when it's back" {
-  var laptop = overdue()
-  laptop.tracker.defer(laptop.now + 9 * day)
-  laptop.report_after(9 * day + 1h)
-  expect laptop.tracker.instruction() == :postpone(:deferred)
-  expect laptop.pending().deferred_until == laptop.now + 3h
 }
 
 test "a booked restart is quiet until its time, and goes ahead with the screen locked" {
@@ -341,22 +245,6 @@ test "a booking is dropped if a more urgent update can't wait for it" {
   laptop.install("browser", :critical)
   laptop.report_after(0s)
   expect laptop.showing() == if ahead == 3 * day { none } else { :reminder }
-}
-
-test "no booking cuts into the warning period after a long absence" {
-  var laptop = with_update(:routine)
-  laptop.book_in(5 * day)
-  early = each(0s, 2h - 1s, 2h)
-  laptop.report_after(5 * day - early)
-  expect (laptop.pending().booked_for is not none) == (early == 2h)
-  expect laptop.book_in(2h - 1s) fails :too_soon
-}
-
-test "someone who's back from a long absence can book, however overdue they are" {
-  var laptop = overdue()
-  laptop.book_in(1h)
-  laptop.report_after(30 * day)
-  laptop.book_in(day)
 }
 
 test "a booking that's made at a prompt counts, even if the prompt has just closed" {

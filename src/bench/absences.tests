@@ -1,7 +1,56 @@
-// When a long absence renews the 24 hours for booking.
+// What a long absence does to a warning, a deferral, a booking and the 24 hours for booking.
 import ../calendar { day, friday, monday, next_thursday, next_tuesday, sunday, wednesday }
 import ../views { Bookable }
-import ./bench { Bench, with_update }
+import ./bench {
+  Bench, about_to_restart, out_of_deferrals, overdue, tick, whole_countdown, whole_warning,
+  with_update,
+}
+
+test "after a long absence the warning starts again, whatever the laptop says it displayed" {
+  var laptop = about_to_restart()
+  laptop.answer(:displayed)
+  laptop.report_after(each(day, 400 * day, -1h))
+  expect laptop.showing() == :final_warning
+  expect laptop.time_to_restart() == whole_warning + whole_countdown
+}
+
+test "a night's sleep only pauses the warning" {
+  var laptop = out_of_deferrals()
+  laptop.run_for(tick + 1h, :displayed)
+  laptop.answer(:displayed)
+  laptop.report_after(day - 1s)
+  expect laptop.time_to_restart() == 1h + whole_countdown
+}
+
+test "a laptop that became overdue while it was away still has its deferrals" {
+  var laptop = with_update(:critical)
+  laptop.report_after(90 * day)
+  expect laptop.showing() == :request and laptop.pending().deferrals_left() == 3
+}
+
+test "a deferral that was spent while the laptop was away still holds when it's back" {
+  var laptop = overdue()
+  laptop.tracker.defer(laptop.now + 9 * day)
+  laptop.report_after(9 * day + 1h)
+  expect laptop.tracker.instruction() == :postpone(:deferred)
+  expect laptop.pending().deferred_until == laptop.now + 3h
+}
+
+test "no booking cuts into the warning period after a long absence" {
+  var laptop = with_update(:routine)
+  laptop.book_in(5 * day)
+  early = each(0s, 2h - 1s, 2h)
+  laptop.report_after(5 * day - early)
+  expect (laptop.pending().booked_for is not none) == (early == 2h)
+  expect laptop.book_in(2h - 1s) fails :too_soon
+}
+
+test "someone who's back from a long absence can book, however overdue they are" {
+  var laptop = overdue()
+  laptop.book_in(1h)
+  laptop.report_after(30 * day)
+  laptop.book_in(day)
+}
 
 // The laptop is opened at 09:00 on this day.
 fn Bench.open_on(edit self, date: Moment) { @report_after(date + 9h - @now) }

@@ -1,11 +1,64 @@
-// What an update that's still installing does to a countdown.
-import ../calendar { monday, thursday, tuesday, wednesday }
+// What an update that's still installing does to reminders and countdowns.
+import ../calendar { day, monday, thursday, tuesday, wednesday }
 import ../overdue as overdue_list { holdup }
 import ../report { Answer }
 import ../views { PromptView }
 import ./bench {
   Bench, about_to_restart, out_of_deferrals, overdue, tick, whole_countdown, whole_warning,
   with_update,
+}
+
+test "an update that's still installing holds back reminders, but not requests" {
+  var laptop = Bench()
+  laptop.begin_installing("driver")
+  laptop.install("kernel", :critical)
+  laptop.report_after(0s)
+  expect laptop.tracker.instruction() == :postpone(:reminder_awaits_install)
+
+  // By the deadline, this install is either two days old or has only just begun.
+  if each(false, true) {
+    laptop.report.updates.retain(update => update.id != "driver")
+    laptop.report_after(0s)
+    laptop.begin_installing("driver")
+  }
+
+  laptop.report_after(2 * day)
+  expect laptop.showing() == :request
+}
+
+test "an install that's stuck holds back reminders for only a day" {
+  var laptop = Bench()
+  laptop.begin_installing("driver")
+  laptop.install("browser", :routine)
+  laptop.report_after(0s)
+  for _ in 0..23 { laptop.report_after(1h) }
+  laptop.report_after(1h - 1s)
+  expect laptop.tracker.instruction() == :postpone(:reminder_awaits_install)
+  laptop.report_after(1s)
+  expect laptop.showing() == :reminder
+  laptop.run_for(tick, :displayed)
+  expect laptop.tracker.instruction() == :postpone(:reminded)
+}
+
+test "a stuck install's day runs even when no restart is needed, and across a new boot" {
+  var laptop = Bench()
+  laptop.begin_installing("driver")
+  laptop.report_after(0s)
+  laptop.report.boot = "second"
+  laptop.report_after(12h)
+  laptop.install("browser", :routine)
+  laptop.report_after(12h)
+  expect laptop.showing() == :reminder
+}
+
+test "an install that began while the clock was a year fast holds back reminders for a day" {
+  var laptop = Bench()
+  laptop.begin_installing("driver")
+  laptop.install("browser", :routine)
+  for silence in [365 * day, -365 * day, day - 1s] { laptop.report_after(silence) }
+  expect laptop.tracker.instruction() == :postpone(:reminder_awaits_install)
+  laptop.report_after(1s)
+  expect laptop.showing() == :reminder
 }
 
 // Expects a countdown with all of its time left, which then leads to a restart.

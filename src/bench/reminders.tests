@@ -1,7 +1,19 @@
-// Random days before a deadline. What each reply should be is worked out from the whole history of
-// reports, with numbers of its own.
-import ../calendar { start }
+// When reminders come.
+import ../calendar { day, start }
 import ./bench { Bench }
+
+test "a reminder is offered until it's displayed, then once a day, and is free to put off" {
+  var laptop = Bench()
+  laptop.install("browser", :routine)
+  laptop.run_for(1h, :not_displayed)
+  expect laptop.showing() == :reminder
+
+  laptop.run_for(day, :deferred)
+  expect laptop.tracker.instruction() == :postpone(:reminded)
+  laptop.report_after(30s)
+  expect laptop.showing() == :reminder
+  expect laptop.pending().deferrals_used == 0
+}
 
 // Sums of these fall on both sides of a day.
 table Pause | time: Duration {
@@ -22,6 +34,8 @@ fn is_worth_waiting(history: [Sent], now: Moment) -> Bool {
   history.get(run_begins) is some(first) and now - first.at < 24h
 }
 
+// Random days before a deadline. What each reply should be is worked out from the whole history of
+// reports, with numbers of its own.
 test "only a recent reminder or a recent install keeps a reminder away" (turns: List<Turn>) {
   var laptop = Bench(), history = List<Sent>(), reminded_at: Moment? = none
   for turn in turns {

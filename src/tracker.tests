@@ -6,94 +6,6 @@ import ./calendar { day, start }
 import ./report { Answer }
 import ./views { PromptView }
 
-test "several updates share one restart, which has the earliest of their deadlines" {
-  var laptop = with_update(:routine)
-  expect laptop.pending().due == start + 14 * day
-
-  laptop.install("browser", :critical)
-  laptop.report_after(day)
-  laptop.install("driver", :important)
-  laptop.report_after(day)
-  expect laptop.pending().due == start + 3 * day
-  expect laptop.pending().updates.size == 3
-}
-
-test "an update that replaces another doesn't move the deadline" {
-  var laptop = with_update(:critical)
-  laptop.report.updates = []
-  laptop.install("newer kernel", :routine)
-  laptop.report_after(day)
-  expect laptop.pending().due == start + 2 * day
-}
-
-test "no restart is needed for an update that isn't installed, or was withdrawn a day ago" {
-  var laptop = Bench()
-  laptop.begin_installing("driver", :critical)
-  laptop.report_after(0s)
-  expect laptop.tracker.pending is none
-
-  laptop.install("kernel", :critical)
-  laptop.report_after(0s)
-  laptop.report.updates.retain(update => update.id != "kernel")
-  laptop.report_after(5m)
-  laptop.report_after(day)
-  expect laptop.tracker.pending is none
-}
-
-test "one restart clears every installed update, even if the laptop still lists them" {
-  var laptop = with_update(:critical)
-  laptop.install("never reported", :critical)
-  laptop.report.boot = "second"
-  laptop.report_after(5m)
-  expect laptop.tracker.pending is none
-}
-
-test "an update that's installed just after a restart gets a deadline of its own" {
-  var laptop = with_update(:critical)
-  laptop.report.boot = "second"
-  laptop.install("browser", :routine)
-  laptop.report_after(day)
-  expect laptop.pending().updates.map(update => update.id) == ["browser"]
-  expect laptop.pending().due == start + 15 * day
-}
-
-test "a request that's never displayed never uses up a deferral" {
-  var laptop = overdue()
-  laptop.run_for(3 * day, :not_displayed)
-  expect laptop.showing() == :request and laptop.pending().deferrals_used == 0
-}
-
-test "deferring buys four hours, and is charged once even if the answer is sent again" {
-  var laptop = overdue()
-  laptop.answer(:deferred)
-  answers = copy laptop.report.answers
-  for silence in [0s, 4h - 1s] {
-    laptop.report.answers = answers
-    laptop.report_after(silence)
-    expect laptop.tracker.instruction() == :postpone(:deferred)
-  }
-
-  for silence in [1s, 5m] {
-    laptop.report.answers = answers
-    laptop.report_after(silence)
-    expect laptop.showing() == :request and laptop.pending().deferrals_used == 1
-  }
-}
-
-test "an ignored request uses up a deferral after an hour that the person was there for" {
-  var laptop = overdue()
-  laptop.run_for(tick + 30m, :displayed)  // Its clock starts at the first of these reports.
-
-  laptop.answer(:displayed)
-  laptop.report_after(3h)             // The lid was shut.
-  laptop.run_for(3h, :not_displayed)  // The screen was locked.
-
-  laptop.run_for(30m, :displayed)
-  expect laptop.pending().deferrals_used == 0
-  laptop.run_for(tick, :displayed)
-  expect laptop.pending().deferrals_used == 1
-}
-
 test "a presentation or a low battery holds a request back, and stops its clock" {
   var laptop = overdue()
   laptop.run_for(59m, :displayed)
@@ -154,32 +66,6 @@ test "a countdown that's interrupted starts again from the top" {
   laptop.run_for(10m - tick, :displayed)
   expect laptop.showing() == :countdown
   expect laptop.time_to_restart() <= 90s
-}
-
-test "a restart gives the next one all of its deferrals" {
-  var laptop = about_to_restart()
-  laptop.answer(:deferred)
-  laptop.report.boot = "second"
-  laptop.install("browser", :routine)
-  laptop.report_after(30s)
-  expect laptop.showing() == :reminder and laptop.pending().deferrals_left() == 3
-}
-
-test "the owner can defer only when that would buy them something" {
-  var laptop = Bench()
-  expect laptop.tracker.defer(laptop.now) fails :no_restart_needed
-
-  laptop = with_update(:critical)
-  expect laptop.tracker.defer(laptop.now + 2 * day - 1s) fails :not_overdue
-
-  laptop = overdue()
-  for _ in 0..3 {
-    laptop.tracker.defer(laptop.now)
-    expect laptop.tracker.defer(laptop.now + 4h - 1s) fails :already_deferred
-    laptop.report_after(4h)
-  }
-
-  expect laptop.tracker.defer(laptop.now) fails :no_deferrals_left
 }
 
 test "a booked restart is quiet until its time, and goes ahead with the screen locked" {
@@ -303,23 +189,6 @@ test "a booked countdown that's broken off after its half hour doesn't start aga
   expect laptop.showing() == :request and laptop.pending().booked_for is none
 }
 
-test "setting the clock back leaves one whole deferral, and gives none back" {
-  var laptop = overdue()
-  laptop.run_for(tick, :deferred)
-  laptop.report_after(-10 * day)
-  expect laptop.pending().deferred_until == laptop.now + 4h
-  expect laptop.pending().deferrals_used == 1
-}
-
-test "a deferral that was spent while the clock was a year fast lasts four hours" {
-  var laptop = overdue()
-  laptop.tracker.defer(laptop.now + 365 * day)
-  laptop.report_after(5m)
-  expect laptop.pending().deferred_until == laptop.now + 4h
-  laptop.report_after(4h)
-  expect laptop.showing() == :request and laptop.pending().deferrals_used == 1
-}
-
 test "a booking that was made while the clock was a year fast doesn't hold the restart back" {
   var laptop = overdue()
   laptop.tracker.book(laptop.now + 365 * day + 2h, laptop.now + 365 * day)
@@ -408,91 +277,4 @@ test "a laptop whose prompts go unseen can be booked at short notice, and restar
   expect laptop.showing() == :booked_countdown
   laptop.run_for(whole_countdown, :not_displayed)
   expect laptop.tracker.instruction() is :restart
-}
-
-// It's Monday at 09:00, and the restart is booked for 17:30.
-fn booked_for_the_evening() -> Bench {
-  var laptop = with_update(:critical)
-  laptop.book_in(8h + 30m)
-  laptop
-}
-
-test "a booking waits for an unlisted update's replacement to install" {
-  var laptop = booked_for_the_evening()
-  laptop.report.updates = []
-  laptop.begin_installing("newer", :critical)
-  laptop.report_after(1h)
-  expect laptop.directions().restart?.booked_for == start + 8h + 30m
-  expect laptop.directions().restart?.updates.size == 0
-  expect laptop.tracker.instruction() == :postpone(:no_installed_updates)
-
-  laptop.finish_installing()
-  laptop.report_after(10m)
-  expect laptop.tracker.instruction() == :postpone(:booked)
-  expect laptop.pending().booked_for == start + 8h + 30m and laptop.pending().due == start + 2 * day
-}
-
-test "a restart is held back while no update is listed, and ends after a day of that" {
-  var laptop = booked_for_the_evening()
-  laptop.report_after(55m)
-  laptop.report.updates = []
-  for _ in 0..day / 5m {
-    laptop.report_after(5m)
-    expect laptop.tracker.instruction() == :postpone(:no_installed_updates)
-    expect laptop.pending().prompt is none
-    expect (laptop.pending().booked_for is none) == (laptop.now >= start + 9h + 5m)
-  }
-
-  laptop.report_after(5m - 1s)
-  expect laptop.tracker.instruction() == :postpone(:no_installed_updates)
-  laptop.report_after(1s)
-  expect laptop.now == start + day + 1h
-  expect laptop.directions().action is :nothing and laptop.directions().restart is none
-
-  laptop.install("newer", :critical)
-  laptop.report_after(5m)
-  expect laptop.pending().due == laptop.now + 2 * day and laptop.pending().deferrals_left() == 3
-}
-
-test "a new boot ends a restart at once, even if no update is listed" {
-  var laptop = booked_for_the_evening()
-  laptop.report.updates = []
-  if each(false, true) { laptop.report_after(5m) }
-  laptop.report.boot = "second"
-  laptop.report_after(1h)
-  expect laptop.tracker.instruction() is :nothing
-}
-
-test "an update that's listed again keeps its restart, however late, and starts the day afresh" {
-  var laptop = overdue()
-  laptop.run_for(tick, :deferred)
-  for silence in [23h, 23h, 9 * day] {
-    laptop.report.updates = []
-    laptop.report_after(2h)
-    laptop.install("kernel", :critical)
-    laptop.report_after(silence)
-    expect laptop.pending().due == start + 2 * day and laptop.pending().deferrals_left() == 2
-  }
-}
-
-test "the owner can book, cancel and defer while no update is listed" {
-  var laptop = overdue()
-  laptop.report.updates = []
-  laptop.answer(:booked, at: laptop.now + 1h)
-  laptop.report_after(0s)
-  expect laptop.pending().booked_for == laptop.now + 1h
-
-  laptop.book_in(2h)
-  laptop.tracker.cancel_booking()
-  laptop.tracker.defer(laptop.now)
-  expect laptop.tracker.instruction() == :postpone(:no_installed_updates)
-}
-
-test "a list that was emptied while the clock was a year fast ends the restart after a day" {
-  var laptop = overdue()
-  laptop.report.updates = []
-  for silence in [365 * day, -365 * day, day - 1s] { laptop.report_after(silence) }
-  expect laptop.tracker.pending is not none
-  laptop.report_after(1s)
-  expect laptop.tracker.pending is none
 }

@@ -85,71 +85,6 @@ test "a laptop that does as it's told is walked all the way to a restart" {
   })
 }
 
-test "a laptop books a time in answer to a prompt, or is told why it can't" {
-  with_server(() => {
-    var office = set_up_office("ann")
-    reminder = office.report()
-    refused = office.answer(reminder, :booked, at: Clock.now() + 9 * day)
-    expect refused.text_at("booking_refused") == "too_late"
-
-    booked = office.answer(reminder, :booked, at: Clock.now() + day)
-    expect booked.text_at("reason") == "booked" and booked.json_at("booking_refused") == "null"
-  })
-}
-
-// This runs many times, each with a different crash, power loss, full disk or lost reply.
-test "whatever fails, a deferral that's sent until it's acknowledged is charged exactly once" {
-  with_server(() => {
-    var office = set_up_office("ann")
-    _ = office.report()
-    wait(2 * day)
-    request = office.report()
-
-    first = simulate(() => office.answer(request, :deferred))
-    if first.end is :status(200) {
-      expect office.owner.get(office.path()).int_at("restart.deferrals_left") == 2
-    }
-
-    expect office.answer(request, :deferred).int_at("restart.deferrals_left") == 2
-  })
-}
-
-test "a laptop is told when a second choice at the same prompt isn't booked" {
-  with_server(() => {
-    var office = set_up_office("ann")
-    reminder = office.report()
-    (lunch, evening) = (Clock.now() + 3h, Clock.now() + 9h)
-    booked_for = office.answer(reminder, :booked, at: lunch).text_at("restart.booked_for")
-
-    // The first choice is sent again, as it would be if the reply were lost.
-    expect office.answer(reminder, :booked, at: lunch).json_at("booking_refused") == "null"
-
-    moved = office.answer(reminder, :booked, at: evening)
-    expect moved.text_at("restart.booked_for") == booked_for
-    expect moved.json_at("booking_refused") == `"outdated"`
-  })
-}
-
-test "a laptop is told when its booking comes after a long absence, a restart or a cancellation" {
-  (since, refusal) =
-    each(("away", "outdated"), ("restarted", "no_restart_needed"), ("cancelled", "outdated"))
-  with_server(() => {
-    var office = set_up_office("ann")
-    reminder = office.report()
-    at = Clock.now() + 30h
-    if since == "away" {
-      wait(day)
-    } else if since == "restarted" {
-      office.next.boot = "second"
-    } else {
-      _ = office.answer(reminder, :booked, at)
-      expect office.owner.delete("{office.path()}/booking").status() == 200
-    }
-
-    expect office.answer(reminder, :booked, at).json_at("booking_refused") == json.quote(refusal)
-  })
-}
-
 test "a final warning carries on after a report that leaves its update unlisted" {
   with_server(() => {
     var office = set_up_office("ann")

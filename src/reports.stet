@@ -8,7 +8,7 @@ import server/saved_state { Tx }
 import server/verbs { Verbs }
 import ./access
 import ./emergency { Emergency }
-import ./exposure { Exposure }
+import ./exposure { exposures_after }
 import ./report { Report }
 import ./restart { Refusal }
 import ./state { database, Laptop, State }
@@ -42,7 +42,7 @@ pub fn save_report(edit state: State, tx: Tx, caller: SignedIn<Text>, report: Re
   // The laptop's tracker takes the report once. That one is saved, and the reply is made from it.
   claim if succeeds and sender is some(id) and (old state).saved_laptop(id) is some(was) {
     (tracker, refusal) = after_report(was.tracker, report, (old state).open_emergencies(), tx.now)
-    exposures = exposures_after(report, was, tracker, old state)
+    exposures = exposures_after(report, was, old state, tx.now)
 
     identical(
       state.saved_laptop(id),
@@ -73,23 +73,12 @@ pub fn save_report(edit state: State, tx: Tx, caller: SignedIn<Text>, report: Re
   reply = views.for_laptop(tracker, reporter.preferences, booking_refused)
 
   laptop.last_sequence = report.sequence
-  laptop.exposures = exposures_after(report, laptop, tracker, state)
+  laptop.exposures = exposures_after(report, laptop, state, tx.now)
   laptop.tracker = tracker
   spec saved = reporter
   state.laptops.put(reporter.id, Private(reporter.owner, reporter.laptop))
   prove identical(state.saved_laptop(saved.id), some(saved.laptop))
   http.json_of(200, reply)
-}
-
-// `was` is the laptop before the report, and `tracker` has taken it.
-fn exposures_after(report: Report, was: Laptop, tracker: Tracker, state: State) -> List<Exposure> {
-  is_same_restart = was.tracker?.last.boot == report.boot and tracker.pending is not none
-  state.emergencies.all().to_list().map(((emergency_id, open)) => {
-    earlier = exposure.status_for(was.exposures, emergency_id)
-    stays = is_same_restart and earlier == :awaiting_restart
-    status = if stays { earlier } else { exposure.status_in(report, open.update) }
-    Exposure { emergency_id, status }
-  })
 }
 
 // This is only for save_report's claim, which can't call a method that edits.

@@ -82,8 +82,13 @@ pub fn fold_in(take pending: Restart?, take updates: List<Update>, now: Moment) 
 
   was = try pending
   since = min(was.unlisted_since else now, now)  // The server's clock may have been set back.
-  if now - since >= policy.time_to_relist { return none }
   Restart { ..was, updates, unlisted_since: since }
+}
+
+// Says whether this report ends a whole day of listing no update that awaits the restart.
+pub fn Restart.is_called_off(self, report: Report, now: Moment) -> Bool {
+  since = @unlisted_since else return false
+  now - since >= policy.time_to_relist and report.awaiting_restart().is_empty()
 }
 
 // Makes the restart urgent if one of these emergencies is for an update that awaits it. That

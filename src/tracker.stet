@@ -129,6 +129,13 @@ pub fn Tracker.earliest_booking(self, now: Moment) -> Moment {
   max(now + notice, @returned_at + policy.warning_period)
 }
 
+// Says whether this report carries on with the pending restart. That ends at a new boot, or when
+// it's called off.
+pub fn Tracker.keeps_restart(self, report: Report, now: Moment) -> Bool {
+  restart = @pending else return false
+  report.boot == @last.boot and not restart.is_called_off(report, now)
+}
+
 // If the report has a booking that can't be made, this returns why. The rest of it still counts.
 // `open_emergencies` has the oldest first. Each claim is spelled out in src/promises/, by subject.
 pub fn Tracker.take_report(
@@ -188,7 +195,7 @@ pub fn Tracker.take_report(
 
   gap = now - @last.at
   is_back = is_long_absence(gap)
-  if report.boot != @last.boot { @pending = none }
+  if not @keeps_restart(report, now) { @pending = none }
   if is_back { @returned_at = now }
   if is_back or @pending is none { @settled_prompt = @latest_prompt }
   @last = @last.followed_by(report, now)

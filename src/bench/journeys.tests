@@ -219,7 +219,7 @@ fn Witness.hand_over(edit self) {
   @check_urgency()
 }
 
-// The owner's requests may be refused, which tracker.tests covers.
+// The owner's requests may be refused, which deferrals.tests and bookings.tests cover.
 fn Witness.take_step(edit self, step: Step) {
   match step {
     :work(stretch, outcome) => for _ in 0..min(stretch.time, 8h) / 1m { @report(1m, outcome) }

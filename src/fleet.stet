@@ -8,6 +8,7 @@ import server/auth
 import server/http { Created, Reply, Request, Response, Staff }
 import server/members { Member, Members }
 import server/private_rows { Private }
+import server/store
 import server/verbs { Verbs }
 import ./access
 import ./exposure
@@ -99,33 +100,43 @@ pub fn save_handover(
   http.json_of(200, views.for_admin(id, owner, laptop, now))
 }
 
-// Accounts can't be read at the same moment as laptops, so they're read just before. An owner is
-// missing only if they were hired and given their laptop in between.
-fn owner_of(stored: Private<Laptop>, people: Members) -> Member {
-  people.get(stored.owner) else fail error.unavailable("a laptop's owner has only just been added")
+// All that it takes to show a laptop in an administrator's list. Only `read_list` makes one.
+data Survey { now: Moment, people: Frozen<Members> }
+
+// Accounts can't be read at the same moment as laptops, so this reads them just before.
+fn read_list<Item: Copy + Owned>(
+  request: Request,
+  page_of: pure fn(State, Survey) -> store.Page<Item> fails error.Error,
+) -> Page<Item> {
+  survey = Survey { now: Clock.now(), people: database.members() }
+  database.read(request, state => {
+    page = page_of(state, survey)
+    Page { items: page.items, next: page.next }
+  })
+}
+
+// An owner is missing only if they were hired and given their laptop between those two reads.
+fn Survey.view(self, id: Str, owner_id: Str, laptop: Laptop) -> FleetLaptop {
+  owner =
+    @people.get(owner_id) else fail error.unavailable("a laptop's owner has only just been added")
+  views.for_admin(id, owner, laptop, @now)
 }
 
 fn list_laptops(admin: Staff<Text>, request: Request, wanted: Wanted) -> Page<FleetLaptop> {
-  (now, people) = (Clock.now(), database.members())
-  database.read(request, state => {
-    page = state.laptops.all().page(wanted.from, wanted.limit, (id, stored) => {
-      views.for_admin(id, owner_of(stored, people), access.read_as_admin(admin, stored), now)
+  read_list(request, (state, survey) => {
+    state.laptops.all().page(wanted.from, wanted.limit, (id, stored) => {
+      survey.view(id, stored.owner, access.read_as_admin(admin, stored))
     })
-
-    Page { items: page.items, next: page.next }
   })
 }
 
 // The longest overdue come first.
 fn list_overdue(admin: Staff<Text>, request: Request, wanted: Wanted) -> Page<FleetLaptop> {
-  (now, people) = (Clock.now(), database.members())
-  database.read(request, state => {
-    rows = state.laptops.all_by(it => it.due).through(now)
-    page = rows.page(wanted.from, wanted.limit, (id, stored) => {
-      views.for_admin(id, owner_of(stored, people), access.read_as_admin(admin, stored), now)
+  read_list(request, (state, survey) => {
+    rows = state.laptops.all_by(it => it.due).through(survey.now)
+    rows.page(wanted.from, wanted.limit, (id, stored) => {
+      survey.view(id, stored.owner, access.read_as_admin(admin, stored))
     })
-
-    Page { items: page.items, next: page.next }
   })
 }
 
@@ -135,20 +146,16 @@ fn list_exposed(
   id: Str,
   wanted: Wanted,
 ) -> Page<ExposedLaptop> {
-  (now, people) = (Clock.now(), database.members())
-  database.read(request, state => {
+  read_list(request, (state, survey) => {
     if not state.emergencies.has(id) { fail error.not_found() }
 
     // With the usual `max_bytes`, laptops that have many updates would make a page short.
     rows = state.laptops.all()
-    page = rows.page(wanted.from, wanted.limit, max_bytes: system.no_limit, (laptop_id, stored) => {
+    rows.page(wanted.from, wanted.limit, max_bytes: system.no_limit, (laptop_id, stored) => {
       laptop = access.read_as_admin(admin, stored)
       status = try exposure.status_for(laptop.exposures, id)
-      view = views.for_admin(laptop_id, owner_of(stored, people), laptop, now)
-      ExposedLaptop { laptop: format.Flat(view), status }
+      ExposedLaptop { laptop: format.Flat(survey.view(laptop_id, stored.owner, laptop)), status }
     })
-
-    Page { items: page.items, next: page.next }
   })
 }
 

@@ -106,8 +106,8 @@ These are the rules that neither SPEC.md nor README.md gives.
 - It renews the 24 hours for booking, and lets one more long absence renew them. Once an urgent
   restart's 10 hours are over, a new owner can defer but can't book.
 - A new owner has 3 deferrals, or 1 if the restart is urgent, and isn't covered by one that's
-  running. Someone who gets a laptop back during the same restart has the rest of their own running
-  one, and at most one in all to come if the restart has become urgent.
+  running. Someone who gets a laptop back during the same restart has the rest of any that they had
+  running. If it has become urgent since, they have at most one left, as usual.
 - A deferral, booking or cancellation that's repeated under its `idempotency-key` gets 404 once the
   laptop is no longer the caller's, whether it was handed over or removed.
 
